@@ -1,0 +1,55 @@
+// Subscribers, and the conditions by which a proposal picks its audience from them.
+import json { Json }
+
+pub type Value = text(Text) | number(json.Number) | flag(Bool)
+
+pub Value is Json { tag = :untagged }
+
+pub data Subscriber { id: Text, attributes: Map<Text, Value> = Map() }
+
+pub Subscriber is Json
+
+// A condition on one attribute. Each of its limits that's given has to hold.
+pub data Condition {
+  attribute: Text,
+  one_of: List<Value>? = none,
+  none_of: List<Value> = [],
+  at_least: json.Number? = none,
+  at_most: json.Number? = none,
+}
+
+pub Condition is Json
+
+// An audience with no conditions has every subscriber.
+pub fn Subscriber.is_in(self, audience: [Condition]) -> Bool {
+  audience.all(condition => @meets(condition))
+}
+
+// A subscriber who lacks the attribute meets no condition on it, not even a `none_of`. Otherwise a
+// misspelled attribute would let in the very readers that it was meant to keep out.
+fn Subscriber.meets(self, condition: Condition) -> Bool {
+  @attributes.get(condition.attribute) is some(value) and condition.accepts(value)
+}
+
+fn Condition.accepts(self, value: Value) -> Bool {
+  if @one_of is some(allowed) and not value.is_among(allowed) { return false }
+  if @at_least is some(low) and not (value.compare(low) is some(order) and order >= 0) {
+    return false
+  }
+
+  if @at_most is some(high) and not (value.compare(high) is some(order) and order <= 0) {
+    return false
+  }
+
+  not value.is_among(@none_of)
+}
+
+// Numbers are compared by value, since `==` would tell 7 from 7.0.
+fn Value.is_among(self, values: [Value]) -> Bool {
+  values.any(other => if other is :number(number) { @compare(number) == 0 } else { self == other })
+}
+
+// Returns none if this value isn't a number.
+fn Value.compare(self, other: json.Number) -> Int? {
+  if self is :number(number) { number.compare(other) } else { none }
+}

@@ -1,0 +1,38 @@
+import json
+
+const ann = `{"id": "ann", "attributes": {"country": "DE", "opens": 7, "paid": true, "zip": "10"}}`
+
+fn has_ann(audience: Str) -> Bool {
+  json.decode<Subscriber>(ann).is_in(json.decode_strict<List<Condition>>(audience))
+}
+
+test "an audience with no conditions has everyone" { expect has_ann("[]") }
+
+test "one_of and none_of compare values exactly" {
+  expect has_ann(`[{"attribute": "country", "one_of": ["FR", "DE"]}]`)
+  expect has_ann(`[{"attribute": "paid", "one_of": [true]}]`)
+  expect has_ann(`[{"attribute": "opens", "one_of": [7.0]}]`)
+  expect has_ann(`[{"attribute": "country", "none_of": ["FR"]}]`)
+  expect not has_ann(`[{"attribute": "country", "none_of": ["FR", "DE"]}]`)
+  expect not has_ann(`[{"attribute": "country", "one_of": ["de"]}]`)
+  expect not has_ann(`[{"attribute": "country", "one_of": []}]`)
+  expect not has_ann(`[{"attribute": "opens", "one_of": ["7"]}]`)
+}
+
+test "a range includes both its ends, and only numbers" {
+  expect has_ann(`[{"attribute": "opens", "at_least": 7, "at_most": 7}]`)
+  expect not has_ann(`[{"attribute": "opens", "at_least": 7.5}]`)
+  expect not has_ann(`[{"attribute": "opens", "at_most": 6}]`)
+  expect not has_ann(`[{"attribute": "zip", "at_least": 0}]`)
+  expect not has_ann(`[{"attribute": "zip", "at_most": 99}]`)
+}
+
+test "every condition has to hold" {
+  expect has_ann(`[{"attribute": "paid"}, {"attribute": "opens", "at_least": 7}]`)
+  expect not has_ann(`[{"attribute": "paid"}, {"attribute": "opens", "at_least": 8}]`)
+}
+
+test "a missing attribute meets no condition" {
+  expect not has_ann(`[{"attribute": "contry", "none_of": ["DE"]}]`)
+  expect not has_ann(`[{"attribute": "age"}]`)
+}
