@@ -1,0 +1,80 @@
+// What the planner is given: the mailing list, its recent tests and the editors' proposals.
+import json { Json }
+import time
+import ./audience { Condition, Subscriber }
+
+pub type Days = Int where it >= 0
+pub type GroupNames = List<Text> where it.size >= 1, "has to name at least one group"
+
+pub data Request {
+  start: time.Date,  // the day that the tests would start
+  seed: Int,
+  rest_days: Days,
+  parts: List<Text>,  // the parts of the email that a test can change
+  subscribers: List<Subscriber>,
+  history: List<PastTest> = [],
+  proposals: List<Proposal>,
+}
+
+pub data PastTest { id: Text, ended: time.Date, readers: List<Text> }
+
+pub data Proposal {
+  id: Text,
+  changes: List<Text>,
+  size: Int,          // how many readers it needs, in all its groups together
+  priority: Int = 0,  // the highest goes first
+  audience: List<Condition> = [],
+  groups: GroupNames = ["A", "B"],
+}
+
+pub Request is Json
+
+// Two tests conflict if they change the same part, since a reader's response could be due to
+// either.
+pub fn Proposal.conflicts_with(self, other: Proposal) -> Bool {
+  claim result == any part in @changes { other.changes.has(part) }
+
+  @changes.any(part => other.changes.has(part))
+}
+
+pub type Invalid =
+  | repeated_subscriber(id: Text)
+  | repeated_proposal(id: Text)
+  | repeated_group(proposal: Text, group: Text)
+  | unknown_part(proposal: Text, part: Text)
+  | empty_group(proposal: Text)
+
+pub Invalid is Shown {
+  fn text(self) -> Text {
+    match self {
+      :repeated_subscriber(id) => "two subscribers have the id {json.quote(id)}"
+      :repeated_proposal(id) => "two proposals have the id {json.quote(id)}"
+      :repeated_group(id, group) => "{json.quote(id)} has two groups named {json.quote(group)}"
+      :unknown_part(id, part) => "{json.quote(id)} changes {json.quote(part)}, which isn't in parts"
+      :empty_group(id) => "{json.quote(id)} needs a size of at least one reader for each group"
+    }
+  }
+}
+
+pub fn Request.validate(self) fails Invalid {
+  if first_repeat(@subscribers.map(s => s.id)) is some(id) { fail :repeated_subscriber(id) }
+  if first_repeat(@proposals.map(p => p.id)) is some(id) { fail :repeated_proposal(id) }
+  for proposal in @proposals {
+    if first_repeat(proposal.groups) is some(group) { fail :repeated_group(proposal.id, group) }
+    if proposal.size < proposal.groups.size { fail :empty_group(proposal.id) }
+
+    // If editors could spell a part in two ways, their tests wouldn't be seen to conflict.
+    for part in proposal.changes {
+      if not @parts.has(part) { fail :unknown_part(proposal.id, part) }
+    }
+  }
+}
+
+fn first_repeat(names: [Text]) -> Text? {
+  var seen = Set<Text>()
+  for name in names {
+    if not seen.add(name) { return name }
+  }
+
+  none
+}

@@ -1,0 +1,29 @@
+// Builds the requests that other tests use.
+import json
+import time
+import ./audience { Condition, Subscriber }
+import ./request { Proposal, Request }
+
+pub fn date(text: Str) -> time.Date { time.Date.read(text) else panic("that isn't a date") }
+
+pub fn reader_id(n: Int) -> Text { "r{n}" }
+
+// The readers are r0, r1 and so on, and each has its number as the attribute n.
+pub fn request_for(reader_count: Int, take proposals: List<Proposal>, seed: Int = 1) -> Request {
+  Request {
+    start: date("2027-03-15"),
+    seed,
+    rest_days: 7,
+    parts: ["subject", "layout", "offer", "sender"],
+    subscribers: List.filled_by(reader_count, n => Subscriber {
+      id: reader_id(n),
+      attributes: Map.of_pairs([("n", :number(json.Number.from_int(n)))]),
+    }),
+    proposals,
+  }
+}
+
+// `changes` has the parts' names, with spaces between them.
+pub fn proposal(id: Str, changes: Str, size: Int, priority: Int = 0) -> Proposal {
+  Proposal { id, changes: changes.words().map(part => "{part}"), size, priority }
+}
