@@ -1,0 +1,33 @@
+// Each test is given as its size, its eligible readers, and a letter for each part that it changes.
+fn seating_for(tests: [(Int, List<Size>, Str)]) -> Seating {
+  Seating.new(List.filled_by(tests.size, i => {
+    (size, eligible, parts) = tests[i]
+    var rivals = List<Size>()
+    for j, other in tests {
+      if j != i and parts.bytes.any(part => other.2.bytes.has(part)) { rivals.push(j) }
+    }
+
+    Demand { size, eligible: BitSet.of(eligible), rivals }
+  }))
+}
+
+// Admits the tests in order, and returns the readers that each ends up with.
+fn seated(tests: [(Int, List<Size>, Str)]) -> List<List<Size>> {
+  var seating = seating_for(tests)
+  for test in 0..tests.size { _ = seating.admit(test) }
+  List.filled_by(tests.size, test => seating.readers(test))
+}
+
+test "rivals get different readers" {
+  expect seated([(2, [0, 1, 2, 3], "s"), (2, [0, 1, 2, 3], "s")]) == [[0, 1], [2, 3]]
+}
+
+test "harmless tests share readers, and leave room for a rival of both" {
+  all: List<Size> = [0, 1, 2, 3]
+  expect seated([(2, all, "s"), (2, all, "l"), (2, all, "sl")]) == [[0, 1], [0, 1], [2, 3]]
+}
+
+test "a test that doesn't fit takes nobody from those behind it" {
+  all: List<Size> = [0, 1, 2]
+  expect seated([(2, all, "s"), (2, all, "s"), (1, all, "s")]) == [[0, 1], [], [2]]
+}
