@@ -1,7 +1,8 @@
 // Builds the requests that other tests use.
 import json
 import time
-import ./audience { Condition, Subscriber }
+import ./audience { Condition, Subscriber, Value }
+import ./plan { Decision }
 import ./request { Proposal, Request }
 
 pub fn date(text: Str) -> time.Date { time.Date.read(text) else panic("that isn't a date") }
@@ -26,4 +27,16 @@ pub fn request_for(reader_count: Int, take proposals: List<Proposal>, seed: Int 
 // `changes` has the parts' names, with spaces between them.
 pub fn proposal(id: Str, changes: Str, size: Int, priority: Int = 0) -> Proposal {
   Proposal { id, changes: changes.words().map(part => "{part}"), size, priority }
+}
+
+// Limits a proposal's audience to the readers with these numbers.
+pub fn among(readers: [Int], take proposal: Proposal) -> Proposal {
+  values = readers.map(n => Value.number(json.Number.from_int(n)))
+  Proposal { ..proposal, audience: [Condition { attribute: "n", one_of: values }] }
+}
+
+// Returns a test's readers in order of their ids, or none at all if it was postponed.
+pub fn readers_in(decision: Decision) -> List<Text> {
+  :started(started) = decision else return []
+  started.groups.flat_map(group => group.readers).sorted()
 }

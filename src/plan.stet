@@ -1,0 +1,24 @@
+// What the planner returns.
+import json { Json }
+import ./groups { Group }
+
+// There's a decision for each proposal, in the request's order.
+pub data Plan { tests: List<Decision> }
+
+pub type Decision = started(Started) | postponed(Postponed)
+
+pub data Started { id: Text, groups: List<Group> }
+
+pub data Postponed {
+  id: Text,
+  reason: Reason,
+  needed: Int,
+  in_audience: Int,
+  resting: Int,  // how many of its audience are in their rest period
+}
+
+// A test is given the first reason that applies.
+pub type Reason = small_audience | resting | competition
+
+pub Plan is Json
+pub Decision is Json { tag = :member("status") }

@@ -1,0 +1,97 @@
+// The library's entry point, which turns a request into a plan. It reads and writes nothing.
+import bitset { BitSet }
+import random
+import xxh
+import ./groups
+import ./plan { Decision, Plan, Postponed, Reason, Started }
+import ./request { Invalid, Request }
+import ./rest
+import ./seating { Demand, Seating }
+
+pub fn make_plan(request: Request) -> Plan fails Invalid {
+  request.validate()
+  draw = Draw.new(request)
+  var seating = Seating.new(List.filled_by(request.proposals.size, test => draw.demand(test)))
+  var postponements = Map<Int, Postponed>()
+  for test in by_priority(request) {
+    if not seating.admit(test) { postponements[test] = draw.postpone(test) }
+  }
+
+  // Groups are dealt last, since a test's readers aren't settled until every test has had its turn.
+  tests = List<Decision>.filled_by(request.proposals.size, test => match postponements.get(test) {
+    some(postponed) => :postponed(postponed)
+    none => :started(draw.start(test, seating.readers(test)))
+  })
+
+  Plan { tests }
+}
+
+// The sort is stable, so a tie goes to the proposal that's listed first.
+fn by_priority(request: Request) -> List<Size> {
+  var tests = List<Size>.filled_by(request.proposals.size, test => test)
+  tests.sort_with((a, b) => request.proposals[a].priority > request.proposals[b].priority)
+  tests
+}
+
+// The subscribers in the order that the seed draws them. A reader's number is their place in it.
+type Draw {
+  request: read Request,
+  order: List<Size>,        // each reader's index among the request's subscribers
+  audiences: List<BitSet>,  // the readers who match each proposal
+  resting: BitSet,
+}
+
+fn Draw.new(request: Request) -> Draw {
+  // Readers are sorted by a hash, and not shuffled, so that the list's order makes no difference.
+  hashes = request.subscribers.map(subscriber => seeded_hash(request, subscriber.id))
+  var order = List<Size>.filled_by(hashes.size, index => index)
+  order.sort_by(index => (hashes[index], request.subscribers[index].id[..]))
+
+  resting_ids = rest.resting_readers(request)
+  var audiences = List.filled(request.proposals.size, BitSet.new()), resting = BitSet.new()
+  for reader, index in order {
+    subscriber = request.subscribers[index]
+    if resting_ids.has(subscriber.id) { resting.add(reader) }
+    for test, proposal in request.proposals {
+      if subscriber.is_in(proposal.audience) { audiences[test].add(reader) }
+    }
+  }
+
+  Draw { request, order, audiences, resting }
+}
+
+fn seeded_hash(request: Request, id: Str) -> u64 { xxh.xxh64(id, u64.wrap(request.seed)) }
+
+fn Draw.demand(self, test: Size) -> Demand {
+  proposal = @request.proposals[test]
+  var eligible = copy @audiences[test], rivals = List<Size>()
+  eligible.remove_all(@resting)
+  for rival, other in @request.proposals {
+    if rival != test and proposal.conflicts_with(other) { rivals.push(rival) }
+  }
+
+  Demand { size: proposal.size, eligible, rivals }
+}
+
+fn Draw.start(self, test: Size, readers: [Size]) -> Started {
+  proposal = @request.proposals[test]
+  ids = readers.map(reader => @request.subscribers[@order[reader]].id)
+
+  // Each test has its own generator. Otherwise two tests with the same readers would have the same
+  // groups, and nobody could tell their effects apart.
+  var rng = random.new(seeded_hash(@request, proposal.id))
+  Started { id: proposal.id, groups: groups.deal(ids, proposal.groups, edit rng) }
+}
+
+fn Draw.postpone(self, test: Size) -> Postponed {
+  proposal = @request.proposals[test]
+  in_audience = @audiences[test].count()
+  resting = @audiences[test].count_shared(@resting)
+  reason = reason_for(proposal.size, in_audience, resting)
+  Postponed { id: proposal.id, reason, needed: proposal.size, in_audience, resting }
+}
+
+fn reason_for(needed: Int, in_audience: Size, resting: Size) -> Reason {
+  if in_audience < needed { return :small_audience }
+  if in_audience - resting < needed { :resting } else { :competition }
+}
