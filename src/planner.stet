@@ -2,6 +2,7 @@
 import bitset { BitSet }
 import random
 import xxh
+import ./audit
 import ./groups
 import ./plan { Decision, Plan, Postponed, Reason, Started }
 import ./request { Invalid, Request }
@@ -9,7 +10,15 @@ import ./rest
 import ./seating { Demand, Seating }
 
 pub fn make_plan(request: Request) -> Plan fails Invalid {
+  claim if succeeds { audit.keeps_promises(request, result) }
+
   request.validate()
+  plan = search(request)
+  if not audit.passes(request, plan) { panic("the plan that was found breaks a promise") }
+  plan
+}
+
+fn search(request: Request) -> Plan {
   draw = Draw.new(request)
   var seating = Seating.new(List.filled_by(request.proposals.size, test => draw.demand(test)))
   var postponements = Map<Int, Postponed>()

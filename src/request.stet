@@ -70,7 +70,13 @@ pub fn Request.validate(self) fails Invalid {
   }
 }
 
-fn first_repeat(names: [Text]) -> Text? {
+pub fn first_repeat(names: [Text]) -> Text? {
+  claim if result is none {
+    every i in 0..names.size {
+      every j in 0..i { names[i] != names[j] }
+    }
+  }
+
   var seen = Set<Text>()
   for name in names {
     if not seen.add(name) { return name }
