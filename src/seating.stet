@@ -9,20 +9,116 @@ pub data Demand {
   rivals: List<Size>,  // the other tests that it conflicts with
 }
 
-pub type Seating { demands: List<Demand>, members: List<BitSet> }
+// The sets are Frozen so that a search can save them all cheaply, and go back to them.
+pub type Seating {
+  demands: List<Demand>,
+  members: List<Frozen<BitSet>>,
+  quotas: List<Int>,  // how many members each test has, except in the middle of a search
+}
+
+// The tests whose readers a search has to leave alone. They only grow until it backs up, and it
+// only backs up when a test is stuck, so it takes polynomial time.
+type Pinned {
+  moved: BitSet = BitSet.new(),  // those that have taken readers in the chain of moves so far
+  stuck: BitSet = BitSet.new(),  // those that couldn't replace the readers that they gave up
+}
 
 pub fn Seating.new(take demands: List<Demand>) -> Seating {
-  Seating { members: List.filled(demands.size, BitSet.new()), demands }
+  members = List.filled(demands.size, Frozen.of(BitSet.new()))
+  Seating { members, quotas: List.filled(demands.size, 0), demands }
 }
 
 pub fn Seating.readers(self, test: Size) -> List<Size> { @members[test].list() }
 
-// Gives a test its full size, or returns false and changes nothing.
+// Gives a test its full size, or returns false and changes nothing. Tests that were admitted
+// earlier may have to swap some readers for others, but they keep their sizes.
 pub fn Seating.admit(edit self, test: Size) -> Bool {
-  demand = @demands[test]
-  var free = copy demand.eligible
-  for rival in demand.rivals { free.remove_all(@members[rival]) }
-  if free.count() < demand.size { return false }
-  @members[test] = BitSet.of(free.list().first_items(demand.size))
-  true
+  size = @demands[test].size
+  before = @members
+
+  // Readers are found in batches, for speed. The search gives up only when it can't find one more.
+  var batch = min(size, @demands[test].eligible.count())
+  while batch > 0 {
+    batch = if @grow(test, batch) { min(batch * 2, size - @quotas[test]) } else { batch / 2 }
+  }
+
+  if @quotas[test] == size { return true }
+  @members = before
+  @quotas[test] = 0
+  false
+}
+
+// Gives a test `count` more readers, or returns false and changes nothing.
+fn Seating.grow(edit self, test: Size, count: Int) -> Bool {
+  var pinned = Pinned {}
+  @quotas[test] += count
+  if @fill(test, edit pinned) { return true }
+  @quotas[test] -= count
+  false
+}
+
+// Brings a test up to its quota, or returns false and leaves the members as they were. It may take
+// readers from rivals, who then have to be filled in their turn. This is the augmenting path of a
+// bipartite matching, except that it branches, since one reader can be in several rivals.
+fn Seating.fill(edit self, test: Size, edit pinned: Pinned) -> Bool {
+  missing = @quotas[test] - @members[test].count()
+  if missing == 0 { return true }
+
+  pinned.moved.add(test)
+  members_before = @members
+  moved_before = pinned.moved
+  while @choose(test, missing, pinned) is some(readers) {
+    losers = @seat(test, readers)
+    if losers.all(loser => @fill(loser, edit pinned)) { return true }
+
+    // One of the losers is now stuck, so the next choice will be a different one.
+    @members = members_before
+    pinned.moved = moved_before
+  }
+
+  pinned.stuck.add(test)
+  false
+}
+
+// Picks more readers for a test: first those whom no rival has, and then those of unpinned rivals.
+fn Seating.choose(self, test: Size, count: Int, pinned: Pinned) -> BitSet? {
+  var allowed = copy @demands[test].eligible, held = BitSet.new()
+  allowed.remove_all(@members[test].value)
+  for rival in @demands[test].rivals {
+    if pinned.moved.has(rival) or pinned.stuck.has(rival) {
+      allowed.remove_all(@members[rival].value)
+    } else {
+      held.add_all(@members[rival].value)
+    }
+  }
+
+  if allowed.count() < count { return none }
+  held.retain_all(allowed)
+  allowed.remove_all(held)
+  var chosen = lowest(allowed, count)
+  chosen.add_all(lowest(held, count - chosen.count()))
+  chosen
+}
+
+// Returns the lowest `count` readers, or all of them if there are fewer.
+fn lowest(readers: BitSet, count: Int) -> BitSet {
+  var result = BitSet.new(), size = 0
+  for reader in readers.iter() {
+    if size == count { break }
+    result.add(reader)
+    size += 1
+  }
+
+  result
+}
+
+// Moves these readers into a test and out of its rivals, and returns the rivals that lost any.
+fn Seating.seat(edit self, test: Size, readers: BitSet) -> List<Size> {
+  losers = @demands[test].rivals.filter(rival => @members[rival].has_any(readers))
+  for loser in losers {
+    @members[loser].edit_value(members => members.remove_all(readers))
+  }
+
+  @members[test].edit_value(members => members.add_all(readers))
+  losers
 }

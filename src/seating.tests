@@ -31,3 +31,23 @@ test "a test that doesn't fit takes nobody from those behind it" {
   all: List<Size> = [0, 1, 2]
   expect seated([(2, all, "s"), (2, all, "s"), (1, all, "s")]) == [[0, 1], [], [2]]
 }
+
+test "a broad test hands its rare readers to a narrow one" {
+  expect seated([(2, [0, 1, 2, 3], "s"), (2, [0, 1], "s")]) == [[2, 3], [0, 1]]
+}
+
+test "readers are passed along a chain of tests" {
+  expect seated([(1, [1, 2], "s"), (1, [0, 1], "s"), (1, [0], "s")]) == [[2], [1], [0]]
+}
+
+test "harmless tests are moved onto the same readers to make room" {
+  expect seated([(1, [0, 2], "s"), (1, [1, 2], "l"), (2, [0, 1], "sl")]) == [[2], [2], [0, 1]]
+}
+
+test "two tests trade places, so that the harmless one shares with the newcomer" {
+  expect seated([(1, [0, 1], "sl"), (1, [0, 1], "l"), (1, [0], "s")]) == [[1], [0], [0]]
+}
+
+test "moves that weren't enough are undone" {
+  expect seated([(2, [0, 1, 2], "s"), (2, [0, 1], "s")]) == [[0, 1], []]
+}
