@@ -1,0 +1,101 @@
+// Compares the planner with an exhaustive search on small requests. The search is written from the
+// spec, and calls nothing of the planner's.
+import random
+import ./plan { Plan }
+import ./planner { make_plan }
+import ./request { PastTest, Request }
+import ./samples { among, date, proposal, reader_id, readers_in, request_for }
+
+const reader_count = 8
+const single_parts: List<Text> = ["subject", "layout"]
+
+const mixed_parts: List<Text> = [
+  "subject", "layout", "offer", "subject layout", "subject offer", "layout offer", "offer sender",
+]
+
+data Wish { parts: Text, size: Int, priority: Int, audience: List<Int> }
+data World { wishes: List<Wish>, resting: Int }
+
+fn random_world(seed: Int, parts: [Text]) -> World {
+  var rng = random.new(seed)
+  readers = List.filled_by(reader_count, n => n)
+  wishes = List.filled_by(rng.between(3, 6), _ => Wish {
+    parts: parts[rng.below(parts.size)],
+    size: rng.between(1, 4),
+    priority: rng.below(3),
+    audience: rng.sample(readers, rng.between(2, reader_count)),
+  })
+
+  World { wishes, resting: rng.below(reader_count * 2) }
+}
+
+fn World.request(self, seed: Int) -> Request {
+  var request = request_for(reader_count, [], seed)
+  request.history = [
+    PastTest { id: "old", ended: date("2027-03-10"), readers: [reader_id(@resting)] },
+  ]
+  for i, wish in @wishes {
+    var proposed = among(wish.audience, proposal("{i}", wish.parts, wish.size, wish.priority))
+    proposed.groups.truncate(wish.size)
+    request.proposals.push(proposed)
+  }
+
+  request
+}
+
+fn World.clash(self, a: Int, b: Int) -> Bool {
+  @wishes[a].parts.words().any(part => @wishes[b].parts.contains(part))
+}
+
+// Whether these tests can all have their full sizes at once. It tries every way to seat them.
+fn World.can_seat(self, tests: [Int], seated: [(Int, Int)] = []) -> Bool {
+  test = tests.first() else return true
+  var allowed = 0
+  for n in @wishes[test].audience {
+    if n != @resting { allowed |= 1 << n }
+  }
+
+  for (other, readers) in seated {
+    if @clash(test, other) { allowed &= ~readers }
+  }
+
+  for readers in 0..(1 << reader_count) {
+    if (readers & ~allowed) != 0 or u8(readers).count_ones() != @wishes[test].size { continue }
+    if @can_seat(tests[1..], seated + [(test, readers)]) { return true }
+  }
+
+  false
+}
+
+// The started tests that outrank this one.
+fn World.ahead_of(self, test: Int, plan: Plan) -> List<Int> {
+  List.filled_by(@wishes.size, i => i).filter(other => {
+    plan.tests[other] is :started(_)
+      and (-@wishes[other].priority, other) < (-@wishes[test].priority, test)
+  })
+}
+
+// Whether a test was postponed though it would fit beside the started tests that outrank it.
+fn has_needless_postponement(seed: Int, parts: [Text]) -> Bool {
+  world = random_world(seed, parts)
+  plan = make_plan(world.request(seed))
+  for test, decision in plan.tests {
+    if decision is :postponed(_) and world.can_seat([test] + world.ahead_of(test, plan)) {
+      return true
+    }
+  }
+
+  false
+}
+
+test "when each test changes one part, none is postponed needlessly" {
+  for seed in 0..2000 { expect not has_needless_postponement(seed, single_parts) }
+}
+
+// This problem is NP-hard, so the planner can't always find the way.
+test "when tests change several parts, under 1 in 200 tight requests has a needless postponement" {
+  set_time_limit(120s)
+  var misses = 0
+  for seed in 0..6000 { misses += Int(has_needless_postponement(seed, mixed_parts)) }
+  expect misses < 30
+}
