@@ -23,6 +23,8 @@ type Pinned {
   stuck: BitSet = BitSet.new(),  // those that couldn't replace the readers that they gave up
 }
 
+fn Pinned.has(self, test: Size) -> Bool { @moved.has(test) or @stuck.has(test) }
+
 pub fn Seating.new(take demands: List<Demand>) -> Seating {
   members = List.filled(demands.size, Frozen.of(BitSet.new()))
   Seating { members, quotas: List.filled(demands.size, 0), demands }
@@ -36,10 +38,16 @@ pub fn Seating.admit(edit self, test: Size) -> Bool {
   size = @demands[test].size
   before = @members
 
-  // Readers are found in batches, for speed. The search gives up only when it can't find one more.
+  // Readers are found in batches, for speed. A search that fails costs much more than one that
+  // succeeds, so batches shrink faster than they grow. It gives up only when it can't find one
+  // more.
   var batch = min(size, @demands[test].eligible.count())
   while batch > 0 {
-    batch = if @grow(test, batch) { min(batch * 2, size - @quotas[test]) } else { batch / 2 }
+    if @grow(test, batch) {
+      batch = min(batch * 2, size - @quotas[test])
+    } else {
+      batch = if batch == 1 { 0 } else { batch.ceil_div(8) }
+    }
   }
 
   if @quotas[test] == size { return true }
@@ -82,22 +90,38 @@ fn Seating.fill(edit self, test: Size, edit pinned: Pinned) -> Bool {
 
 // Picks more readers for a test: first those whom no rival has, and then those of unpinned rivals.
 fn Seating.choose(self, test: Size, count: Int, pinned: Pinned) -> BitSet? {
-  var allowed = copy @demands[test].eligible, held = BitSet.new()
+  var allowed = copy @demands[test].eligible, movable = List<Size>()
   allowed.remove_all(@members[test].value)
   for rival in @demands[test].rivals {
-    if pinned.moved.has(rival) or pinned.stuck.has(rival) {
-      allowed.remove_all(@members[rival].value)
-    } else {
-      held.add_all(@members[rival].value)
-    }
+    if pinned.has(rival) { allowed.remove_all(@members[rival].value) } else { movable.push(rival) }
   }
 
   if allowed.count() < count { return none }
-  held.retain_all(allowed)
-  allowed.remove_all(held)
-  var chosen = lowest(allowed, count)
-  chosen.add_all(lowest(held, count - chosen.count()))
+  free = @without(allowed, movable)
+  var chosen = lowest(free, count)
+  missing = count - chosen.count()
+  if missing == 0 { return chosen }
+
+  // Each rival that loses a reader needs a search of its own, so spare all those that can be
+  // spared.
+  allowed.remove_all(free)
+  var surplus = allowed.count() - missing
+  for rival in movable {
+    held = allowed.count_shared(@members[rival].value)
+    if 0 < held <= surplus {
+      allowed.remove_all(@members[rival].value)
+      surplus -= held
+    }
+  }
+
+  chosen.add_all(lowest(allowed, missing))
   chosen
+}
+
+// Returns those of the readers who are in none of these tests.
+fn Seating.without(self, take readers: BitSet, tests: [Size]) -> BitSet {
+  for test in tests { readers.remove_all(@members[test].value) }
+  readers
 }
 
 // Returns the lowest `count` readers, or all of them if there are fewer.
