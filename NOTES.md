@@ -15,6 +15,6 @@
 2. No reader joins any test during their rest period.
 3. A test gets its full required size, all different readers from its own audience, or doesn't start.
 4. A test's groups differ in size by at most one reader.
-5. My test is never postponed for a less important one, or for one that changes other parts.
+5. My test is never postponed for a less important one.
 6. If my test is postponed, I'm told truly why, and which competing tests took its readers.
 7. The same request and seed give the same plan.

@@ -20,7 +20,7 @@ fn with_tool(scene: fn()) {
 test "prints the plan for a file or for standard input" with scenarios {
   started = `{"status":"started","id":"solo","groups":[{"name":"all","readers":["ann"]}]}`
   postponed = `{"status":"postponed","id":"pair","reason":"resting",`
-    + `"needed":2,"in_audience":2,"resting":1}`
+    + `"needed":2,"in_audience":2,"resting":1,"available":0,"blocked_by":[]}`
   expected = CommandResult { stdout: json.pretty("\{\"tests\":[{started},{postponed}]}") + "\n" }
   with_tool(() => {
     expect run_command("request.json") == expected

@@ -1,7 +1,7 @@
 // Compares the planner with an exhaustive search on small requests. The search is written from the
 // spec, and calls nothing of the planner's.
 import random
-import ./plan { Plan }
+import ./plan { Plan, Postponed }
 import ./planner { make_plan }
 import ./request { PastTest, Request }
 import ./samples { among, date, proposal, reader_id, readers_in, request_for }
@@ -98,4 +98,54 @@ test "when tests change several parts, under 1 in 200 tight requests has a needl
   var misses = 0
   for seed in 0..6000 { misses += Int(has_needless_postponement(seed, mixed_parts)) }
   expect misses < 30
+}
+
+fn World.resized(self, test: Int, size: Int) -> World {
+  var world = copy self
+  world.wishes[test].size = size
+  world
+}
+
+fn expect_true_story(world: World, plan: Plan, test: Int, postponed: Postponed) {
+  wish = world.wishes[test]
+  resting = Int(wish.audience.has(world.resting))
+  expect (postponed.needed, postponed.in_audience, postponed.resting)
+    == (wish.size, wish.audience.size, resting)
+  expect (postponed.reason is :small_audience) == (wish.audience.size < wish.size)
+  expect (postponed.reason is :competition) == world.can_seat([test])
+  expect (postponed.reason is :competition) == (postponed.blocked_by.size > 0)
+
+  ahead = world.ahead_of(test, plan)
+  expect postponed.available < wish.size
+  expect world.resized(test, postponed.available).can_seat([test] + ahead)
+
+  blamed = postponed.blocked_by.map(blocker => blocker.id.to_int() else panic("ids are numbers"))
+  expect blamed.all(rival => ahead.has(rival) and world.clash(test, rival))
+  if blamed.size > 0 {
+    expect world.can_seat([test] + ahead.filter(other => not blamed.has(other)))
+  }
+}
+
+test "a postponement's reason is true, and withdrawing those that it blames would make room" {
+  set_time_limit(120s)
+  for seed in 0..2000 {
+    world = random_world(seed, mixed_parts)
+    plan = make_plan(world.request(seed))
+    for test, decision in plan.tests {
+      if decision is :postponed(postponed) { expect_true_story(world, plan, test, postponed) }
+    }
+  }
+}
+
+test "withdrawing the less important proposals never changes whether a test starts" {
+  for seed in 0..1000 {
+    request = random_world(seed, mixed_parts).request(seed)
+    plan = make_plan(request)
+    for test, proposed in request.proposals {
+      kept = request.proposals.filter(other => other.priority >= proposed.priority)
+      at = kept.find_where(other => other.id == proposed.id) else panic("it's among them")
+      alone = make_plan(Request { ..request, proposals: kept }).tests[at]
+      expect readers_in(alone).size == readers_in(plan.tests[test]).size
+    }
+  }
 }

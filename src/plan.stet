@@ -14,7 +14,16 @@ pub data Postponed {
   reason: Reason,
   needed: Int,
   in_audience: Int,
-  resting: Int,  // how many of its audience are in their rest period
+  resting: Int,               // how many of its audience are in their rest period
+  available: Int,             // the most readers that the planner could find for it
+  blocked_by: List<Blocker>,  // empty unless the reason is competition
+}
+
+// A started test that outranks the postponed one. Withdrawing all its blockers would make room.
+pub data Blocker {
+  id: Text,
+  parts: List<Text>,  // what they both change
+  held: Int,  // how many of the audience it still had, once it had moved aside as far as it could
 }
 
 // A test is given the first reason that applies.

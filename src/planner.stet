@@ -4,10 +4,10 @@ import random
 import xxh
 import ./audit
 import ./groups
-import ./plan { Decision, Plan, Postponed, Reason, Started }
+import ./plan { Blocker, Decision, Plan, Postponed, Reason, Started }
 import ./request { Invalid, Request }
 import ./rest
-import ./seating { Demand, Seating }
+import ./seating { Demand, Seating, Shortfall }
 
 pub fn make_plan(request: Request) -> Plan fails Invalid {
   claim if succeeds { audit.keeps_promises(request, result) }
@@ -23,7 +23,9 @@ fn search(request: Request) -> Plan {
   var seating = Seating.new(List.filled_by(request.proposals.size, test => draw.demand(test)))
   var postponements = Map<Int, Postponed>()
   for test in by_priority(request) {
-    if not seating.admit(test) { postponements[test] = draw.postpone(test) }
+    if seating.admit(test) is some(shortfall) {
+      postponements[test] = draw.postpone(test, shortfall)
+    }
   }
 
   // Groups are dealt last, since a test's readers aren't settled until every test has had its turn.
@@ -92,12 +94,25 @@ fn Draw.start(self, test: Size, readers: [Size]) -> Started {
   Started { id: proposal.id, groups: groups.deal(ids, proposal.groups, edit rng) }
 }
 
-fn Draw.postpone(self, test: Size) -> Postponed {
+fn Draw.postpone(self, test: Size, shortfall: Shortfall) -> Postponed {
   proposal = @request.proposals[test]
   in_audience = @audiences[test].count()
   resting = @audiences[test].count_shared(@resting)
-  reason = reason_for(proposal.size, in_audience, resting)
-  Postponed { id: proposal.id, reason, needed: proposal.size, in_audience, resting }
+  blocked_by = shortfall.holders.map(holder => {
+    rival = @request.proposals[holder.test]
+    parts = @request.parts.filter(part => proposal.changes.has(part) and rival.changes.has(part))
+    Blocker { id: rival.id, parts, held: holder.held }
+  })
+
+  Postponed {
+    id: proposal.id,
+    reason: reason_for(proposal.size, in_audience, resting),
+    needed: proposal.size,
+    in_audience,
+    resting,
+    available: shortfall.available,
+    blocked_by,
+  }
 }
 
 fn reason_for(needed: Int, in_audience: Size, resting: Size) -> Reason {

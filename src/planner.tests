@@ -67,3 +67,39 @@ test "a reader's group in one test says nothing about their group in another" {
   in_both = Set.of(a.groups[0].readers).intersection(Set.of(b.groups[0].readers))
   expect 220 <= in_both.size <= 280
 }
+
+fn last_blockers(request: Request) -> List<Blocker> {
+  some(:postponed(postponed)) = make_plan(request).tests.last() else panic("it should be postponed")
+  postponed.blocked_by
+}
+
+test "the rival that can't move is blamed, and not one that can, or a harmless one" {
+  request = request_for(
+    10,
+    [
+      proposal("broad", "subject", 6),
+      among([0, 1, 2], proposal("narrow", "offer subject", 3)),
+      proposal("harmless", "layout", 10),
+      among([0, 1, 2, 3], proposal("late", "sender subject", 2)),
+    ],
+    seed: each(0..10),
+  )
+  expect last_blockers(request) == [Blocker { id: "narrow", parts: ["subject"], held: 3 }]
+}
+
+test "one rival is blamed if withdrawing it is enough, and several if it takes several" {
+  rivals: List<Proposal> = [proposal("small", "subject", 3), proposal("large", "subject", 6)]
+  expect last_blockers(request_for(10, rivals + [proposal("late", "subject", 7)])).map(b => b.id)
+    == ["large"]
+  expect last_blockers(request_for(10, rivals + [proposal("late", "subject", 8)])).map(b => b.id)
+    == ["large", "small"]
+}
+
+test "rivals that share the same readers are both blamed" {
+  request = request_for(4, [
+    proposal("a", "subject", 4),
+    proposal("b", "layout", 4),
+    proposal("late", "subject layout", 2),
+  ])
+  expect last_blockers(request).map(blocker => blocker.id).sorted() == ["a", "b"]
+}

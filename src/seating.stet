@@ -9,6 +9,12 @@ pub data Demand {
   rivals: List<Size>,  // the other tests that it conflicts with
 }
 
+// `available` is the most readers that were found for a test that didn't fit.
+pub data Shortfall { available: Int, holders: List<Holder> }
+
+// A rival, and how many of the test's eligible readers it kept.
+pub data Holder { test: Size, held: Int }
+
 // The sets are Frozen so that a search can save them all cheaply, and go back to them.
 pub type Seating {
   demands: List<Demand>,
@@ -32,9 +38,9 @@ pub fn Seating.new(take demands: List<Demand>) -> Seating {
 
 pub fn Seating.readers(self, test: Size) -> List<Size> { @members[test].list() }
 
-// Gives a test its full size, or returns false and changes nothing. Tests that were admitted
+// Gives a test its full size, or changes nothing and says what it lacked. Tests that were admitted
 // earlier may have to swap some readers for others, but they keep their sizes.
-pub fn Seating.admit(edit self, test: Size) -> Bool {
+pub fn Seating.admit(edit self, test: Size) -> Shortfall? {
   size = @demands[test].size
   before = @members
 
@@ -50,10 +56,39 @@ pub fn Seating.admit(edit self, test: Size) -> Bool {
     }
   }
 
-  if @quotas[test] == size { return true }
+  if @quotas[test] == size { return none }
+
+  // Rivals have now moved aside as far as they can, so those that are left are the ones to blame.
+  shortfall = Shortfall { available: @quotas[test], holders: @blame(test) }
   @members = before
   @quotas[test] = 0
-  false
+  shortfall
+}
+
+// Returns rivals that would free enough readers for a test if they were all withdrawn, with the
+// largest first. It's empty if the test wouldn't fit even without any rivals.
+fn Seating.blame(self, test: Size) -> List<Holder> {
+  demand = @demands[test]
+  var surplus = demand.eligible.count() - demand.size
+  if surplus < 0 { return [] }
+
+  holders = demand.rivals.map(rival => {
+    Holder { test: rival, held: demand.eligible.count_shared(@members[rival].value) }
+  })
+
+  // A rival is excused if the test would still fit beside it and those that are already excused.
+  var left = copy demand.eligible, blamed = List<Holder>()
+  for holder in holders.sorted_by(holder => holder.held) {
+    lost = left.count_shared(@members[holder.test].value)
+    if lost <= surplus {
+      left.remove_all(@members[holder.test].value)
+      surplus -= lost
+    } else {
+      blamed.push(holder)
+    }
+  }
+
+  blamed.reversed()
 }
 
 // Gives a test `count` more readers, or returns false and changes nothing.
