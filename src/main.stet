@@ -5,10 +5,14 @@ import json
 import system
 import ./planner
 import ./request { Request }
+import ./summary { summarize }
 
 // Shares a newsletter's readers among proposed tests. Reads a request from FILE or standard input,
 // and prints the plan as JSON.
-data Options { file: cli.File? }
+data Options {
+  file: cli.File?,
+  summary: Bool,  // print a line about each test instead
+}
 
 Options is cli.Cli { file as "FILE" }
 
@@ -25,7 +29,7 @@ fn main() -> u8 {
   // If unknown fields were skipped, a misspelled "history" would cut every rest period short.
   request = json.decode_strict<Request>(input) catch e { return report_error(1, "{e}") }
   plan = planner.make_plan(request) catch e { return report_error(1, "{e}") }
-  output = json.pretty(json.encode(plan)) + "\n"
+  output = if options.summary { summarize(plan) } else { json.pretty(json.encode(plan)) + "\n" }
   io.write_stdout(output) catch e { return report_error(3, "the plan is incomplete: {e}") }
 
   0
