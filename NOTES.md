@@ -1,14 +1,7 @@
 # Notes
 
 ## Open questions
-- **Is the rest period the same for everyone?** The spec says "their rest period". Here a request has
-  one `rest_days`, counted for each reader from the end of that reader's own tests.
-- **May a reader who is in a test that hasn't ended join a harmless one?** Here they may not, which
-  is the safer reading of "any test during their rest period".
-- **Does one important test outweigh several lesser ones?** Here it does. Priority is strict, and the
-  plan doesn't try to start as many tests as it can.
-- **Does "balances" ask for more than equal sizes?** Here groups are drawn at random and have equal
-  sizes. They aren't matched on readers' attributes.
+None.
 
 ## Rules that must always hold
 1. No reader joins two tests that change the same part of the email.
@@ -20,6 +13,10 @@
 7. The same request and seed give the same plan.
 
 ## Other rules
+- Everyone has the same rest period, counted from the end of their own tests.
+- A reader in a test that hasn't ended joins no other, not even a harmless one.
+- Priority is strict. One important test outweighs any number of lesser ones.
+- Groups are balanced by size, and aren't matched on readers' attributes.
 - Between equal priorities, the proposal that's listed first wins.
 - A less important test can change which readers a more important one gets, but not how many.
 - A postponed test holds no readers, so a less important one may start in its place.
