@@ -35,6 +35,31 @@ pub fn among(readers: [Int], take proposal: Proposal) -> Proposal {
   Proposal { ..proposal, audience: [Condition { attribute: "n", one_of: values }] }
 }
 
+// A list with this many readers in each country. Their ids are us1, us2 and so on.
+pub fn request_by_country(
+  counts: [(Str, Int)],
+  take proposals: List<Proposal>,
+  seed: Int = 1,
+) -> Request {
+  subscribers = counts.flat_map(((country, count)) => List.filled_by(count, n => Subscriber {
+    id: "{country.lower_ascii()}{n + 1}",
+    attributes: Map.of_pairs([("country", :text(country))]),
+  }))
+
+  Request { ..request_for(0, proposals, seed), subscribers }
+}
+
+// A list with 100 readers in each of US, GB and DE.
+pub fn three_countries(take proposals: List<Proposal>, seed: Int = 1) -> Request {
+  request_by_country([("US", 100), ("GB", 100), ("DE", 100)], proposals, seed)
+}
+
+// Limits a proposal's audience to these countries, which have spaces between them.
+pub fn living_in(countries: Str, take proposal: Proposal) -> Proposal {
+  values = countries.words().map(country => Value.text(country))
+  Proposal { ..proposal, audience: [Condition { attribute: "country", one_of: values }] }
+}
+
 // Returns a test's readers in order of their ids, or none at all if it was postponed.
 pub fn readers_in(decision: Decision) -> List<Text> {
   :started(started) = decision else return []
