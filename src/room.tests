@@ -1,4 +1,5 @@
 // Rounds in which there's only room if harmless tests share the readers that they have in common.
+import random
 import ./planner { make_plan }
 import ./request { PastTest, Proposal, Request }
 import ./samples { date, living_in, proposal, readers_in, request_by_country, three_countries }
@@ -62,6 +63,17 @@ test "the room is found when three tests have to share, and another is in the ro
     "first-name starts with 400 readers (A: 200, B: 200).",
     "relaunch starts with 280 readers (A: 140, B: 140).",
   ]
+}
+
+test "the room is found among many other proposals, in any order" {
+  seed = each(0..50)
+  parts: List<Text> = ["subject", "offer", "layout", "sender", "subject offer", "layout offer"]
+  var proposals = List.filled_by(12, n => proposal("small-{n}", parts[n % parts.size], 2))
+  proposals.append([emoji(), coupon(), relaunch(180), proposal("huge", "subject", 301)])
+  var rng = random.new(seed)
+  rng.shuffle(edit proposals)
+  plan = make_plan(three_countries(proposals, seed))
+  expect plan.tests.count(decision => decision is :started(_)) == proposals.size - 1
 }
 
 test "a test is drawn from its whole audience unless a test that starts needs the room" {

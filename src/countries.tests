@@ -1,0 +1,155 @@
+// Checks the planner on lists of any size, with audiences by country. They're too large to search,
+// so the room for a test is found by counting seats, which calls nothing of the planner's.
+import random
+import ./plan { Plan }
+import ./planner { make_plan }
+import ./request { Request }
+import ./samples { living_in, proposal, request_by_country }
+
+// There are enough for three audiences to overlap in every way.
+const countries: List<Text> = ["US", "GB", "DE", "FR", "JP", "BR", "IN"]
+
+const mixed_parts: List<Text> = [
+  "subject",
+  "layout",
+  "offer",
+  "sender",
+  "subject layout",
+  "subject offer",
+  "layout offer",
+  "offer sender",
+  "subject layout offer",
+]
+
+data Wish { parts: Text, audience: List<Text>, size: Int = 0 }
+
+// `counts` has the readers in each country, and the most important wish is first.
+data Round { counts: List<Int>, wishes: List<Wish> = [] }
+
+fn Round.request(self, seed: Int) -> Request {
+  proposals = List.filled_by(@wishes.size, test => {
+    wish = @wishes[test]
+    var proposed = living_in(wish.audience.join(" "), proposal("{test}", wish.parts, wish.size))
+    proposed.groups.truncate(wish.size)
+    proposed
+  })
+
+  request_by_country(
+    List.filled_by(@counts.size, i => (countries[i][..], @counts[i])),
+    proposals,
+    seed,
+  )
+}
+
+fn Round.clash(self, a: Int, b: Int) -> Bool {
+  @wishes[a].parts.words().any(part => @wishes[b].parts.contains(part))
+}
+
+// The most of these tests that one reader could be in.
+fn Round.most_at_once(self, tests: [Int]) -> Int {
+  first = tests.first() else return 0
+  harmless = tests[1..].filter(other => not @clash(first, other))
+  max(1 + @most_at_once(harmless), @most_at_once(tests[1..]))
+}
+
+// The seats that the whole list has for these tests.
+fn Round.seats(self, tests: [Int]) -> Int {
+  var seats = 0
+  for i, count in @counts {
+    seats += count * @most_at_once(tests.filter(test => @wishes[test].audience.has(countries[i])))
+  }
+
+  seats
+}
+
+// A test can't have more readers than the seats that any of the others leave over. With up to two
+// others it can have just that many, and with more this may overstate the room.
+fn Round.room(self, test: Int, others: [Int], counted: [Int] = []) -> Int {
+  other =
+    others.first() else return @seats([test] + counted) - counted.sum(rival => @wishes[rival].size)
+  min(@room(test, others[1..], counted), @room(test, others[1..], counted + [other]))
+}
+
+fn started_before(test: Int, plan: Plan) -> List<Int> {
+  List.filled_by(test, other => other).filter(other => plan.tests[other] is :started(_))
+}
+
+fn random_audience(edit rng: random.Rng, country_count: Int) -> List<Text> {
+  rng.sample(countries[..country_count], rng.between(1, country_count))
+}
+
+// Most of these rounds have two harmless tests and a rival of both, in any order. A size is often
+// just what there's room for, or one more.
+fn round_of_three(seed: Int, largest_country: Int) -> Round {
+  var rng = random.new(seed)
+  country_count = rng.between(3, countries.size)
+  var round = Round { counts: List.filled_by(country_count, _ => rng.between(1, largest_country)) }
+  var changes: List<Text> = ["subject", "offer", "subject offer"]
+  if rng.chance(0.25) {
+    changes = List.filled_by(3, _ => mixed_parts[rng.below(mixed_parts.size)])
+  }
+
+  rng.shuffle(edit changes)
+
+  var fitting = List<Int>()
+  for test, parts in changes {
+    round.wishes.push(Wish { parts, audience: random_audience(edit rng, country_count) })
+    room = round.room(test, fitting)
+    size = if test == 2 or rng.chance(0.1) { room + rng.below(2) } else { rng.between(0, room) }
+    round.wishes[test].size = max(size, 1)
+    if round.wishes[test].size <= room { fitting.push(test) }
+  }
+
+  round
+}
+
+test "of three proposals, one waits only if there's no room, and is told the most it could have" {
+  set_time_limit(120s)
+  (largest_country, rounds) = each((3, 10_000), (30, 3000), (1000, 200))
+  for seed in 0..rounds {
+    round = round_of_three(seed, largest_country)
+    plan = make_plan(round.request(seed))
+    for test, decision in plan.tests {
+      if decision is :postponed(postponed) {
+        room = round.room(test, started_before(test, plan))
+        expect room < postponed.needed
+        expect postponed.available == room
+      }
+    }
+  }
+}
+
+// Each test asks for 10% to 70% of its audience, on a list of 1,200 to 6,000 readers.
+fn crowded_round(seed: Int) -> Round {
+  var rng = random.new(seed)
+  country_count = rng.between(3, 6)
+  var round = Round { counts: List.filled_by(country_count, _ => rng.between(400, 1000)) }
+  for test in 0..rng.between(4, 10) {
+    parts = mixed_parts[rng.below(mixed_parts.size)]
+    round.wishes.push(Wish { parts, audience: random_audience(edit rng, country_count) })
+    round.wishes[test].size = round.seats([test]) * rng.between(10, 70) / 100
+  }
+
+  round
+}
+
+// Whether a test was postponed though counting can't show that there's no room for it.
+fn has_doubtful_postponement(seed: Int) -> Bool {
+  round = crowded_round(seed)
+  plan = make_plan(round.request(seed))
+  for test, decision in plan.tests {
+    if decision is :postponed(postponed)
+        and round.room(test, started_before(test, plan)) >= postponed.needed {
+      return true
+    }
+  }
+
+  false
+}
+
+test "on lists of thousands, under 1 in 200 crowded rounds has a needless postponement" {
+  set_time_limit(120s)
+  var misses = 0
+  for seed in 0..2000 { misses += Int(has_doubtful_postponement(seed)) }
+  expect misses < 10
+}
