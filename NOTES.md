@@ -11,6 +11,7 @@ None.
 5. My test is never postponed for a less important one.
 6. If my test is postponed, I'm told truly why, and which competing tests took its readers.
 7. The same request and seed give the same plan.
+8. In a round of three proposals, my test waits only if there's truly no room for it.
 
 ## Other rules
 - Everyone has the same rest period, counted from the end of their own tests.
@@ -20,7 +21,8 @@ None.
 - Between equal priorities, the proposal that's listed first wins.
 - A less important test can change which readers a more important one gets, but not how many.
 - A postponed test holds no readers, so a less important one may start in its place.
-- Harmless tests are put on the same readers where they can be, which leaves more readers untested.
+- Harmless tests are drawn in the same order, so they overlap where their audiences do, which leaves
+  more readers untested. They're only moved to overlap further for a test that then starts.
 - Only tests that conflict with a postponed one are blamed. One that merely keeps a rival from moving
   aside isn't named. The largest holder comes first.
 - The order of the subscribers makes no difference to the plan.

@@ -53,7 +53,9 @@ An audience is a list of conditions, which all have to hold. Each names an `attr
   change, and how many of the audience it `held` after moving aside as far as it could.
 
 A test's groups are drawn at random from its readers, so they can be compared with each other. But
-where a narrow rival takes part of its audience, its readers aren't a fair sample of that audience.
+its readers aren't a fair sample of its audience where a narrow rival takes part of that, or where it
+has to share readers with a harmless test to make room for another. If no test needs the room, it's
+drawn from its whole audience.
 
 ## How sure it is
 
@@ -71,9 +73,17 @@ loses nor repeats anyone.
 **Only tested.** Whether a subscriber meets an audience's conditions, the JSON and the summary,
 priorities, the reasons for postponements, and that the seed's draw is fair and repeatable.
 
-It's also only tested that a test starts when there's room for it. Against an exhaustive search of
-small, crowded requests, none is postponed needlessly if each test changes one part. If tests change
-several parts the problem is NP-hard, and about 1 such request in 400 has a needless postponement.
+It's also only tested that a test starts when there's room for it beside the started tests that
+outrank it. In a round of three proposals it always does, on a list of any size, and `available` is
+the most that it could have. Nor is a test postponed needlessly if each test changes one part.
+
+Otherwise the problem is NP-hard. The planner can miss room that's there, and `available` can be too
+low. These are the drawn, crowded rounds in which it did, from longer runs of the tests:
+
+| List | Proposals | Rounds with a needless postponement | Judged by |
+|-|-|-|-|
+| 8 readers | 3 to 6 | 6 of 60,000 | an exhaustive search |
+| 1,200 to 6,000 readers, with audiences by country | 4 to 10 | at most 37 of 20,000 | a count of seats, which can overstate the room |
 
 **Speed.** With more demand than the list can meet, 100,000 readers and 40 proposals take about a
 second, and a million readers and 100 proposals take about 40 seconds. A thousand competing

@@ -93,11 +93,11 @@ test "when each test changes one part, none is postponed needlessly" {
 }
 
 // This problem is NP-hard, so the planner can't always find the way.
-test "when tests change several parts, under 1 in 200 tight requests has a needless postponement" {
+test "when tests change several parts, under 1 in 1000 tight requests has a needless postponement" {
   set_time_limit(120s)
   var misses = 0
   for seed in 0..6000 { misses += Int(has_needless_postponement(seed, mixed_parts)) }
-  expect misses < 30
+  expect misses < 6
 }
 
 fn World.resized(self, test: Int, size: Int) -> World {

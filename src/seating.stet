@@ -22,14 +22,27 @@ pub type Seating {
   quotas: List<Int>,  // how many members each test has, except in the middle of a search
 }
 
-// The tests whose readers a search has to leave alone. They only grow until it backs up, and it
-// only backs up when a test is stuck, so it takes polynomial time.
+// What a search has to leave alone. The moved and stuck tests keep their readers. They only grow
+// until it backs up, and it only backs up when a test is stuck, so it takes polynomial time.
 type Pinned {
-  moved: BitSet = BitSet.new(),  // those that have taken readers in the chain of moves so far
-  stuck: BitSet = BitSet.new(),  // those that couldn't replace the readers that they gave up
+  moved: BitSet = BitSet.new(),     // those that have taken readers in the chain of moves so far
+  stuck: BitSet = BitSet.new(),     // those that couldn't replace the readers that they gave up
+  reserved: BitSet = BitSet.new(),  // readers who are being kept for two tests to share
+  barred: BitSet = BitSet.new(),    // the tests that may not take them
 }
 
 fn Pinned.has(self, test: Size) -> Bool { @moved.has(test) or @stuck.has(test) }
+
+// The readers whom two harmless tests could share, if a rival of both didn't hold some of them.
+type Overlap {
+  readers: BitSet,
+  rivals: BitSet,  // the tests that conflict with both
+  holder: Size,    // the one of those that's asked to move
+}
+
+// A large round has thousands of overlaps, and trying each costs a search. A round of three has at
+// most one.
+const overlaps_per_pass = 16
 
 pub fn Seating.new(take demands: List<Demand>) -> Seating {
   members = List.filled(demands.size, Frozen.of(BitSet.new()))
@@ -41,22 +54,8 @@ pub fn Seating.readers(self, test: Size) -> List<Size> { @members[test].list() }
 // Gives a test its full size, or changes nothing and says what it lacked. Tests that were admitted
 // earlier may have to swap some readers for others, but they keep their sizes.
 pub fn Seating.admit(edit self, test: Size) -> Shortfall? {
-  size = @demands[test].size
   before = @members
-
-  // Readers are found in batches, for speed. A search that fails costs much more than one that
-  // succeeds, so batches shrink faster than they grow. It gives up only when it can't find one
-  // more.
-  var batch = min(size, @demands[test].eligible.count())
-  while batch > 0 {
-    if @grow(test, batch) {
-      batch = min(batch * 2, size - @quotas[test])
-    } else {
-      batch = if batch == 1 { 0 } else { batch.ceil_div(8) }
-    }
-  }
-
-  if @quotas[test] == size { return none }
+  if @find_room(test) { return none }
 
   // Rivals have now moved aside as far as they can, so those that are left are the ones to blame.
   shortfall = Shortfall { available: @quotas[test], holders: @blame(test) }
@@ -91,13 +90,97 @@ fn Seating.blame(self, test: Size) -> List<Holder> {
   blamed.reversed()
 }
 
-// Gives a test `count` more readers, or returns false and changes nothing.
-fn Seating.grow(edit self, test: Size, count: Int) -> Bool {
-  var pinned = Pinned {}
+// Gives a test as many readers as can be found for it, and returns whether that's its full size.
+//
+// A chain of moves never takes a reader back from a test that it has passed through. So it misses
+// the trade in which a test gives one reader to two harmless rivals, and gets one from each of
+// them. That's tried last, since sharing narrows their samples. With three tests, it's the only
+// other way to gain a reader.
+fn Seating.find_room(edit self, test: Size) -> Bool {
+  var stuck = @grow_fully(test, min(@demands[test].size, @demands[test].eligible.count()))
+  while @lacks(test) > 0 {
+    lacked = @lacks(test)
+    for overlap in @overlaps(test, stuck) { _ = @grow_fully(test, 1, overlap) }
+    if @lacks(test) == lacked { return false }
+    stuck = @grow_fully(test, 1)
+  }
+
+  true
+}
+
+fn Seating.lacks(self, test: Size) -> Int { @demands[test].size - @quotas[test] }
+
+// Adds readers to a test until it's full or can't find one more, and returns the tests that the
+// last search found to be stuck.
+fn Seating.grow_fully(edit self, test: Size, first_batch: Int, overlap: Overlap? = none) -> BitSet {
+  // Readers are found in batches, for speed. A search that fails costs much more than one that
+  // succeeds, so batches shrink faster than they grow.
+  var batch = min(first_batch, @lacks(test)), pinned = Pinned {}
+  while batch > 0 {
+    pinned = Pinned {}
+    if @grow(test, batch, overlap, edit pinned) {
+      batch = min(batch * 2, @lacks(test))
+    } else {
+      batch = if batch == 1 { 0 } else { batch.ceil_div(8) }
+    }
+  }
+
+  pinned.stuck
+}
+
+// Gives a test `count` more readers, or returns false and changes nothing. If there's an overlap,
+// its holder first gives up as many, for the two harmless tests to share.
+fn Seating.grow(edit self, test: Size, count: Int, overlap: Overlap?, edit pinned: Pinned) -> Bool {
+  before = @members
+  if overlap is some(shared) {
+    pinned.reserved = @vacate(shared, count) else return false
+    pinned.barred = shared.rivals
+  }
+
   @quotas[test] += count
   if @fill(test, edit pinned) { return true }
   @quotas[test] -= count
+  @members = before
   false
+}
+
+// Moves an overlap's holder from `count` of its readers to others outside it, and returns those
+// that it left. Returns none, and changes nothing, if it can't.
+fn Seating.vacate(edit self, overlap: Overlap, count: Int) -> BitSet? {
+  var held = copy overlap.readers
+  held.retain_all(@members[overlap.holder].value)
+  if held.count() < count { return none }
+
+  before = @members
+  vacated = lowest(held, count)
+  @members[overlap.holder].edit_value(members => members.remove_all(vacated))
+  var pinned = Pinned { barred: overlap.rivals, reserved: overlap.readers }
+  if @fill(overlap.holder, edit pinned) { return vacated }
+  @members = before
+  none
+}
+
+// Returns the overlaps among the stuck tests that are likeliest to make room for a newcomer: those
+// of the newcomer itself and of the largest tests.
+fn Seating.overlaps(self, newcomer: Size, stuck: BitSet) -> List<Overlap> {
+  tests = stuck.list().sorted_by(test => (test != newcomer, -@demands[test].size))
+  var overlaps = List<Overlap>()
+  for i, first in tests {
+    first_rivals = BitSet.of(@demands[first].rivals)
+    for second in tests[..i] {
+      if first_rivals.has(second) { continue }
+      var readers = copy @demands[first].eligible, rivals = BitSet.of(@demands[second].rivals)
+      readers.retain_all(@demands[second].eligible)
+      rivals.retain_all(first_rivals)
+      for holder in tests {
+        if not rivals.has(holder) or not @members[holder].has_any(readers) { continue }
+        overlaps.push(Overlap { readers, rivals, holder })
+        if overlaps.size == overlaps_per_pass { return overlaps }
+      }
+    }
+  }
+
+  overlaps
 }
 
 // Brings a test up to its quota, or returns false and leaves the members as they were. It may take
@@ -127,6 +210,7 @@ fn Seating.fill(edit self, test: Size, edit pinned: Pinned) -> Bool {
 fn Seating.choose(self, test: Size, count: Int, pinned: Pinned) -> BitSet? {
   var allowed = copy @demands[test].eligible, movable = List<Size>()
   allowed.remove_all(@members[test].value)
+  if pinned.barred.has(test) { allowed.remove_all(pinned.reserved) }
   for rival in @demands[test].rivals {
     if pinned.has(rival) { allowed.remove_all(@members[rival].value) } else { movable.push(rival) }
   }
