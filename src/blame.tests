@@ -1,8 +1,40 @@
 // Which tests are named when another is postponed.
 import ./planner { make_plan }
-import ./request { Proposal }
+import ./request { Proposal, Request }
 import ./samples { living_in, proposal, three_countries }
 import ./summary { summarize }
+
+// Does what an editor would do with each postponement: withdraws tests, and plans the round again.
+pub fn expect_fair_blame(request: Request) {
+  plan = make_plan(request)
+  for test, decision in plan.tests {
+    :postponed(postponed) = decision else continue
+    if postponed.reason is not :competition { continue }
+
+    // The postponed test, and the started ones that outrank it.
+    var proposals = List<Proposal>()
+    for other, proposed in request.proposals {
+      is_ahead = (-proposed.priority, other) < (-request.proposals[test].priority, test)
+      if other == test or (is_ahead and plan.tests[other] is :started(_)) {
+        proposals.push(proposed)
+      }
+    }
+
+    round = Request { ..request, proposals }
+    blamed = postponed.blocked_by.map(blocker => blocker.id)
+    expect all_start_without(round, blamed)
+    for staying in blamed {
+      expect not all_start_without(round, blamed.filter(id => id != staying))
+    }
+
+    expect postponed.blocked_by.map(blocker => -blocker.held).is_sorted()
+  }
+}
+
+fn all_start_without(request: Request, withdrawn: [Text]) -> Bool {
+  proposals = request.proposals.filter(proposed => not withdrawn.has(proposed.id))
+  make_plan(Request { ..request, proposals }).tests.all(decision => decision is :started(_))
+}
 
 fn summary_of(take proposals: List<Proposal>) -> Text {
   summarize(make_plan(three_countries(proposals)))

@@ -1,6 +1,7 @@
 // Checks the planner on lists of any size, with audiences by country. They're too large to search,
 // so the room for a test is found by counting seats, which calls nothing of the planner's.
 import random
+import ./blame { expect_fair_blame }
 import ./plan { Plan }
 import ./planner { make_plan }
 import ./request { Request }
@@ -152,4 +153,9 @@ test "on lists of thousands, under 1 in 200 crowded rounds has a needless postpo
   var misses = 0
   for seed in 0..2000 { misses += Int(has_doubtful_postponement(seed)) }
   expect misses < 10
+}
+
+test "on lists of thousands, withdrawing the blamed tests is enough, and none could have stayed" {
+  set_time_limit(120s)
+  for seed in 0..300 { expect_fair_blame(crowded_round(seed).request(seed)) }
 }

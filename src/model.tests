@@ -1,6 +1,7 @@
 // Compares the planner with an exhaustive search on small requests. The search is written from the
 // spec, and calls nothing of the planner's.
 import random
+import ./blame { expect_fair_blame }
 import ./plan { Plan, Postponed }
 import ./planner { make_plan }
 import ./request { PastTest, Request }
@@ -135,6 +136,12 @@ test "a postponement's reason is true, and withdrawing those that it blames woul
       if decision is :postponed(postponed) { expect_true_story(world, plan, test, postponed) }
     }
   }
+}
+
+test "withdrawing the blamed tests lets a test start, and none of them could have stayed" {
+  set_time_limit(120s)
+  parts = each(single_parts, mixed_parts)
+  for seed in 0..3000 { expect_fair_blame(random_world(seed, parts).request(seed)) }
 }
 
 test "withdrawing the less important proposals never changes whether a test starts" {
