@@ -12,6 +12,7 @@ None.
 6. If my test is postponed, I'm told truly why, and which competing tests took its readers.
 7. The same request and seed give the same plan.
 8. In a round of three proposals, my test waits only if there's truly no room for it.
+9. No test is blamed that could have stayed while mine started, as far as the planner can find.
 
 ## Other rules
 - Everyone has the same rest period, counted from the end of their own tests.
@@ -24,7 +25,8 @@ None.
 - Harmless tests are drawn in the same order, so they overlap where their audiences do, which leaves
   more readers untested. They're only moved to overlap further for a test that then starts.
 - Only tests that conflict with a postponed one are blamed. One that merely keeps a rival from moving
-  aside isn't named. The largest holder comes first.
+  aside isn't named. The largest holder comes first. If there's a choice of whom to blame, the smaller
+  holders are excused first.
 - The order of the subscribers makes no difference to the plan.
 - If a size doesn't divide evenly, the first groups get the extra readers.
 - A subscriber who lacks an attribute meets no condition on it, not even `none_of`. Only numbers meet

@@ -52,6 +52,10 @@ An audience is a list of conditions, which all have to hold. Each names an `attr
   tests that would make room if they were all withdrawn, each with its `id`, the `parts` that both
   change, and how many of the audience it `held` after moving aside as far as it could.
 
+None of the blamed tests can be left off: with only the others withdrawn, the planner would still
+find no room. Room is judged beside the started tests that outrank the postponed one. So once the
+blamed tests are withdrawn, a more important postponed test may take that room first.
+
 A test's groups are drawn at random from its readers, so they can be compared with each other. But
 its readers aren't a fair sample of its audience where a narrow rival takes part of that, or where it
 has to share readers with a harmless test to make room for another. If no test needs the room, it's
@@ -71,7 +75,8 @@ days before the start, or haven't ended. Dealing readers into groups balances th
 loses nor repeats anyone.
 
 **Only tested.** Whether a subscriber meets an audience's conditions, the JSON and the summary,
-priorities, the reasons for postponements, and that the seed's draw is fair and repeatable.
+priorities, the reasons for postponements, which tests are blamed, and that the seed's draw is fair
+and repeatable.
 
 It's also only tested that a test starts when there's room for it beside the started tests that
 outrank it. In a round of three proposals it always does, on a list of any size, and `available` is

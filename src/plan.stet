@@ -19,7 +19,8 @@ pub data Postponed {
   blocked_by: List<Blocker>,  // empty unless the reason is competition
 }
 
-// A started test that outranks the postponed one. Withdrawing all its blockers would make room.
+// A started test that outranks the postponed one. Withdrawing all its blockers would make room,
+// and the planner finds none if any of them stays.
 pub data Blocker {
   id: Text,
   parts: List<Text>,  // what they both change

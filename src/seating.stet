@@ -17,9 +17,10 @@ pub data Holder { test: Size, held: Int }
 
 // The sets are Frozen so that a search can save them all cheaply, and go back to them.
 pub type Seating {
-  demands: List<Demand>,
+  demands: Frozen<List<Demand>>,
   members: List<Frozen<BitSet>>,
-  quotas: List<Int>,  // how many members each test has, except in the middle of a search
+  quotas: List<Int>,     // how many members each test has, except in the middle of a search
+  admitted: List<Size>,  // in the order that they came
 }
 
 // What a search has to leave alone. The moved and stuck tests keep their readers. They only grow
@@ -44,9 +45,11 @@ type Overlap {
 // most one.
 const overlaps_per_pass = 16
 
-pub fn Seating.new(take demands: List<Demand>) -> Seating {
+pub fn Seating.new(take demands: List<Demand>) -> Seating { Seating.empty(Frozen.of(demands)) }
+
+fn Seating.empty(take demands: Frozen<List<Demand>>) -> Seating {
   members = List.filled(demands.size, Frozen.of(BitSet.new()))
-  Seating { members, quotas: List.filled(demands.size, 0), demands }
+  Seating { members, quotas: List.filled(demands.size, 0), admitted: [], demands }
 }
 
 pub fn Seating.readers(self, test: Size) -> List<Size> { @members[test].list() }
@@ -55,39 +58,81 @@ pub fn Seating.readers(self, test: Size) -> List<Size> { @members[test].list() }
 // earlier may have to swap some readers for others, but they keep their sizes.
 pub fn Seating.admit(edit self, test: Size) -> Shortfall? {
   before = @members
-  if @find_room(test) { return none }
+  if @find_room(test) {
+    @admitted.push(test)
+    return none
+  }
 
-  // Rivals have now moved aside as far as they can, so those that are left are the ones to blame.
   shortfall = Shortfall { available: @quotas[test], holders: @blame(test) }
   @members = before
   @quotas[test] = 0
   shortfall
 }
 
-// Returns rivals that would free enough readers for a test if they were all withdrawn, with the
-// largest first. It's empty if the test wouldn't fit even without any rivals.
+// Returns rivals that would make room for a test if they were all withdrawn, and of which none
+// could stay, with the largest first. It's empty if the test wouldn't fit even without any rivals.
 fn Seating.blame(self, test: Size) -> List<Holder> {
   demand = @demands[test]
-  var surplus = demand.eligible.count() - demand.size
-  if surplus < 0 { return [] }
+  if demand.eligible.count() < demand.size { return [] }
 
-  holders = demand.rivals.map(rival => {
+  var holders = demand.rivals.filter(rival => @admitted.has(rival)).map(rival => {
     Holder { test: rival, held: demand.eligible.count_shared(@members[rival].value) }
   })
 
-  // A rival is excused if the test would still fit beside it and those that are already excused.
-  var left = copy demand.eligible, blamed = List<Holder>()
-  for holder in holders.sorted_by(holder => holder.held) {
+  holders.sort_by(holder => holder.held)
+
+  // Each trial plans the round again, so begin with the few suspects, if they're enough.
+  var blamed = @suspects(test, holders)
+  if not @has_room_without(test, blamed) { blamed = holders }
+
+  // Try to excuse each in turn, smallest first. The search can miss, so excusing one casts doubt on
+  // those that seemed needed, and this goes around until all have failed in a row.
+  var at = 0, failures = 0
+  while blamed.size > 1 and failures < blamed.size {
+    others = blamed[..at] + blamed[at + 1..]
+    if @has_room_without(test, others) {
+      blamed = others
+      failures = 0
+    } else {
+      at += 1
+      failures += 1
+    }
+
+    if at == blamed.size { at = 0 }
+  }
+
+  blamed.reversed()
+}
+
+// Returns holders whose readers would be enough for a test even if nobody else moved. It leaves out
+// the earlier ones if it can.
+fn Seating.suspects(self, test: Size, holders: [Holder]) -> List<Holder> {
+  demand = @demands[test]
+  var left = copy demand.eligible, suspects = List<Holder>()
+  var surplus = left.count() - demand.size
+  for holder in holders {
     lost = left.count_shared(@members[holder.test].value)
     if lost <= surplus {
       left.remove_all(@members[holder.test].value)
       surplus -= lost
     } else {
-      blamed.push(holder)
+      suspects.push(holder)
     }
   }
 
-  blamed.reversed()
+  suspects
+}
+
+// Whether a test and the admitted ones would all start if these were withdrawn. What the search
+// finds depends on where it begins, so this begins with nobody seated, as the next plan would.
+fn Seating.has_room_without(self, test: Size, withdrawn: [Holder]) -> Bool {
+  var seating = Seating.empty(@demands)
+  for other in @admitted {
+    if withdrawn.any(holder => holder.test == other) { continue }
+    if not seating.find_room(other) { return false }
+  }
+
+  seating.find_room(test)
 }
 
 // Gives a test as many readers as can be found for it, and returns whether that's its full size.
