@@ -78,3 +78,13 @@ test "a postponed test isn't blamed, though it would take the room first" {
     "third is postponed. It needs 200 readers, but could get 100, because first also changes subject and holds 200 of its audience.",
   ]
 }
+
+test "a blamed rival is only said to hold the readers that it can't give up" {
+  summary = summary_of([
+    living_in("DE", proposal("german", "layout", 100)),
+    proposal("coupon", "offer", 120),
+    living_in("GB DE", proposal("europe", "layout offer", 200)),
+  ])
+  expect summary.lines()[2]
+    == "europe is postponed. It needs 200 readers, but could get 100, because german also changes layout and holds 100 of its audience, and coupon also changes offer and holds 20 of its audience."
+}
