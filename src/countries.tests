@@ -120,6 +120,32 @@ test "of three proposals, one waits only if there's no room, and is told the mos
   }
 }
 
+// How many of a test's audience a rival has to hold, if nothing keeps it from the rest of its own.
+fn Round.least_held(self, rival: Int, test: Int) -> Int {
+  var elsewhere = 0
+  for i, count in @counts {
+    is_elsewhere =
+      @wishes[rival].audience.has(countries[i]) and not @wishes[test].audience.has(countries[i])
+    if is_elsewhere { elsewhere += count }
+  }
+
+  max(@wishes[rival].size - elsewhere, 0)
+}
+
+test "rivals that are harmless to each other are said to hold only what they can't give up" {
+  for seed in 0..3000 {
+    var round = round_of_three(seed, 30)
+    if round.clash(0, 1) { continue }
+
+    // The last test wants its whole audience, so that every rival in it is blamed.
+    round.wishes[2].size = round.seats([2])
+    :postponed(postponed) = make_plan(round.request(seed)).tests[2] else continue
+    for blocker in postponed.blocked_by {
+      expect blocker.held == round.least_held(blocker.id.to_int() else panic("ids are numbers"), 2)
+    }
+  }
+}
+
 // Each test asks for 10% to 70% of its audience, on a list of 1,200 to 6,000 readers.
 fn crowded_round(seed: Int) -> Round {
   var rng = random.new(seed)
