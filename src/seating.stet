@@ -63,10 +63,29 @@ pub fn Seating.admit(edit self, test: Size) -> Shortfall? {
     return none
   }
 
+  @clear_audience(test)
   shortfall = Shortfall { available: @quotas[test], holders: @blame(test) }
   @members = before
   @quotas[test] = 0
   shortfall
+}
+
+// Moves a test's rivals out of its audience, as far as there are free readers for them elsewhere.
+// The search only moves a rival where that gains a reader, and it doesn't if a second rival stays.
+fn Seating.clear_audience(edit self, test: Size) {
+  for rival in @demands[test].rivals {
+    var held = copy @members[rival].value
+    held.retain_all(@demands[test].eligible)
+    if held.is_empty() { continue }
+
+    var elsewhere = @without(@demands[rival].eligible, @demands[rival].rivals + [rival])
+    elsewhere.remove_all(@demands[test].eligible)
+    taken = lowest(elsewhere, held.count())
+    @members[rival].edit_value(members => {
+      members.remove_all(lowest(held, taken.count()))
+      members.add_all(taken)
+    })
+  }
 }
 
 // Returns rivals that would make room for a test if they were all withdrawn, and of which none
