@@ -185,3 +185,21 @@ test "on lists of thousands, withdrawing the blamed tests is enough, and none co
   set_time_limit(120s)
   for seed in 0..300 { expect_fair_blame(crowded_round(seed).request(seed)) }
 }
+
+// The search misses most often in rounds like these, which have many tests that only just fit.
+fn packed_round(seed: Int) -> Round {
+  var rng = random.new(seed)
+  var round = Round { counts: List.filled_by(countries.size, _ => rng.between(5, 15)) }
+  for test in 0..30 {
+    parts = mixed_parts[rng.below(mixed_parts.size)]
+    round.wishes.push(Wish { parts, audience: random_audience(edit rng, countries.size) })
+    round.wishes[test].size = rng.between(1, round.seats([test]) / 3)
+  }
+
+  round
+}
+
+test "the blame holds in rounds of thirty, where the search can miss room" {
+  set_time_limit(120s)
+  for seed in 0..300 { expect_fair_blame(packed_round(seed).request(seed)) }
+}
