@@ -90,6 +90,7 @@ low. These are the drawn, crowded rounds in which it did, from longer runs of th
 | 8 readers | 3 to 6 | 6 of 60,000 | an exhaustive search |
 | 1,200 to 6,000 readers, with audiences by country | 4 to 10 | at most 37 of 20,000 | a count of seats, which can overstate the room |
 
-**Speed.** With more demand than the list can meet, 100,000 readers and 40 proposals take about a
-second, and a million readers and 100 proposals take about 40 seconds. A thousand competing
-proposals take minutes.
+**Speed.** With more demand than the list can meet, 100,000 readers and 40 proposals take 1 to 4
+seconds, and a million readers and 100 proposals take 20 to 60 seconds. The time grows fastest with
+the number of postponements, since finding whom to blame plans the round again for each suspect. On
+20,000 readers, 500 proposals take about 30 seconds, and a thousand take minutes.
