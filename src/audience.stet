@@ -20,8 +20,34 @@ pub data Condition {
 
 pub Condition is Json
 
+// Who is in an audience. This calls none of the code below, so that a slip there can't change it.
+pub spec fn belongs(subscriber: Subscriber, audience: [Condition]) -> Bool {
+  every condition in audience {
+    subscriber.attributes.get(condition.attribute) is some(value) and satisfies(value, condition)
+  }
+}
+
+spec fn satisfies(value: Value, condition: Condition) -> Bool {
+  (if condition.one_of is some(allowed) {
+    any other in allowed { is_same(value, other) }
+  })
+    and (every other in condition.none_of { not is_same(value, other) })
+    and (if condition.at_least is some(low) {
+      value is :number(number) and number.compare(low) is some(order) and order >= 0
+    })
+    and (if condition.at_most is some(high) {
+      value is :number(number) and number.compare(high) is some(order) and order <= 0
+    })
+}
+
+spec fn is_same(a: Value, b: Value) -> Bool {
+  if a is :number(x) and b is :number(y) { x.compare(y) == 0 } else { a == b }
+}
+
 // An audience with no conditions has every subscriber.
 pub fn Subscriber.is_in(self, audience: [Condition]) -> Bool {
+  claim result == belongs(self, audience)
+
   audience.all(condition => @meets(condition))
 }
 

@@ -36,3 +36,21 @@ test "a missing attribute meets no condition" {
   expect not has_ann(`[{"attribute": "contry", "none_of": ["DE"]}]`)
   expect not has_ann(`[{"attribute": "age"}]`)
 }
+
+test "none_of compares numbers by value" {
+  expect not has_ann(`[{"attribute": "opens", "none_of": [7.0]}]`)
+  expect not has_ann(`[{"attribute": "opens", "none_of": [3, 70e-1]}]`)
+  expect has_ann(`[{"attribute": "opens", "none_of": [7.01, "7", true]}]`)
+}
+
+test "each of a condition's limits has to hold, whatever others it has" {
+  // Ann meets the first choice of each, and not the second.
+  one_of = each("[6, 7.0]", "[6, 8]", "null")
+  none_of = each("[8]", "[8, 7.0]", "[]")
+  at_least = each("7", "7.5", "null")
+  at_most = each("7", "6.5", "null")
+  limits = "\"one_of\": {one_of}, \"none_of\": {none_of}, "
+    + "\"at_least\": {at_least}, \"at_most\": {at_most}"
+  is_kept_out = one_of == "[6, 8]" or none_of == "[8, 7.0]" or at_least == "7.5" or at_most == "6.5"
+  expect has_ann("[\{\"attribute\": \"opens\", {limits}}]") == not is_kept_out
+}

@@ -1,5 +1,6 @@
 // The promises that a plan makes to readers and editors, and a check that it keeps them. The check
 // works from the request and the finished plan alone, so it holds however the plan was found.
+import ./audience { belongs }
 import ./groups { Group, is_balanced, readers_of }
 import ./plan { Decision, Plan }
 import ./request { Proposal, Request, first_repeat }
@@ -35,7 +36,7 @@ pub spec fn is_full(proposal: Proposal, readers: [Text]) -> Bool {
 
 pub spec fn is_in_audience(request: Request, proposal: Proposal, reader: Text) -> Bool {
   any subscriber in request.subscribers {
-    subscriber.id == reader and subscriber.is_in(proposal.audience)
+    subscriber.id == reader and belongs(subscriber, proposal.audience)
   }
 }
 
