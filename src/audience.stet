@@ -31,7 +31,7 @@ spec fn satisfies(value: Value, condition: Condition) -> Bool {
   (if condition.one_of is some(allowed) {
     any other in allowed { is_same(value, other) }
   })
-    and (every other in condition.none_of { not is_same(value, other) })
+    and (every other in condition.none_of { is_different(value, other) })
     and (if condition.at_least is some(low) {
       value is :number(number) and number.compare(low) is some(order) and order >= 0
     })
@@ -44,9 +44,25 @@ spec fn is_same(a: Value, b: Value) -> Bool {
   if a is :number(x) and b is :number(y) { x.compare(y) == 0 } else { a == b }
 }
 
+// Two numbers are neither the same nor different if an exponent is too long to compare.
+spec fn is_different(a: Value, b: Value) -> Bool {
+  if a is :number(x) and b is :number(y) {
+    x.compare(y) is some(order) and order != 0
+  } else {
+    a != b
+  }
+}
+
 // An audience with no conditions has every subscriber.
 pub fn Subscriber.is_in(self, audience: [Condition]) -> Bool {
   claim result == belongs(self, audience)
+
+  // Whatever else an audience says, a value that it names in `none_of` keeps a subscriber out.
+  claim every condition in audience {
+    if @attributes.get(condition.attribute) is some(value) and condition.none_of.has(value) {
+      not result
+    }
+  }
 
   audience.all(condition => @meets(condition))
 }
@@ -58,7 +74,10 @@ fn Subscriber.meets(self, condition: Condition) -> Bool {
 }
 
 fn Condition.accepts(self, value: Value) -> Bool {
-  if @one_of is some(allowed) and not value.is_among(allowed) { return false }
+  if @one_of is some(allowed) and not allowed.any(other => value.equals(other) == true) {
+    return false
+  }
+
   if @at_least is some(low) and not (value.compare(low) is some(order) and order >= 0) {
     return false
   }
@@ -67,12 +86,13 @@ fn Condition.accepts(self, value: Value) -> Bool {
     return false
   }
 
-  not value.is_among(@none_of)
+  @none_of.all(other => value.equals(other) == false)
 }
 
-// Numbers are compared by value, since `==` would tell 7 from 7.0.
-fn Value.is_among(self, values: [Value]) -> Bool {
-  values.any(other => if other is :number(number) { @compare(number) == 0 } else { self == other })
+// Numbers are compared by value, since `==` would tell 7 from 7.0. Returns none for two numbers
+// that can't be compared.
+fn Value.equals(self, other: Value) -> Bool? {
+  if self is :number(a) and other is :number(b) { (try a.compare(b)) == 0 } else { self == other }
 }
 
 // Returns none if this value isn't a number.

@@ -54,3 +54,10 @@ test "each of a condition's limits has to hold, whatever others it has" {
   is_kept_out = one_of == "[6, 8]" or none_of == "[8, 7.0]" or at_least == "7.5" or at_most == "6.5"
   expect has_ann("[\{\"attribute\": \"opens\", {limits}}]") == not is_kept_out
 }
+
+test "a number that's too large to compare doesn't slip past none_of" {
+  bob = json.decode<Subscriber>(`{"id": "bob", "attributes": {"opens": 1e1000000000000000}}`)
+  huge = each("1e1000000000000000", "10e999999999999999")
+  audience = "[\{\"attribute\": \"opens\", \"none_of\": [{huge}]}]"
+  expect not bob.is_in(json.decode_strict<List<Condition>>(audience))
+}
