@@ -5,11 +5,13 @@ import xxh
 import ./audit
 import ./groups
 import ./plan { Blocker, Decision, Plan, Postponed, Reason, Started }
-import ./request { Invalid, Request }
+import ./request { Invalid, Request, is_valid }
 import ./rest
 import ./seating { Demand, Seating, Shortfall }
 
-pub fn make_plan(request: Request) -> Plan fails Invalid {
+// It can't read a clock, a file or a random number, so the plan depends on the request alone.
+pub fn make_plan(request: Request) -> Plan fails Invalid uses nothing {
+  claim succeeds == is_valid(request)
   claim if succeeds { audit.keeps_promises(request, result) }
 
   request.validate()

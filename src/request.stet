@@ -56,7 +56,19 @@ pub Invalid is Shown {
   }
 }
 
+pub spec fn is_valid(request: Request) -> Bool {
+  request.subscribers.all_distinct(subscriber => subscriber.id)
+    and request.proposals.all_distinct(proposal => proposal.id)
+    and every proposal in request.proposals {
+      proposal.groups.all_distinct(name => name)
+        and proposal.size >= proposal.groups.size
+        and every part in proposal.changes { request.parts.has(part) }
+    }
+}
+
 pub fn Request.validate(self) fails Invalid {
+  claim succeeds == is_valid(self)
+
   if first_repeat(@subscribers.map(s => s.id)) is some(id) { fail :repeated_subscriber(id) }
   if first_repeat(@proposals.map(p => p.id)) is some(id) { fail :repeated_proposal(id) }
   for proposal in @proposals {
@@ -71,10 +83,8 @@ pub fn Request.validate(self) fails Invalid {
 }
 
 pub fn first_repeat(names: [Text]) -> Text? {
-  claim if result is none {
-    every i in 0..names.size {
-      every j in 0..i { names[i] != names[j] }
-    }
+  claim (result is none) == every i in 0..names.size {
+    every j in 0..i { names[i] != names[j] }
   }
 
   var seen = Set<Text>()
