@@ -4,8 +4,8 @@ import random
 import ./blame { expect_fair_blame }
 import ./plan { Plan }
 import ./planner { make_plan }
-import ./request { Request }
-import ./samples { living_in, proposal, request_by_country }
+import ./request { PastTest, Proposal, Request }
+import ./samples { date, living_in, proposal, request_by_country }
 
 // There are enough for three audiences to overlap in every way.
 const countries: List<Text> = ["US", "GB", "DE", "FR", "JP", "BR", "IN"]
@@ -117,6 +117,60 @@ test "of three proposals, one waits only if there's no room, and is told the mos
         expect postponed.available == room
       }
     }
+  }
+}
+
+// Adds readers who are resting, to each country. Some of the others have only just had their rest.
+fn add_history(edit request: Request, resting_counts: [Int], edit rng: random.Rng) {
+  rested = request.subscribers.map(subscriber => subscriber.id).filter(_ => rng.chance(0.3))
+  counts = List.filled_by(resting_counts.size, i => (countries[i][..], resting_counts[i]))
+  var resting = request_by_country(counts, []).subscribers
+  for edit subscriber in resting { subscriber.id = "resting-{subscriber.id}" }
+  request.history = [
+    PastTest { id: "recent", ended: date("2027-03-08"), readers: resting.map(reader => reader.id) },
+    PastTest { id: "earlier", ended: date("2027-03-07"), readers: rested },
+  ]
+  request.subscribers.append(resting)
+}
+
+// Lists the proposals in any order, with priorities that rank them as before, often by a tie.
+// Returns each one's new place.
+fn relist(edit request: Request, edit rng: random.Rng) -> List<Int> {
+  levels = [-1, 0, 1, Int.max_value()]
+  priorities = List.filled_by(request.proposals.size, _ => levels[rng.below(levels.size)])
+  places = List.filled_by(priorities.size, at => at).sorted_by(at => (-priorities[at], at))
+  for rank, proposed in copy request.proposals {
+    request.proposals[places[rank]] = Proposal { ..proposed, priority: priorities[places[rank]] }
+  }
+
+  places
+}
+
+test "of three proposals with priorities and resting readers, just those that have room start" {
+  set_time_limit(120s)
+  (largest_country, rounds) = each((3, 6000), (30, 2000), (1000, 100))
+  for seed in 0..rounds {
+    round = round_of_three(seed, largest_country)
+    var request = round.request(seed), rng = random.new(-seed - 1)
+    resting_counts = round.counts.map(_ => rng.between(0, largest_country))
+    add_history(edit request, resting_counts, edit rng)
+    places = relist(edit request, edit rng)
+    plan = make_plan(request)
+
+    var started = List<Int>()
+    for test, wish in round.wishes {
+      room = round.room(test, started)
+      expect (plan.tests[places[test]] is :started(_)) == (wish.size <= room)
+      if plan.tests[places[test]] is :postponed(postponed) {
+        resting = Round { ..round, counts: resting_counts }.seats([test])
+        expect (postponed.available, postponed.resting, postponed.in_audience)
+          == (room, resting, resting + round.seats([test]))
+      } else {
+        started.push(test)
+      }
+    }
+
+    expect_fair_blame(request)
   }
 }
 
