@@ -200,6 +200,37 @@ test "rivals that are harmless to each other are said to hold only what they can
   }
 }
 
+test "rivals of many tests are said to hold only what they can't give up" {
+  parts: List<Text> = ["subject", "layout", "offer", "sender"]
+  for seed in 0..1000 {
+    var rng = random.new(seed)
+    var round = Round { counts: List.filled_by(countries.size, _ => rng.between(1, 20)) }
+
+    // Four harmless tests come first, then a rival of them all that wants its whole audience, and
+    // then three lesser ones.
+    for test, changes in parts + [parts.join(" ")] + rng.sample(mixed_parts, 3) {
+      round.wishes.push(Wish {
+        parts: changes,
+        audience: random_audience(edit rng, countries.size),
+      })
+
+      seats = round.seats([test])
+      round.wishes[test].size = if test == 4 { seats } else { rng.between(1, seats) }
+    }
+
+    var expected = Map<Text, Int>(), told = Map<Text, Int>()
+    for rival in 0..4 {
+      if round.least_held(rival, 4) > 0 { expected["{rival}"] = round.least_held(rival, 4) }
+    }
+
+    if make_plan(round.request(seed)).tests[4] is :postponed(postponed) {
+      told = Map.of(postponed.blocked_by, blocker => (blocker.id, blocker.held))
+    }
+
+    expect told == expected
+  }
+}
+
 // Each test asks for 10% to 70% of its audience, on a list of 1,200 to 6,000 readers.
 fn crowded_round(seed: Int) -> Round {
   var rng = random.new(seed)

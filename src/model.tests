@@ -51,6 +51,24 @@ fn World.clash(self, a: Int, b: Int) -> Bool {
 // Whether these tests can all have their full sizes at once. It tries every way to seat them.
 fn World.can_seat(self, tests: [Int], seated: [(Int, Int)] = []) -> Bool {
   test = tests.first() else return true
+  @choices(test, seated).any(readers => @can_seat(tests[1..], seated + [(test, readers)]))
+}
+
+// Every set of readers that a test could have beside the seated ones. A set has a bit for each.
+fn World.choices(self, test: Int, seated: [(Int, Int)]) -> List<Int> {
+  allowed = @free_for(test, seated)
+  var choices = List<Int>()
+  for readers in 0..(1 << reader_count) {
+    if (readers & ~allowed) == 0 and u8(readers).count_ones() == @wishes[test].size {
+      choices.push(readers)
+    }
+  }
+
+  choices
+}
+
+// The rested readers of a test's audience whom neither it nor a rival has.
+fn World.free_for(self, test: Int, seated: [(Int, Int)]) -> Int {
   var allowed = 0
   for n in @wishes[test].audience {
     if n != @resting { allowed |= 1 << n }
@@ -60,12 +78,7 @@ fn World.can_seat(self, tests: [Int], seated: [(Int, Int)] = []) -> Bool {
     if @clash(test, other) { allowed &= ~readers }
   }
 
-  for readers in 0..(1 << reader_count) {
-    if (readers & ~allowed) != 0 or u8(readers).count_ones() != @wishes[test].size { continue }
-    if @can_seat(tests[1..], seated + [(test, readers)]) { return true }
-  }
-
-  false
+  allowed
 }
 
 // The started tests that outrank this one.
@@ -138,13 +151,51 @@ test "a postponement's reason is true, and withdrawing those that it blames woul
   }
 }
 
+// Whether these tests can be seated so that each blocker has just as many of the postponed test's
+// audience as it's said to hold, and has no free reader outside that audience to move to.
+fn World.can_seat_as_told(
+  self,
+  waiting: Int,
+  held: Map<Int, Int>,
+  tests: [Int],
+  seated: [(Int, Int)] = [],
+) -> Bool {
+  audience = @free_for(waiting, [])
+  test = tests.first() else return held.all(
+    (rival, count) => count == 0 or (@free_for(rival, seated) & ~audience) == 0
+  )
+
+  @choices(test, seated).any(readers => {
+    (not held.has(test) or u8(readers & audience).count_ones() == held[test])
+      and @can_seat_as_told(waiting, held, tests[1..], seated + [(test, readers)])
+  })
+}
+
+test "what's available and what each blocker holds are true of one seating" {
+  set_time_limit(120s)
+  parts = each(single_parts, mixed_parts)
+  for seed in 0..2000 {
+    world = random_world(seed, parts)
+    plan = make_plan(world.request(seed))
+    for test, decision in plan.tests {
+      :postponed(postponed) = decision else continue
+      held = Map.of(postponed.blocked_by, blocker => {
+        (blocker.id.to_int() else panic("ids are numbers"), blocker.held)
+      })
+
+      tests = [test] + world.ahead_of(test, plan)
+      expect world.resized(test, postponed.available).can_seat_as_told(test, held, tests)
+    }
+  }
+}
+
 test "withdrawing the blamed tests lets a test start, and none of them could have stayed" {
   set_time_limit(120s)
   parts = each(single_parts, mixed_parts)
   for seed in 0..3000 { expect_fair_blame(random_world(seed, parts).request(seed)) }
 }
 
-test "withdrawing the less important proposals never changes whether a test starts" {
+test "withdrawing the less important proposals never changes whether a test starts, or why not" {
   for seed in 0..1000 {
     request = random_world(seed, mixed_parts).request(seed)
     plan = make_plan(request)
@@ -153,6 +204,7 @@ test "withdrawing the less important proposals never changes whether a test star
       at = kept.find_where(other => other.id == proposed.id) else panic("it's among them")
       alone = make_plan(Request { ..request, proposals: kept }).tests[at]
       expect readers_in(alone).size == readers_in(plan.tests[test]).size
+      if alone is :postponed(_) { expect alone == plan.tests[test] }
     }
   }
 }
