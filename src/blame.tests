@@ -1,7 +1,7 @@
 // Which tests are named when another is postponed.
 import ./planner { make_plan }
 import ./request { Proposal, Request }
-import ./samples { living_in, proposal, three_countries }
+import ./samples { among, living_in, proposal, request_for, three_countries }
 import ./summary { summarize }
 
 // Does what an editor would do with each postponement: withdraws tests, and plans the round again.
@@ -87,4 +87,39 @@ test "a blamed rival is only said to hold the readers that it can't give up" {
   ])
   expect summary.lines()[2]
     == "europe is postponed. It needs 200 readers, but could get 100, because german also changes layout and holds 100 of its audience, and coupon also changes offer and holds 20 of its audience."
+}
+
+// A test that needs one of these readers.
+fn one_of(readers: [Int], id: Str, changes: Str) -> Proposal {
+  Proposal { ..among(readers, proposal(id, changes, 1)), groups: ["all"] }
+}
+
+// These five all start. But without `pin`, the search goes another way, and can't seat `fragile`.
+fn fragile_round(take late: Proposal) -> Request {
+  request_for(5, [
+    one_of([2, 4], "a", "offer sender"),
+    one_of([3, 4], "b", "layout"),
+    one_of([2, 3], "c", "offer layout"),
+    one_of([2], "pin", "offer subject"),
+    one_of([2, 4], "fragile", "sender layout"),
+    late,
+  ])
+}
+
+test "a rival isn't excused if a started test would then lose its place" {
+  request = fragile_round(one_of([2], "late", "layout subject"))
+  expect summarize(make_plan(request)).lines()[5]
+    == "late is postponed. It needs 1 reader, but could get 0, because fragile also changes layout and holds 1 of its audience, and pin also changes subject and holds 1 of its audience."
+  expect_fair_blame(request)
+
+  // Withdrawing just `pin` would start the late test, but in place of `fragile`.
+  proposals = request.proposals.filter(proposed => proposed.id != "pin")
+  expect make_plan(Request { ..request, proposals }).tests.map(decision => decision is :started(_))
+    == [true, true, true, false, true]
+}
+
+test "a test's only rival is blamed, even if the search would then miss another test's place" {
+  request = fragile_round(one_of([2], "late", "subject"))
+  expect summarize(make_plan(request)).lines()[5]
+    == "late is postponed. It needs 1 reader, but could get 0, because pin also changes subject and holds 1 of its audience."
 }
