@@ -1,10 +1,10 @@
 // The library's entry point, which turns a request into a plan. It reads and writes nothing.
-import bitset { BitSet }
 import random
 import xxh
 import ./audit
 import ./groups
 import ./plan { Blocker, Decision, Plan, Postponed, Reason, Started }
+import ./reader_set { ReaderSet }
 import ./request { Invalid, Request, is_valid }
 import ./rest
 import ./seating { Demand, Seating, Shortfall }
@@ -49,9 +49,9 @@ fn by_priority(request: Request) -> List<Size> {
 // The subscribers in the order that the seed draws them. A reader's number is their place in it.
 type Draw {
   request: read Request,
-  order: List<Size>,        // each reader's index among the request's subscribers
-  audiences: List<BitSet>,  // the readers who match each proposal
-  resting: BitSet,
+  order: List<Size>,           // each reader's index among the request's subscribers
+  audiences: List<ReaderSet>,  // the readers who match each proposal
+  resting: ReaderSet,
 }
 
 fn Draw.new(request: Request) -> Draw {
@@ -61,7 +61,7 @@ fn Draw.new(request: Request) -> Draw {
   order.sort_by(index => (hashes[index], request.subscribers[index].id[..]))
 
   resting_ids = rest.resting_readers(request)
-  var audiences = List.filled(request.proposals.size, BitSet.new()), resting = BitSet.new()
+  var audiences = List.filled(request.proposals.size, ReaderSet.new()), resting = ReaderSet.new()
   for reader, index in order {
     subscriber = request.subscribers[index]
     if resting_ids.has(subscriber.id) { resting.add(reader) }

@@ -3,6 +3,7 @@ import json
 import time
 import ./audience { Condition, Subscriber, Value }
 import ./plan { Decision }
+import ./reader_set { ReaderSet }
 import ./request { Proposal, Request }
 
 pub fn date(text: Str) -> time.Date { time.Date.read(text) else panic("that isn't a date") }
@@ -64,4 +65,10 @@ pub fn living_in(countries: Str, take proposal: Proposal) -> Proposal {
 pub fn readers_in(decision: Decision) -> List<Text> {
   :started(started) = decision else return []
   started.groups.flat_map(group => group.readers).sorted()
+}
+
+pub fn set_of(readers: [Size]) -> ReaderSet {
+  var set = ReaderSet.new()
+  for reader in readers { set.add(reader) }
+  set
 }

@@ -2,11 +2,12 @@
 // readers with low numbers are taken first. So tests that don't conflict pile onto the same
 // readers, which leaves the most for a test that conflicts with them all.
 import bitset { BitSet }
+import ./reader_set { ReaderSet }
 
 pub data Demand {
   size: Int,
-  eligible: BitSet,    // the readers in its audience who aren't resting
-  rivals: List<Size>,  // the other tests that it conflicts with
+  eligible: ReaderSet,  // the readers in its audience who aren't resting
+  rivals: List<Size>,   // the other tests that it conflicts with
 }
 
 // `available` is the most readers that were found for a test that didn't fit.
@@ -18,7 +19,7 @@ pub data Holder { test: Size, held: Int }
 // The sets are Frozen so that a search can save them all cheaply, and go back to them.
 pub type Seating {
   demands: Frozen<List<Demand>>,
-  members: List<Frozen<BitSet>>,
+  members: List<Frozen<ReaderSet>>,
   quotas: List<Int>,     // how many members each test has, except in the middle of a search
   admitted: List<Size>,  // in the order that they came
 }
@@ -26,17 +27,17 @@ pub type Seating {
 // What a search has to leave alone. The moved and stuck tests keep their readers. They only grow
 // until it backs up, and it only backs up when a test is stuck, so it takes polynomial time.
 type Pinned {
-  moved: BitSet = BitSet.new(),     // those that have taken readers in the chain of moves so far
-  stuck: BitSet = BitSet.new(),     // those that couldn't replace the readers that they gave up
-  reserved: BitSet = BitSet.new(),  // readers who are being kept for two tests to share
-  barred: BitSet = BitSet.new(),    // the tests that may not take them
+  moved: BitSet = BitSet.new(),  // those that have taken readers in the chain of moves so far
+  stuck: BitSet = BitSet.new(),  // those that couldn't replace the readers that they gave up
+  reserved: ReaderSet = ReaderSet.new(),  // readers who are being kept for two tests to share
+  barred: BitSet = BitSet.new(),  // the tests that may not take them
 }
 
 fn Pinned.has(self, test: Size) -> Bool { @moved.has(test) or @stuck.has(test) }
 
 // The readers whom two harmless tests could share, if a rival of both didn't hold some of them.
 type Overlap {
-  readers: BitSet,
+  readers: ReaderSet,
   rivals: BitSet,  // the tests that conflict with both
   holder: Size,    // the one of those that's asked to move
 }
@@ -48,7 +49,7 @@ const overlaps_per_pass = 16
 pub fn Seating.new(take demands: List<Demand>) -> Seating { Seating.empty(Frozen.of(demands)) }
 
 fn Seating.empty(take demands: Frozen<List<Demand>>) -> Seating {
-  members = List.filled(demands.size, Frozen.of(BitSet.new()))
+  members = List.filled(demands.size, Frozen.of(ReaderSet.new()))
   Seating { members, quotas: List.filled(demands.size, 0), admitted: [], demands }
 }
 
@@ -80,9 +81,9 @@ fn Seating.clear_audience(edit self, test: Size) {
 
     var elsewhere = @without(@demands[rival].eligible, @demands[rival].rivals + [rival])
     elsewhere.remove_all(@demands[test].eligible)
-    taken = lowest(elsewhere, held.count())
+    taken = elsewhere.lowest(held.count())
     @members[rival].edit_value(members => {
-      members.remove_all(lowest(held, taken.count()))
+      members.remove_all(held.lowest(taken.count()))
       members.add_all(taken)
     })
   }
@@ -210,13 +211,13 @@ fn Seating.grow(edit self, test: Size, count: Int, overlap: Overlap?, edit pinne
 
 // Moves an overlap's holder from `count` of its readers to others outside it, and returns those
 // that it left. Returns none, and changes nothing, if it can't.
-fn Seating.vacate(edit self, overlap: Overlap, count: Int) -> BitSet? {
+fn Seating.vacate(edit self, overlap: Overlap, count: Int) -> ReaderSet? {
   var held = copy overlap.readers
   held.retain_all(@members[overlap.holder].value)
   if held.count() < count { return none }
 
   before = @members
-  vacated = lowest(held, count)
+  vacated = held.lowest(count)
   @members[overlap.holder].edit_value(members => members.remove_all(vacated))
   var pinned = Pinned { barred: overlap.rivals, reserved: overlap.readers }
   if @fill(overlap.holder, edit pinned) { return vacated }
@@ -271,7 +272,7 @@ fn Seating.fill(edit self, test: Size, edit pinned: Pinned) -> Bool {
 }
 
 // Picks more readers for a test: first those whom no rival has, and then those of unpinned rivals.
-fn Seating.choose(self, test: Size, count: Int, pinned: Pinned) -> BitSet? {
+fn Seating.choose(self, test: Size, count: Int, pinned: Pinned) -> ReaderSet? {
   var allowed = copy @demands[test].eligible, movable = List<Size>()
   allowed.remove_all(@members[test].value)
   if pinned.barred.has(test) { allowed.remove_all(pinned.reserved) }
@@ -281,7 +282,7 @@ fn Seating.choose(self, test: Size, count: Int, pinned: Pinned) -> BitSet? {
 
   if allowed.count() < count { return none }
   free = @without(allowed, movable)
-  var chosen = lowest(free, count)
+  var chosen = free.lowest(count)
   missing = count - chosen.count()
   if missing == 0 { return chosen }
 
@@ -297,30 +298,18 @@ fn Seating.choose(self, test: Size, count: Int, pinned: Pinned) -> BitSet? {
     }
   }
 
-  chosen.add_all(lowest(allowed, missing))
+  chosen.add_all(allowed.lowest(missing))
   chosen
 }
 
 // Returns those of the readers who are in none of these tests.
-fn Seating.without(self, take readers: BitSet, tests: [Size]) -> BitSet {
+fn Seating.without(self, take readers: ReaderSet, tests: [Size]) -> ReaderSet {
   for test in tests { readers.remove_all(@members[test].value) }
   readers
 }
 
-// Returns the lowest `count` readers, or all of them if there are fewer.
-fn lowest(readers: BitSet, count: Int) -> BitSet {
-  var result = BitSet.new(), size = 0
-  for reader in readers.iter() {
-    if size == count { break }
-    result.add(reader)
-    size += 1
-  }
-
-  result
-}
-
 // Moves these readers into a test and out of its rivals, and returns the rivals that lost any.
-fn Seating.seat(edit self, test: Size, readers: BitSet) -> List<Size> {
+fn Seating.seat(edit self, test: Size, readers: ReaderSet) -> List<Size> {
   losers = @demands[test].rivals.filter(rival => @members[rival].has_any(readers))
   for loser in losers {
     @members[loser].edit_value(members => members.remove_all(readers))

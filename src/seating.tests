@@ -1,3 +1,5 @@
+import ./samples { set_of }
+
 // Each test is given as its size, its eligible readers, and a letter for each part that it changes.
 fn seating_for(tests: [(Int, List<Size>, Str)]) -> Seating {
   Seating.new(List.filled_by(tests.size, i => {
@@ -7,7 +9,7 @@ fn seating_for(tests: [(Int, List<Size>, Str)]) -> Seating {
       if j != i and parts.bytes.any(part => other.2.bytes.has(part)) { rivals.push(j) }
     }
 
-    Demand { size, eligible: BitSet.of(eligible), rivals }
+    Demand { size, eligible: set_of(eligible), rivals }
   }))
 }
 
