@@ -7,7 +7,7 @@ import ./plan { Blocker, Decision, Plan, Postponed, Reason, Started }
 import ./reader_set { ReaderSet }
 import ./request { Invalid, Request, is_valid }
 import ./rest
-import ./seating { Demand, Seating, Shortfall }
+import ./seating { Demand, Seating, Shortfall, are_consistent }
 
 // It can't read a clock, a file or a random number, so the plan depends on the request alone.
 pub fn make_plan(request: Request) -> Plan fails Invalid uses nothing {
@@ -21,10 +21,16 @@ pub fn make_plan(request: Request) -> Plan fails Invalid uses nothing {
 }
 
 fn search(request: Request) -> Plan {
+  proved require is_valid(request)
+
   draw = Draw.new(request)
-  var seating = Seating.new(List.filled_by(request.proposals.size, test => draw.demand(test)))
+  var seating = Seating.new(draw.demands())
   var postponements = Map<Int, Postponed>()
-  for test in by_priority(request) {
+  ranking = by_priority(request)
+  for turn, test in ranking {
+    invariant seating.is_all_or_nothing(), seating.demands.size == request.proposals.size
+    invariant every other in seating.admitted { ranking[..turn].has(other) }
+
     if seating.admit(test) is some(shortfall) {
       postponements[test] = draw.postpone(test, shortfall)
     }
@@ -41,6 +47,9 @@ fn search(request: Request) -> Plan {
 
 // The sort is stable, so a tie goes to the proposal that's listed first.
 fn by_priority(request: Request) -> List<Size> {
+  claim result.size == request.proposals.size, result.all_distinct(test => test)
+  claim every test in result { test < request.proposals.size }
+
   var tests = List<Size>.filled_by(request.proposals.size, test => test)
   tests.sort_with((a, b) => request.proposals[a].priority > request.proposals[b].priority)
   tests
@@ -55,6 +64,8 @@ type Draw {
 }
 
 fn Draw.new(request: Request) -> Draw {
+  claim identical(result.request, request)
+
   // Readers are sorted by a hash, and not shuffled, so that the list's order makes no difference.
   hashes = request.subscribers.map(subscriber => seeded_hash(request, subscriber.id))
   var order = List<Size>.filled_by(hashes.size, index => index)
@@ -75,7 +86,30 @@ fn Draw.new(request: Request) -> Draw {
 
 fn seeded_hash(request: Request, id: Str) -> u64 { xxh.xxh64(id, u64.wrap(request.seed)) }
 
+fn Draw.demands(self) -> List<Demand> {
+  proved require is_valid(@request)
+  claim result.size == @request.proposals.size, are_consistent(result)
+  claim every test: Size {
+    if test < result.size { @is_demand(test, result[test]) }
+  }
+
+  List.filled_by(@request.proposals.size, test => @demand(test))
+}
+
+spec fn Draw.is_demand(self, test: Size, demand: Demand) -> Bool {
+  proposals = @request.proposals
+  test < proposals.size and demand.size == proposals[test].size and every rival: Size {
+    demand.rivals.has(rival)
+      == (rival < proposals.size
+        and rival != test
+        and proposals[test].conflicts_with(proposals[rival]))
+  }
+}
+
 fn Draw.demand(self, test: Size) -> Demand {
+  proved require test < @request.proposals.size
+  claim @is_demand(test, result)
+
   proposal = @request.proposals[test]
   var eligible = copy @audiences[test], rivals = List<Size>()
   eligible.remove_all(@resting)

@@ -18,10 +18,55 @@ pub data Holder { test: Size, held: Int }
 
 // The sets are Frozen so that a search can save them all cheaply, and go back to them.
 pub type Seating {
-  demands: Frozen<List<Demand>>,
-  members: List<Frozen<ReaderSet>>,
-  quotas: List<Int>,     // how many members each test has, except in the middle of a search
-  admitted: List<Size>,  // in the order that they came
+  pub readonly demands: Frozen<List<Demand>>,
+  pub readonly members: List<Frozen<ReaderSet>>,
+  quotas: List<Int>,  // how many members each test has, except in the middle of a search
+  pub readonly admitted: List<Size>,  // in the order that they came
+}
+  claim are_consistent(@demands)
+  claim keeps_rivals_apart(@demands, @members)
+  claim @quotas.size == @demands.size
+  claim every test in 0..@demands.size {
+    @members[test].size() <= @quotas[test] <= @demands[test].size
+  }
+  claim every test in @admitted { test < @demands.size }
+
+// Conflicts go both ways, and no test conflicts with itself.
+pub spec fn are_consistent(demands: [Demand]) -> Bool {
+  every test, demand in demands {
+    demand.size >= 0 and every rival in demand.rivals {
+      rival < demands.size and rival != test and demands[rival].rivals.any(other => other == test)
+    }
+  }
+}
+
+// Each test has only eligible readers, and none that a rival has.
+pub spec fn keeps_rivals_apart(demands: [Demand], members: [Frozen<ReaderSet>]) -> Bool {
+  members.size == demands.size and every test, demand in demands {
+    members[test].is_within(demand.eligible) and every rival in demand.rivals {
+      rival < members.size and members[test].is_apart_from(members[rival].value)
+    }
+  }
+}
+
+// No test is waiting for readers to replace those that it gave up.
+spec fn Seating.is_settled(self) -> Bool {
+  every test in 0..@demands.size { @members[test].size() == @quotas[test] }
+}
+
+// The admitted tests have their full sizes, and the others have nobody.
+pub spec fn Seating.is_all_or_nothing(self) -> Bool {
+  @is_settled() and every test: Size {
+    if test < @demands.size {
+      @quotas[test] == if @admitted.has(test) { @demands[test].size } else { 0 }
+    }
+  }
+}
+
+// Every test but this one has the quota that it had before.
+spec fn Seating.only_resized(self, test: Size, before: Seating) -> Bool {
+  @quotas.size == before.quotas.size
+    and every other in 0..@quotas.size { other == test or @quotas[other] == before.quotas[other] }
 }
 
 // What a search has to leave alone. The moved and stuck tests keep their readers. They only grow
@@ -46,9 +91,21 @@ type Overlap {
 // most one.
 const overlaps_per_pass = 16
 
-pub fn Seating.new(take demands: List<Demand>) -> Seating { Seating.empty(Frozen.of(demands)) }
+pub fn Seating.new(take demands: List<Demand>) -> Seating {
+  proved require are_consistent(demands)
+  claim identical(result.demands.value, old demands),
+    result.admitted.is_empty(),
+    result.is_all_or_nothing()
+
+  Seating.empty(Frozen.of(demands))
+}
 
 fn Seating.empty(take demands: Frozen<List<Demand>>) -> Seating {
+  proved require are_consistent(demands)
+  claim identical(result.demands, old demands),
+    result.admitted.is_empty(),
+    result.is_all_or_nothing()
+
   members = List.filled(demands.size, Frozen.of(ReaderSet.new()))
   Seating { members, quotas: List.filled(demands.size, 0), admitted: [], demands }
 }
@@ -58,6 +115,10 @@ pub fn Seating.readers(self, test: Size) -> List<Size> { @members[test].list() }
 // Gives a test its full size, or changes nothing and says what it lacked. Tests that were admitted
 // earlier may have to swap some readers for others, but they keep their sizes.
 pub fn Seating.admit(edit self, test: Size) -> Shortfall? {
+  proved require test < @demands.size, @is_all_or_nothing(), not @admitted.has(test)
+  claim @is_all_or_nothing()
+  claim if result is none { @admitted == old @admitted + [test] } else { identical(self, old self) }
+
   before = @members
   if @find_room(test) {
     @admitted.push(test)
@@ -74,7 +135,12 @@ pub fn Seating.admit(edit self, test: Size) -> Shortfall? {
 // Moves a test's rivals out of its audience, as far as there are free readers for them elsewhere.
 // The search only moves a rival where that gains a reader, and it doesn't if a second rival stays.
 fn Seating.clear_audience(edit self, test: Size) {
+  proved require test < @demands.size, @is_settled()
+  claim @is_settled()
+
   for rival in @demands[test].rivals {
+    invariant @is_settled(), keeps_rivals_apart(@demands, @members)
+
     var held = copy @members[rival].value
     held.retain_all(@demands[test].eligible)
     if held.is_empty() { continue }
@@ -92,6 +158,8 @@ fn Seating.clear_audience(edit self, test: Size) {
 // Returns rivals that would make room for a test if they were all withdrawn, and of which none
 // could stay, with the largest first. It's empty if the test wouldn't fit even without any rivals.
 fn Seating.blame(self, test: Size) -> List<Holder> {
+  proved require test < @demands.size
+
   demand = @demands[test]
   if demand.eligible.count() < demand.size { return [] }
 
@@ -146,8 +214,12 @@ fn Seating.suspects(self, test: Size, holders: [Holder]) -> List<Holder> {
 // Whether a test and the admitted ones would all start if these were withdrawn. What the search
 // finds depends on where it begins, so this begins with nobody seated, as the next plan would.
 fn Seating.has_room_without(self, test: Size, withdrawn: [Holder]) -> Bool {
+  proved require test < @demands.size
+
   var seating = Seating.empty(@demands)
   for other in @admitted {
+    invariant seating.is_settled(), identical(seating.demands, @demands)
+
     if withdrawn.any(holder => holder.test == other) { continue }
     if not seating.find_room(other) { return false }
   }
@@ -162,10 +234,21 @@ fn Seating.has_room_without(self, test: Size, withdrawn: [Holder]) -> Bool {
 // them. That's tried last, since sharing narrows their samples. With three tests, it's the only
 // other way to gain a reader.
 fn Seating.find_room(edit self, test: Size) -> Bool {
+  proved require test < @demands.size, @is_settled()
+  claim @is_settled(), @only_resized(test, old self)
+  claim result == (@quotas[test] == @demands[test].size)
+
   var stuck = @grow_fully(test, min(@demands[test].size, @demands[test].eligible.count()))
   while @lacks(test) > 0 {
+    invariant @is_settled(), @only_resized(test, old self)
+
     lacked = @lacks(test)
-    for overlap in @overlaps(test, stuck) { _ = @grow_fully(test, 1, overlap) }
+    for overlap in @overlaps(test, stuck) {
+      invariant @is_settled(), @only_resized(test, old self)
+
+      _ = @grow_fully(test, 1, overlap)
+    }
+
     if @lacks(test) == lacked { return false }
     stuck = @grow_fully(test, 1)
   }
@@ -178,10 +261,15 @@ fn Seating.lacks(self, test: Size) -> Int { @demands[test].size - @quotas[test] 
 // Adds readers to a test until it's full or can't find one more, and returns the tests that the
 // last search found to be stuck.
 fn Seating.grow_fully(edit self, test: Size, first_batch: Int, overlap: Overlap? = none) -> BitSet {
+  proved require test < @demands.size, @is_settled()
+  claim @is_settled(), @only_resized(test, old self)
+
   // Readers are found in batches, for speed. A search that fails costs much more than one that
   // succeeds, so batches shrink faster than they grow.
   var batch = min(first_batch, @lacks(test)), pinned = Pinned {}
   while batch > 0 {
+    invariant @is_settled(), @only_resized(test, old self), batch <= @lacks(test)
+
     pinned = Pinned {}
     if @grow(test, batch, overlap, edit pinned) {
       batch = min(batch * 2, @lacks(test))
@@ -196,6 +284,10 @@ fn Seating.grow_fully(edit self, test: Size, first_batch: Int, overlap: Overlap?
 // Gives a test `count` more readers, or returns false and changes nothing. If there's an overlap,
 // its holder first gives up as many, for the two harmless tests to share.
 fn Seating.grow(edit self, test: Size, count: Int, overlap: Overlap?, edit pinned: Pinned) -> Bool {
+  proved require test < @demands.size, @is_settled(), 0 < count <= @lacks(test)
+  claim @is_settled(), @only_resized(test, old self)
+  claim if result { @quotas[test] == old @quotas[test] + count } else { identical(self, old self) }
+
   before = @members
   if overlap is some(shared) {
     pinned.reserved = @vacate(shared, count) else return false
@@ -212,6 +304,10 @@ fn Seating.grow(edit self, test: Size, count: Int, overlap: Overlap?, edit pinne
 // Moves an overlap's holder from `count` of its readers to others outside it, and returns those
 // that it left. Returns none, and changes nothing, if it can't.
 fn Seating.vacate(edit self, overlap: Overlap, count: Int) -> ReaderSet? {
+  proved require @is_settled()
+  claim @is_settled()
+  claim if result is none { identical(self, old self) }
+
   var held = copy overlap.readers
   held.retain_all(@members[overlap.holder].value)
   if held.count() < count { return none }
@@ -252,6 +348,11 @@ fn Seating.overlaps(self, newcomer: Size, stuck: BitSet) -> List<Overlap> {
 // readers from rivals, who then have to be filled in their turn. This is the augmenting path of a
 // bipartite matching, except that it branches, since one reader can be in several rivals.
 fn Seating.fill(edit self, test: Size, edit pinned: Pinned) -> Bool {
+  proved require test < @demands.size
+  claim if not result { identical(@members, old @members) }
+  claim if result { @members[test].size() == @quotas[test] }
+  claim every other in 0..@demands.size { @members[other].size() >= (old @members)[other].size() }
+
   missing = @quotas[test] - @members[test].count()
   if missing == 0 { return true }
 
@@ -259,6 +360,8 @@ fn Seating.fill(edit self, test: Size, edit pinned: Pinned) -> Bool {
   members_before = @members
   moved_before = pinned.moved
   while @choose(test, missing, pinned) is some(readers) {
+    invariant identical(@members, members_before)
+
     losers = @seat(test, readers)
     if losers.all(loser => @fill(loser, edit pinned)) { return true }
 
@@ -273,15 +376,27 @@ fn Seating.fill(edit self, test: Size, edit pinned: Pinned) -> Bool {
 
 // Picks more readers for a test: first those whom no rival has, and then those of unpinned rivals.
 fn Seating.choose(self, test: Size, count: Int, pinned: Pinned) -> ReaderSet? {
+  proved require test < @demands.size, count > 0
+  claim if result is some(readers) {
+    readers.size() == count
+      and readers.is_within(@demands[test].eligible)
+      and readers.is_apart_from(@members[test].value)
+  }
+
   var allowed = copy @demands[test].eligible, movable = List<Size>()
   allowed.remove_all(@members[test].value)
   if pinned.barred.has(test) { allowed.remove_all(pinned.reserved) }
   for rival in @demands[test].rivals {
+    invariant allowed.is_within(@demands[test].eligible),
+      allowed.is_apart_from(@members[test].value)
+    invariant every other in movable { other < @demands.size }
+
     if pinned.has(rival) { allowed.remove_all(@members[rival].value) } else { movable.push(rival) }
   }
 
   if allowed.count() < count { return none }
   free = @without(allowed, movable)
+  prove free.is_within(allowed)
   var chosen = free.lowest(count)
   missing = count - chosen.count()
   if missing == 0 { return chosen }
@@ -291,6 +406,10 @@ fn Seating.choose(self, test: Size, count: Int, pinned: Pinned) -> ReaderSet? {
   allowed.remove_all(free)
   var surplus = allowed.count() - missing
   for rival in movable {
+    invariant allowed.is_within(@demands[test].eligible),
+      allowed.is_apart_from(@members[test].value)
+    invariant allowed.is_apart_from(chosen), 0 <= surplus == allowed.size() - missing
+
     held = allowed.count_shared(@members[rival].value)
     if 0 < held <= surplus {
       allowed.remove_all(@members[rival].value)
@@ -304,17 +423,49 @@ fn Seating.choose(self, test: Size, count: Int, pinned: Pinned) -> ReaderSet? {
 
 // Returns those of the readers who are in none of these tests.
 fn Seating.without(self, take readers: ReaderSet, tests: [Size]) -> ReaderSet {
+  claim every n: Int {
+    result.has(n) == ((old readers).has(n) and every test in tests { not @members[test].has(n) })
+  }
+
   for test in tests { readers.remove_all(@members[test].value) }
   readers
 }
 
 // Moves these readers into a test and out of its rivals, and returns the rivals that lost any.
 fn Seating.seat(edit self, test: Size, readers: ReaderSet) -> List<Size> {
+  proved require test < @demands.size,
+    readers.is_within(@demands[test].eligible),
+    readers.is_apart_from(@members[test].value)
+  proved require @members[test].size() + readers.size() <= @quotas[test]
+  claim @members[test].size() == (old @members)[test].size() + readers.size()
+  claim every loser in result { @demands[test].rivals.has(loser) }
+  claim every other: Size {
+    if other < @demands.size and other != test and not result.has(other) {
+      identical(@members[other], (old @members)[other])
+    }
+  }
+
   losers = @demands[test].rivals.filter(rival => @members[rival].has_any(readers))
-  for loser in losers {
+  spec before = @members
+  for at, loser in losers {
+    invariant @members.size == before.size
+    invariant every other: Size {
+      if other < before.size {
+        if losers[..at].has(other) {
+          @members[other].is_within(before[other].value) and @members[other].is_apart_from(readers)
+        } else {
+          identical(@members[other], before[other])
+        }
+      }
+    }
+
     @members[loser].edit_value(members => members.remove_all(readers))
   }
 
+  prove every other in 0..before.size { @members[other].is_within(before[other].value) }
+  prove every rival in @demands[test].rivals { @members[rival].is_apart_from(readers) }
+  prove identical(@members[test], before[test])
+  prove keeps_rivals_apart(@demands, @members)
   @members[test].edit_value(members => members.add_all(readers))
   losers
 }
