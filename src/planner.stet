@@ -1,6 +1,7 @@
 // The library's entry point, which turns a request into a plan. It reads and writes nothing.
 import random
 import xxh
+import ./audience { belongs }
 import ./audit
 import ./groups
 import ./plan { Blocker, Decision, Plan, Postponed, Reason, Started }
@@ -22,25 +23,67 @@ pub fn make_plan(request: Request) -> Plan fails Invalid uses nothing {
 
 fn search(request: Request) -> Plan {
   proved require is_valid(request)
+  claim audit.keeps_promises(request, result)
 
   draw = Draw.new(request)
   var seating = Seating.new(draw.demands())
   var postponements = Map<Int, Postponed>()
   ranking = by_priority(request)
   for turn, test in ranking {
-    invariant seating.is_all_or_nothing(), seating.demands.size == request.proposals.size
-    invariant every other in seating.admitted { ranking[..turn].has(other) }
+    invariant seating.is_all_or_nothing(), draw.are_demands(seating.demands)
+    invariant every at, other in ranking {
+      seating.admitted.has(other) == (at < turn and not postponements.has(other))
+        and (at < turn or not postponements.has(other))
+    }
+
+    invariant every other, postponed in postponements {
+      0 <= other < request.proposals.size and postponed.id == request.proposals[other].id
+    }
 
     if seating.admit(test) is some(shortfall) {
       postponements[test] = draw.postpone(test, shortfall)
     }
   }
 
-  // Groups are dealt last, since a test's readers aren't settled until every test has had its turn.
-  tests = List<Decision>.filled_by(request.proposals.size, test => match postponements.get(test) {
+  draw.finish(seating, postponements)
+}
+
+// Groups are dealt last, since a test's readers aren't settled until every test has had its turn.
+fn Draw.finish(self, seating: Seating, postponements: Map<Int, Postponed>) -> Plan {
+  proved require is_valid(@request), seating.is_all_or_nothing(), @are_demands(seating.demands)
+  proved require every test in 0..seating.demands.size {
+    match postponements.get(test) {
+      some(postponed) => postponed.id == @request.proposals[test].id
+      none => seating.admitted.has(test)
+    }
+  }
+
+  claim audit.keeps_promises(@request, result)
+
+  tests = List<Decision>.filled_by(@request.proposals.size, test => match postponements.get(test) {
     some(postponed) => :postponed(postponed)
-    none => :started(draw.start(test, seating.readers(test)))
+    none => :started(@start(test, seating.readers(test)))
   })
+
+  prove every test, decision in tests {
+    audit.is_as_proposed(@request, @request.proposals[test], decision)
+  }
+
+  prove every test, decision in tests {
+    @is_drawn_from(seating.members[test].value, audit.members(decision))
+  }
+
+  prove audit.respects_rest(@request, tests)
+  prove every i in 0..tests.size {
+    every j in 0..i {
+      if @request.proposals[i].conflicts_with(@request.proposals[j]) {
+        audit.are_apart(tests[i], tests[j])
+      }
+    }
+  } by {
+    prove seating.demands[i].rivals.has(j)
+    ids_are_apart(self, seating.members[i].value, seating.members[j].value, tests[i], tests[j])
+  }
 
   Plan { tests }
 }
@@ -49,6 +92,7 @@ fn search(request: Request) -> Plan {
 fn by_priority(request: Request) -> List<Size> {
   claim result.size == request.proposals.size, result.all_distinct(test => test)
   claim every test in result { test < request.proposals.size }
+  claim every test in 0..request.proposals.size { result.has(test) }
 
   var tests = List<Size>.filled_by(request.proposals.size, test => test)
   tests.sort_with((a, b) => request.proposals[a].priority > request.proposals[b].priority)
@@ -62,6 +106,28 @@ type Draw {
   audiences: List<ReaderSet>,  // the readers who match each proposal
   resting: ReaderSet,
 }
+  claim @order.size == @request.subscribers.size, @order.all_distinct(index => index)
+  claim every index in @order { index < @request.subscribers.size }
+  claim @audiences.size == @request.proposals.size
+  claim every test, proposal in @request.proposals {
+    every reader: Int {
+      @audiences[test].has(reader)
+        == (0 <= reader < @order.size
+          and belongs(@request.subscribers[@order[reader]], proposal.audience))
+    }
+  }
+  claim every reader: Int {
+    @resting.has(reader)
+      == (0 <= reader < @order.size
+        and rest.is_resting(@request, @request.subscribers[@order[reader]].id))
+  }
+
+// Each of these ids is that of a reader in the set.
+spec fn Draw.is_drawn_from(self, readers: ReaderSet, ids: [Text]) -> Bool {
+  every id in ids {
+    any reader, index in @order { readers.has(reader) and @request.subscribers[index].id == id }
+  }
+}
 
 fn Draw.new(request: Request) -> Draw {
   claim identical(result.request, request)
@@ -74,9 +140,31 @@ fn Draw.new(request: Request) -> Draw {
   resting_ids = rest.resting_readers(request)
   var audiences = List.filled(request.proposals.size, ReaderSet.new()), resting = ReaderSet.new()
   for reader, index in order {
+    invariant audiences.size == request.proposals.size
+    invariant every test, proposal in request.proposals {
+      every n: Int {
+        audiences[test].has(n)
+          == (0 <= n < reader and belongs(request.subscribers[order[n]], proposal.audience))
+      }
+    }
+
+    invariant every n: Int {
+      resting.has(n)
+        == (0 <= n < reader and rest.is_resting(request, request.subscribers[order[n]].id))
+    }
+
     subscriber = request.subscribers[index]
     if resting_ids.has(subscriber.id) { resting.add(reader) }
     for test, proposal in request.proposals {
+      invariant audiences.size == request.proposals.size
+      invariant every other, proposed in request.proposals {
+        every n: Int {
+          audiences[other].has(n)
+            == (0 <= n < reader + Int(other < test)
+              and belongs(request.subscribers[order[n]], proposed.audience))
+        }
+      }
+
       if subscriber.is_in(proposal.audience) { audiences[test].add(reader) }
     }
   }
@@ -88,22 +176,29 @@ fn seeded_hash(request: Request, id: Str) -> u64 { xxh.xxh64(id, u64.wrap(reques
 
 fn Draw.demands(self) -> List<Demand> {
   proved require is_valid(@request)
-  claim result.size == @request.proposals.size, are_consistent(result)
-  claim every test: Size {
-    if test < result.size { @is_demand(test, result[test]) }
-  }
+  claim @are_demands(result), are_consistent(result)
 
   List.filled_by(@request.proposals.size, test => @demand(test))
 }
 
+spec fn Draw.are_demands(self, demands: [Demand]) -> Bool {
+  demands.size == @request.proposals.size
+    and every test in 0..demands.size { @is_demand(test, demands[test]) }
+}
+
 spec fn Draw.is_demand(self, test: Size, demand: Demand) -> Bool {
   proposals = @request.proposals
-  test < proposals.size and demand.size == proposals[test].size and every rival: Size {
-    demand.rivals.has(rival)
-      == (rival < proposals.size
-        and rival != test
-        and proposals[test].conflicts_with(proposals[rival]))
-  }
+  test < proposals.size
+    and demand.size == proposals[test].size
+    and (every reader: Int {
+      demand.eligible.has(reader) == (@audiences[test].has(reader) and not @resting.has(reader))
+    })
+    and every rival: Size {
+      demand.rivals.has(rival)
+        == (rival < proposals.size
+          and rival != test
+          and proposals[test].conflicts_with(proposals[rival]))
+    }
 }
 
 fn Draw.demand(self, test: Size) -> Demand {
@@ -121,6 +216,16 @@ fn Draw.demand(self, test: Size) -> Demand {
 }
 
 fn Draw.start(self, test: Size, readers: [Size]) -> Started {
+  proved require is_valid(@request),
+    test < @request.proposals.size,
+    readers.size == @request.proposals[test].size
+  proved require readers.all_distinct(reader => reader),
+    every reader in readers { @audiences[test].has(reader) }
+  claim audit.is_as_proposed(@request, @request.proposals[test], :started(result))
+  claim every id in groups.readers_of(result.groups) {
+    any reader in readers { @request.subscribers[@order[reader]].id == id }
+  }
+
   proposal = @request.proposals[test]
   ids = readers.map(reader => @request.subscribers[@order[reader]].id)
 
@@ -154,4 +259,11 @@ fn Draw.postpone(self, test: Size, shortfall: Shortfall) -> Postponed {
 fn reason_for(needed: Int, in_audience: Size, resting: Size) -> Reason {
   if in_audience < needed { return :small_audience }
   if in_audience - resting < needed { :resting } else { :competition }
+}
+
+// Different readers have different ids.
+proof fn ids_are_apart(draw: Draw, ours: ReaderSet, theirs: ReaderSet, a: Decision, b: Decision) {
+  require is_valid(draw.request), ours.is_apart_from(theirs)
+  require draw.is_drawn_from(ours, audit.members(a)), draw.is_drawn_from(theirs, audit.members(b))
+  claim audit.are_apart(a, b)
 }

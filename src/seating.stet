@@ -35,7 +35,7 @@ pub type Seating {
 pub spec fn are_consistent(demands: [Demand]) -> Bool {
   every test, demand in demands {
     demand.size >= 0 and every rival in demand.rivals {
-      rival < demands.size and rival != test and demands[rival].rivals.any(other => other == test)
+      rival < demands.size and rival != test and demands[rival].rivals.has(test)
     }
   }
 }
@@ -56,10 +56,8 @@ spec fn Seating.is_settled(self) -> Bool {
 
 // The admitted tests have their full sizes, and the others have nobody.
 pub spec fn Seating.is_all_or_nothing(self) -> Bool {
-  @is_settled() and every test: Size {
-    if test < @demands.size {
-      @quotas[test] == if @admitted.has(test) { @demands[test].size } else { 0 }
-    }
+  @is_settled() and every test in 0..@demands.size {
+    @quotas[test] == if @admitted.has(test) { @demands[test].size } else { 0 }
   }
 }
 
@@ -110,7 +108,13 @@ fn Seating.empty(take demands: Frozen<List<Demand>>) -> Seating {
   Seating { members, quotas: List.filled(demands.size, 0), admitted: [], demands }
 }
 
-pub fn Seating.readers(self, test: Size) -> List<Size> { @members[test].list() }
+pub fn Seating.readers(self, test: Size) -> List<Size> {
+  proved require test < @demands.size, @is_all_or_nothing()
+  claim result.all_distinct(reader => reader), every reader in result { @members[test].has(reader) }
+  claim if @admitted.has(test) { result.size == @demands[test].size }
+
+  @members[test].list()
+}
 
 // Gives a test its full size, or changes nothing and says what it lacked. Tests that were admitted
 // earlier may have to swap some readers for others, but they keep their sizes.
@@ -449,13 +453,11 @@ fn Seating.seat(edit self, test: Size, readers: ReaderSet) -> List<Size> {
   spec before = @members
   for at, loser in losers {
     invariant @members.size == before.size
-    invariant every other: Size {
-      if other < before.size {
-        if losers[..at].has(other) {
-          @members[other].is_within(before[other].value) and @members[other].is_apart_from(readers)
-        } else {
-          identical(@members[other], before[other])
-        }
+    invariant every other in 0..before.size {
+      if losers[..at].has(other) {
+        @members[other].is_within(before[other].value) and @members[other].is_apart_from(readers)
+      } else {
+        identical(@members[other], before[other])
       }
     }
 
