@@ -3,7 +3,7 @@
 import ./audience { belongs }
 import ./groups { Group, is_balanced, readers_of }
 import ./plan { Decision, Plan }
-import ./request { Proposal, Request, first_repeat }
+import ./request { Proposal, Request, first_repeat, is_valid }
 import ./rest
 
 pub spec fn members(decision: Decision) -> [Text] {
@@ -59,6 +59,7 @@ pub spec fn keeps_promises(request: Request, plan: Plan) -> Bool {
 
 pub fn passes(request: Request, plan: Plan) -> Bool {
   claim if result { keeps_promises(request, plan) }
+  claim if is_valid(request) and keeps_promises(request, plan) { result }
 
   plan.tests.size == request.proposals.size
     and check_proposals(request, plan.tests)
@@ -82,7 +83,7 @@ fn check_rest(request: Request, tests: [Decision]) -> Bool {
 // Going part by part looks at each assignment a few times, and not once for each rival.
 fn check_conflicts(proposals: [Proposal], tests: [Decision]) -> Bool {
   require tests.size == proposals.size
-  claim if result { keeps_conflicts_apart(proposals, tests) }
+  claim result == keeps_conflicts_apart(proposals, tests)
 
   var parts = Set<Text>()
   for i, proposal in proposals {
@@ -98,7 +99,7 @@ fn check_conflicts(proposals: [Proposal], tests: [Decision]) -> Bool {
 
 fn check_part(proposals: [Proposal], tests: [Decision], part: Text) -> Bool {
   require tests.size == proposals.size
-  claim if result { is_part_unshared(proposals, tests, part) }
+  claim result == is_part_unshared(proposals, tests, part)
 
   var taken = Set<Text>()
   for i, decision in tests {
@@ -106,6 +107,12 @@ fn check_part(proposals: [Proposal], tests: [Decision], part: Text) -> Bool {
     invariant every j in 0..i {
       if proposals[j].changes.has(part) {
         every reader in members(tests[j]) { taken.has(reader) }
+      }
+    }
+
+    invariant every reader in taken {
+      any j in 0..i {
+        proposals[j].changes.has(part) and members(tests[j]).has(reader)
       }
     }
 
@@ -130,12 +137,21 @@ spec fn is_part_unshared(proposals: [Proposal], tests: [Decision], part: Text) -
 
 fn check_proposals(request: Request, tests: [Decision]) -> Bool {
   require tests.size == request.proposals.size
-  claim if result {
-    every i, decision in tests { is_as_proposed(request, request.proposals[i], decision) }
+  spec is_sound = every i, decision in tests {
+    is_as_proposed(request, request.proposals[i], decision)
   }
 
+  claim if result { is_sound }
+  claim if is_valid(request) and is_sound { result }
+
   var index_of = Map<Text, Size>()
-  for index, subscriber in request.subscribers { index_of[subscriber.id] = index }
+  for index, subscriber in request.subscribers {
+    invariant every earlier in request.subscribers[..index] { index_of.has(earlier.id) }
+    invariant every id, at in index_of { at < index and request.subscribers[at].id == id }
+
+    index_of[subscriber.id] = index
+  }
+
   for i, decision in tests {
     if not check_proposal(request, index_of, request.proposals[i], decision) { return false }
   }
@@ -153,7 +169,9 @@ fn check_proposal(
     index < request.subscribers.size and request.subscribers[index].id == id
   }
 
+  proved require every subscriber in request.subscribers { index_of.has(subscriber.id) }
   claim if result { is_as_proposed(request, proposal, decision) }
+  claim if is_valid(request) and is_as_proposed(request, proposal, decision) { result }
 
   match decision {
     :postponed(postponed) => postponed.id == proposal.id

@@ -14,9 +14,12 @@ import ./seating { Demand, Seating, Shortfall, are_consistent }
 pub fn make_plan(request: Request) -> Plan fails Invalid uses nothing {
   claim succeeds == is_valid(request)
   claim if succeeds { audit.keeps_promises(request, result) }
+  claim never panics except ["deep recursion"]
 
   request.validate()
   plan = search(request)
+
+  // It's proved that this can't fail. It stays since that proof trusts the libraries' claims.
   if not audit.passes(request, plan) { panic("the plan that was found breaks a promise") }
   plan
 }
@@ -236,6 +239,9 @@ fn Draw.start(self, test: Size, readers: [Size]) -> Started {
 }
 
 fn Draw.postpone(self, test: Size, shortfall: Shortfall) -> Postponed {
+  proved require test < @request.proposals.size
+  proved require every holder in shortfall.holders { holder.test < @request.proposals.size }
+
   proposal = @request.proposals[test]
   in_audience = @audiences[test].count()
   resting = @audiences[test].count_shared(@resting)

@@ -5,7 +5,7 @@ import bitset { BitSet }
 pub type ReaderSet { bits: BitSet }
 
 // No set has a number this large.
-const limit = 1 << 62
+const limit = 1 << 60
 
 spec fn numbers() -> [Int] { range_list(0, limit) }
 
@@ -20,7 +20,7 @@ pub spec fn ReaderSet.has(self, reader: Int) -> Bool {
 pub spec fn ReaderSet.size(self) -> Int {
   opaque
 
-  claim result >= 0
+  claim 0 <= result <= limit
   claim (result == 0) == every n: Int { not @has(n) }
 
   numbers().count(n => @has(n))

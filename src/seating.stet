@@ -78,6 +78,12 @@ type Pinned {
 
 fn Pinned.has(self, test: Size) -> Bool { @moved.has(test) or @stuck.has(test) }
 
+spec fn Seating.are_tests(self, tests: BitSet) -> Bool {
+  every test: Int {
+    if tests.has(test) { 0 <= test < @demands.size }
+  }
+}
+
 // The readers whom two harmless tests could share, if a rival of both didn't hold some of them.
 type Overlap {
   readers: ReaderSet,
@@ -122,6 +128,9 @@ pub fn Seating.admit(edit self, test: Size) -> Shortfall? {
   proved require test < @demands.size, @is_all_or_nothing(), not @admitted.has(test)
   claim @is_all_or_nothing()
   claim if result is none { @admitted == old @admitted + [test] } else { identical(self, old self) }
+  claim if result is some(shortfall) {
+    every holder in shortfall.holders { @admitted.has(holder.test) }
+  }
 
   before = @members
   if @find_room(test) {
@@ -163,6 +172,7 @@ fn Seating.clear_audience(edit self, test: Size) {
 // could stay, with the largest first. It's empty if the test wouldn't fit even without any rivals.
 fn Seating.blame(self, test: Size) -> List<Holder> {
   proved require test < @demands.size
+  claim every holder in result { @admitted.has(holder.test) }
 
   demand = @demands[test]
   if demand.eligible.count() < demand.size { return [] }
@@ -181,6 +191,9 @@ fn Seating.blame(self, test: Size) -> List<Holder> {
   // those that seemed needed, and this goes around until all have failed in a row.
   var at = 0, failures = 0
   while blamed.size > 1 and failures < blamed.size {
+    invariant 0 <= at < blamed.size or blamed.size <= 1, 0 <= failures
+    invariant every holder in blamed { @admitted.has(holder.test) }
+
     others = blamed[..at] + blamed[at + 1..]
     if @has_room_without(test, others) {
       blamed = others
@@ -199,6 +212,9 @@ fn Seating.blame(self, test: Size) -> List<Holder> {
 // Returns holders whose readers would be enough for a test even if nobody else moved. It leaves out
 // the earlier ones if it can.
 fn Seating.suspects(self, test: Size, holders: [Holder]) -> List<Holder> {
+  proved require test < @demands.size, every holder in holders { holder.test < @demands.size }
+  claim every suspect in result { holders.has(suspect) }
+
   demand = @demands[test]
   var left = copy demand.eligible, suspects = List<Holder>()
   var surplus = left.count() - demand.size
@@ -244,7 +260,7 @@ fn Seating.find_room(edit self, test: Size) -> Bool {
 
   var stuck = @grow_fully(test, min(@demands[test].size, @demands[test].eligible.count()))
   while @lacks(test) > 0 {
-    invariant @is_settled(), @only_resized(test, old self)
+    invariant @is_settled(), @only_resized(test, old self), @are_tests(stuck)
 
     lacked = @lacks(test)
     for overlap in @overlaps(test, stuck) {
@@ -266,13 +282,18 @@ fn Seating.lacks(self, test: Size) -> Int { @demands[test].size - @quotas[test] 
 // last search found to be stuck.
 fn Seating.grow_fully(edit self, test: Size, first_batch: Int, overlap: Overlap? = none) -> BitSet {
   proved require test < @demands.size, @is_settled()
+  proved require if overlap is some(shared) { shared.holder < @demands.size }
+  claim @are_tests(result)
   claim @is_settled(), @only_resized(test, old self)
 
   // Readers are found in batches, for speed. A search that fails costs much more than one that
   // succeeds, so batches shrink faster than they grow.
   var batch = min(first_batch, @lacks(test)), pinned = Pinned {}
   while batch > 0 {
-    invariant @is_settled(), @only_resized(test, old self), batch <= @lacks(test)
+    invariant @is_settled(),
+      @only_resized(test, old self),
+      batch <= @lacks(test),
+      @are_tests(pinned.stuck)
 
     pinned = Pinned {}
     if @grow(test, batch, overlap, edit pinned) {
@@ -289,6 +310,8 @@ fn Seating.grow_fully(edit self, test: Size, first_batch: Int, overlap: Overlap?
 // its holder first gives up as many, for the two harmless tests to share.
 fn Seating.grow(edit self, test: Size, count: Int, overlap: Overlap?, edit pinned: Pinned) -> Bool {
   proved require test < @demands.size, @is_settled(), 0 < count <= @lacks(test)
+  proved require if overlap is some(shared) { shared.holder < @demands.size }
+  claim if @are_tests((old pinned).stuck) { @are_tests(pinned.stuck) }
   claim @is_settled(), @only_resized(test, old self)
   claim if result { @quotas[test] == old @quotas[test] + count } else { identical(self, old self) }
 
@@ -308,7 +331,7 @@ fn Seating.grow(edit self, test: Size, count: Int, overlap: Overlap?, edit pinne
 // Moves an overlap's holder from `count` of its readers to others outside it, and returns those
 // that it left. Returns none, and changes nothing, if it can't.
 fn Seating.vacate(edit self, overlap: Overlap, count: Int) -> ReaderSet? {
-  proved require @is_settled()
+  proved require overlap.holder < @demands.size, @is_settled(), count > 0
   claim @is_settled()
   claim if result is none { identical(self, old self) }
 
@@ -328,6 +351,9 @@ fn Seating.vacate(edit self, overlap: Overlap, count: Int) -> ReaderSet? {
 // Returns the overlaps among the stuck tests that are likeliest to make room for a newcomer: those
 // of the newcomer itself and of the largest tests.
 fn Seating.overlaps(self, newcomer: Size, stuck: BitSet) -> List<Overlap> {
+  proved require @are_tests(stuck)
+  claim every overlap in result { overlap.holder < @demands.size }
+
   tests = stuck.list().sorted_by(test => (test != newcomer, -@demands[test].size))
   var overlaps = List<Overlap>()
   for i, first in tests {
@@ -353,6 +379,7 @@ fn Seating.overlaps(self, newcomer: Size, stuck: BitSet) -> List<Overlap> {
 // bipartite matching, except that it branches, since one reader can be in several rivals.
 fn Seating.fill(edit self, test: Size, edit pinned: Pinned) -> Bool {
   proved require test < @demands.size
+  claim if @are_tests((old pinned).stuck) { @are_tests(pinned.stuck) }
   claim if not result { identical(@members, old @members) }
   claim if result { @members[test].size() == @quotas[test] }
   claim every other in 0..@demands.size { @members[other].size() >= (old @members)[other].size() }
@@ -365,6 +392,7 @@ fn Seating.fill(edit self, test: Size, edit pinned: Pinned) -> Bool {
   moved_before = pinned.moved
   while @choose(test, missing, pinned) is some(readers) {
     invariant identical(@members, members_before)
+    invariant if @are_tests((old pinned).stuck) { @are_tests(pinned.stuck) }
 
     losers = @seat(test, readers)
     if losers.all(loser => @fill(loser, edit pinned)) { return true }
@@ -427,6 +455,7 @@ fn Seating.choose(self, test: Size, count: Int, pinned: Pinned) -> ReaderSet? {
 
 // Returns those of the readers who are in none of these tests.
 fn Seating.without(self, take readers: ReaderSet, tests: [Size]) -> ReaderSet {
+  proved require every test in tests { test < @demands.size }
   claim every n: Int {
     result.has(n) == ((old readers).has(n) and every test in tests { not @members[test].has(n) })
   }
