@@ -15,6 +15,7 @@ pub fn make_plan(request: Request) -> Plan fails Invalid uses nothing {
   claim succeeds == is_valid(request)
   claim if succeeds { audit.keeps_promises(request, result) }
   claim never panics except ["deep recursion"]
+  claim terminates
 
   request.validate()
   plan = search(request)

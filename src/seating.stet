@@ -61,10 +61,15 @@ pub spec fn Seating.is_all_or_nothing(self) -> Bool {
   }
 }
 
-// Every test but this one has the quota that it had before.
-spec fn Seating.only_resized(self, test: Size, before: Seating) -> Bool {
-  @quotas.size == before.quotas.size
-    and every other in 0..@quotas.size { other == test or @quotas[other] == before.quotas[other] }
+// Every test has the quota that it had before, except that this one's may be larger.
+spec fn Seating.only_grew(self, test: Size, before: Seating) -> Bool {
+  @quotas.size == before.quotas.size and every other in 0..@quotas.size {
+    if other == test {
+      @quotas[other] >= before.quotas[other]
+    } else {
+      @quotas[other] == before.quotas[other]
+    }
+  }
 }
 
 // What a search has to leave alone. The moved and stuck tests keep their readers. They only grow
@@ -77,6 +82,23 @@ type Pinned {
 }
 
 fn Pinned.has(self, test: Size) -> Bool { @moved.has(test) or @stuck.has(test) }
+
+spec fn has_all(tests: BitSet, some_tests: BitSet) -> Bool {
+  every test: Int {
+    if some_tests.has(test) { tests.has(test) }
+  }
+}
+
+// How many tests aren't among these.
+spec fn Seating.count_others(self, tests: BitSet) -> Int {
+  range_list(0, @demands.size).count(test => 0 <= test < @demands.size and not tests.has(test))
+}
+
+spec fn Seating.are_filled(self, tests: BitSet) -> Bool {
+  every test in 0..@demands.size {
+    if tests.has(test) { @members[test].size() == @quotas[test] }
+  }
+}
 
 spec fn Seating.are_tests(self, tests: BitSet) -> Bool {
   every test: Int {
@@ -193,6 +215,7 @@ fn Seating.blame(self, test: Size) -> List<Holder> {
   while blamed.size > 1 and failures < blamed.size {
     invariant 0 <= at < blamed.size or blamed.size <= 1, 0 <= failures
     invariant every holder in blamed { @admitted.has(holder.test) }
+    decreases (blamed.size, blamed.size - failures)
 
     others = blamed[..at] + blamed[at + 1..]
     if @has_room_without(test, others) {
@@ -255,16 +278,17 @@ fn Seating.has_room_without(self, test: Size, withdrawn: [Holder]) -> Bool {
 // other way to gain a reader.
 fn Seating.find_room(edit self, test: Size) -> Bool {
   proved require test < @demands.size, @is_settled()
-  claim @is_settled(), @only_resized(test, old self)
+  claim @is_settled(), @only_grew(test, old self)
   claim result == (@quotas[test] == @demands[test].size)
 
   var stuck = @grow_fully(test, min(@demands[test].size, @demands[test].eligible.count()))
   while @lacks(test) > 0 {
-    invariant @is_settled(), @only_resized(test, old self), @are_tests(stuck)
+    invariant @is_settled(), @only_grew(test, old self), @are_tests(stuck)
+    decreases @lacks(test)
 
     lacked = @lacks(test)
     for overlap in @overlaps(test, stuck) {
-      invariant @is_settled(), @only_resized(test, old self)
+      invariant @is_settled(), @only_grew(test, old self), @lacks(test) <= lacked
 
       _ = @grow_fully(test, 1, overlap)
     }
@@ -284,16 +308,17 @@ fn Seating.grow_fully(edit self, test: Size, first_batch: Int, overlap: Overlap?
   proved require test < @demands.size, @is_settled()
   proved require if overlap is some(shared) { shared.holder < @demands.size }
   claim @are_tests(result)
-  claim @is_settled(), @only_resized(test, old self)
+  claim @is_settled(), @only_grew(test, old self)
 
   // Readers are found in batches, for speed. A search that fails costs much more than one that
   // succeeds, so batches shrink faster than they grow.
   var batch = min(first_batch, @lacks(test)), pinned = Pinned {}
   while batch > 0 {
     invariant @is_settled(),
-      @only_resized(test, old self),
+      @only_grew(test, old self),
       batch <= @lacks(test),
       @are_tests(pinned.stuck)
+    decreases (@lacks(test), batch)
 
     pinned = Pinned {}
     if @grow(test, batch, overlap, edit pinned) {
@@ -310,9 +335,10 @@ fn Seating.grow_fully(edit self, test: Size, first_batch: Int, overlap: Overlap?
 // its holder first gives up as many, for the two harmless tests to share.
 fn Seating.grow(edit self, test: Size, count: Int, overlap: Overlap?, edit pinned: Pinned) -> Bool {
   proved require test < @demands.size, @is_settled(), 0 < count <= @lacks(test)
+  proved require every other: Int { not pinned.moved.has(other) }
   proved require if overlap is some(shared) { shared.holder < @demands.size }
   claim if @are_tests((old pinned).stuck) { @are_tests(pinned.stuck) }
-  claim @is_settled(), @only_resized(test, old self)
+  claim @is_settled(), @only_grew(test, old self)
   claim if result { @quotas[test] == old @quotas[test] + count } else { identical(self, old self) }
 
   before = @members
@@ -378,7 +404,10 @@ fn Seating.overlaps(self, newcomer: Size, stuck: BitSet) -> List<Overlap> {
 // readers from rivals, who then have to be filled in their turn. This is the augmenting path of a
 // bipartite matching, except that it branches, since one reader can be in several rivals.
 fn Seating.fill(edit self, test: Size, edit pinned: Pinned) -> Bool {
-  proved require test < @demands.size
+  proved require test < @demands.size, @are_filled(pinned.moved)
+  decreases (@count_others(pinned.moved), 0)
+  claim has_all(pinned.stuck, (old pinned).stuck), has_all(pinned.moved, (old pinned).moved)
+  claim if result { @are_filled(pinned.moved) } else { pinned.stuck.has(test) }
   claim if @are_tests((old pinned).stuck) { @are_tests(pinned.stuck) }
   claim if not result { identical(@members, old @members) }
   claim if result { @members[test].size() == @quotas[test] }
@@ -392,10 +421,17 @@ fn Seating.fill(edit self, test: Size, edit pinned: Pinned) -> Bool {
   moved_before = pinned.moved
   while @choose(test, missing, pinned) is some(readers) {
     invariant identical(@members, members_before)
+    invariant identical(pinned.moved, moved_before), has_all(pinned.stuck, (old pinned).stuck)
+    decreases @count_others(pinned.stuck)
     invariant if @are_tests((old pinned).stuck) { @are_tests(pinned.stuck) }
 
     losers = @seat(test, readers)
-    if losers.all(loser => @fill(loser, edit pinned)) { return true }
+    spec stuck_before = pinned.stuck
+    prove every loser in losers { not pinned.has(loser) }
+    prove pinned.moved.has(test) and not (old pinned).moved.has(test)
+    proof fewer_others(self, (old pinned).moved, pinned.moved)
+    if @fill_each(losers, edit pinned) { return true }
+    proof fewer_others(self, stuck_before, pinned.stuck)
 
     // One of the losers is now stuck, so the next choice will be a different one.
     @members = members_before
@@ -406,9 +442,48 @@ fn Seating.fill(edit self, test: Size, edit pinned: Pinned) -> Bool {
   false
 }
 
+// Fills these tests in turn, and stops at the first that can't be filled.
+fn Seating.fill_each(edit self, tests: [Size], edit pinned: Pinned) -> Bool {
+  proved require @are_filled(pinned.moved), every test in tests { test < @demands.size }
+  decreases (@count_others(pinned.moved), 1)
+  claim has_all(pinned.stuck, (old pinned).stuck)
+  claim if @are_tests((old pinned).stuck) { @are_tests(pinned.stuck) }
+  claim if result {
+    @are_filled(pinned.moved)
+      and has_all(pinned.moved, (old pinned).moved)
+      and every test in tests { @members[test].size() == @quotas[test] }
+  } else {
+    any test in tests { pinned.stuck.has(test) }
+  }
+
+  claim every other in 0..@demands.size { @members[other].size() >= (old @members)[other].size() }
+
+  for at, test in tests {
+    invariant @are_filled(pinned.moved),
+      has_all(pinned.moved, (old pinned).moved),
+      has_all(pinned.stuck, (old pinned).stuck)
+    invariant if @are_tests((old pinned).stuck) { @are_tests(pinned.stuck) }
+    invariant every other in tests[..at] { @members[other].size() == @quotas[other] }
+    invariant every other in 0..@demands.size {
+      @members[other].size() >= (old @members)[other].size()
+    }
+
+    proof fewer_others(self, (old pinned).moved, pinned.moved)
+    if not @fill(test, edit pinned) { return false }
+  }
+
+  true
+}
+
 // Picks more readers for a test: first those whom no rival has, and then those of unpinned rivals.
 fn Seating.choose(self, test: Size, count: Int, pinned: Pinned) -> ReaderSet? {
   proved require test < @demands.size, count > 0
+  claim if result is some(readers) {
+    every rival in @demands[test].rivals {
+      if pinned.has(rival) { readers.is_apart_from(@members[rival].value) }
+    }
+  }
+
   claim if result is some(readers) {
     readers.size() == count
       and readers.is_within(@demands[test].eligible)
@@ -418,7 +493,11 @@ fn Seating.choose(self, test: Size, count: Int, pinned: Pinned) -> ReaderSet? {
   var allowed = copy @demands[test].eligible, movable = List<Size>()
   allowed.remove_all(@members[test].value)
   if pinned.barred.has(test) { allowed.remove_all(pinned.reserved) }
-  for rival in @demands[test].rivals {
+  for at, rival in @demands[test].rivals {
+    invariant every other in @demands[test].rivals[..at] {
+      if pinned.has(other) { allowed.is_apart_from(@members[other].value) }
+    }
+
     invariant allowed.is_within(@demands[test].eligible),
       allowed.is_apart_from(@members[test].value)
     invariant every other in movable { other < @demands.size }
@@ -427,6 +506,7 @@ fn Seating.choose(self, test: Size, count: Int, pinned: Pinned) -> ReaderSet? {
   }
 
   if allowed.count() < count { return none }
+  spec candidates = allowed
   free = @without(allowed, movable)
   prove free.is_within(allowed)
   var chosen = free.lowest(count)
@@ -438,8 +518,7 @@ fn Seating.choose(self, test: Size, count: Int, pinned: Pinned) -> ReaderSet? {
   allowed.remove_all(free)
   var surplus = allowed.count() - missing
   for rival in movable {
-    invariant allowed.is_within(@demands[test].eligible),
-      allowed.is_apart_from(@members[test].value)
+    invariant allowed.is_within(candidates)
     invariant allowed.is_apart_from(chosen), 0 <= surplus == allowed.size() - missing
 
     held = allowed.count_shared(@members[rival].value)
@@ -471,7 +550,10 @@ fn Seating.seat(edit self, test: Size, readers: ReaderSet) -> List<Size> {
     readers.is_apart_from(@members[test].value)
   proved require @members[test].size() + readers.size() <= @quotas[test]
   claim @members[test].size() == (old @members)[test].size() + readers.size()
-  claim every loser in result { @demands[test].rivals.has(loser) }
+  claim every loser in result {
+    @demands[test].rivals.has(loser) and not readers.is_apart_from((old @members)[loser].value)
+  }
+
   claim every other: Size {
     if other < @demands.size and other != test and not result.has(other) {
       identical(@members[other], (old @members)[other])
@@ -499,4 +581,12 @@ fn Seating.seat(edit self, test: Size, readers: ReaderSet) -> List<Size> {
   prove keeps_rivals_apart(@demands, @members)
   @members[test].edit_value(members => members.add_all(readers))
   losers
+}
+
+proof fn fewer_others(seating: Seating, before: BitSet, after: BitSet) {
+  require has_all(after, before)
+  claim 0 <= seating.count_others(after) <= seating.count_others(before)
+  claim if any test in 0..seating.demands.size { after.has(test) and not before.has(test) } {
+    seating.count_others(after) < seating.count_others(before)
+  }
 }
