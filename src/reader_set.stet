@@ -182,3 +182,46 @@ proof fn count_below(end: Int, is_member: fn(Int) -> Bool) {
   count_join(range_list(0, end), range_list(end, limit), is_member)
   count_range(range_list(end, limit), is_member)
 }
+
+// If `first` and the picked sets have all of a set's readers, it's no larger than they are
+// together.
+pub proof fn size_of_cover(
+  whole: ReaderSet,
+  first: ReaderSet,
+  sets: [Frozen<ReaderSet>],
+  picks: [Int],
+) {
+  require every pick in picks { 0 <= pick < sets.size }
+  require every n: Int {
+    if whole.has(n) {
+      first.has(n) or any pick in picks { sets[pick].has(n) }
+    }
+  }
+
+  claim whole.size() <= first.size() + picks.sum(pick => sets[pick].size())
+
+  size_of_union(first, sets, picks)
+  prove whole.size() <= numbers().count(n => is_in_any(n, first, sets, picks))
+}
+
+spec fn is_in_any(n: Int, first: ReaderSet, sets: [Frozen<ReaderSet>], picks: [Int]) -> Bool {
+  first.has(n) or any pick in picks { 0 <= pick < sets.size and sets[pick].has(n) }
+}
+
+proof fn size_of_union(first: ReaderSet, sets: [Frozen<ReaderSet>], picks: [Int]) {
+  require every pick in picks { 0 <= pick < sets.size }
+  claim numbers().count(n => is_in_any(n, first, sets, picks))
+    <= first.size() + picks.sum(pick => sets[pick].size())
+
+  if picks.last() is some(last) {
+    others = picks[..picks.size - 1]
+    size_of_union(first, sets, others)
+    prove every n in numbers() {
+      is_in_any(n, first, sets, picks) == (is_in_any(n, first, sets, others) or sets[last].has(n))
+    }
+
+    prove numbers().count(n => is_in_any(n, first, sets, picks))
+      <= numbers().count(n => is_in_any(n, first, sets, others))
+        + numbers().count(n => sets[last].has(n))
+  }
+}

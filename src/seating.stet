@@ -2,7 +2,7 @@
 // readers with low numbers are taken first. So tests that don't conflict pile onto the same
 // readers, which leaves the most for a test that conflicts with them all.
 import bitset { BitSet }
-import ./reader_set { ReaderSet }
+import ./reader_set { ReaderSet, size_of_cover }
 
 pub data Demand {
   size: Int,
@@ -59,6 +59,33 @@ pub spec fn Seating.is_all_or_nothing(self) -> Bool {
   @is_settled() and every test in 0..@demands.size {
     @quotas[test] == if @admitted.has(test) { @demands[test].size } else { 0 }
   }
+}
+
+// The admitted tests that conflict with this one.
+pub spec fn Seating.admitted_rivals(self, test: Size) -> [Int] {
+  require test < @demands.size
+
+  range_list(0, @demands.size).filter(
+    other => @demands[test].rivals.any(rival => rival == other)
+      and @admitted.any(admitted => admitted == other)
+  )
+}
+
+// What these tests need, all together.
+pub spec fn total_size(demands: [Demand], tests: [Int]) -> Int {
+  tests.sum(test => if 0 <= test < demands.size { demands[test].size } else { 0 })
+}
+
+// A test could have this reader with nobody moving.
+spec fn Seating.is_free(self, reader: Int, test: Size) -> Bool {
+  test < @demands.size
+    and @demands[test].eligible.has(reader)
+    and not @members[test].has(reader)
+    and every rival in @demands[test].rivals { not @members[rival].has(reader) }
+}
+
+spec fn Seating.has_none_free(self, test: Size) -> Bool {
+  every reader: Int { not @is_free(reader, test) }
 }
 
 // Every test has the quota that it had before, except that this one's may be larger.
@@ -150,6 +177,14 @@ pub fn Seating.admit(edit self, test: Size) -> Shortfall? {
   proved require test < @demands.size, @is_all_or_nothing(), not @admitted.has(test)
   claim @is_all_or_nothing()
   claim if result is none { @admitted == old @admitted + [test] } else { identical(self, old self) }
+
+  // A test only waits once it has found every eligible reader whom its rivals can't be holding.
+  spec eligible = (old @demands)[test].eligible.size()
+  claim if result is some(shortfall) {
+    0 <= shortfall.available < @demands[test].size
+      and eligible - total_size(@demands, @admitted_rivals(test)) <= shortfall.available <= eligible
+  }
+
   claim if result is some(shortfall) {
     every holder in shortfall.holders { @admitted.has(holder.test) }
   }
@@ -160,6 +195,7 @@ pub fn Seating.admit(edit self, test: Size) -> Shortfall? {
     return none
   }
 
+  proof rivals_hold_the_rest(self, test)
   @clear_audience(test)
   shortfall = Shortfall { available: @quotas[test], holders: @blame(test) }
   @members = before
@@ -280,15 +316,18 @@ fn Seating.find_room(edit self, test: Size) -> Bool {
   proved require test < @demands.size, @is_settled()
   claim @is_settled(), @only_grew(test, old self)
   claim result == (@quotas[test] == @demands[test].size)
+  claim result or @has_none_free(test)
 
   var stuck = @grow_fully(test, min(@demands[test].size, @demands[test].eligible.count()))
   while @lacks(test) > 0 {
     invariant @is_settled(), @only_grew(test, old self), @are_tests(stuck)
+    invariant @lacks(test) == 0 or @has_none_free(test)
     decreases @lacks(test)
 
     lacked = @lacks(test)
     for overlap in @overlaps(test, stuck) {
       invariant @is_settled(), @only_grew(test, old self), @lacks(test) <= lacked
+      invariant @lacks(test) < lacked or @has_none_free(test)
 
       _ = @grow_fully(test, 1, overlap)
     }
@@ -308,6 +347,8 @@ fn Seating.grow_fully(edit self, test: Size, first_batch: Int, overlap: Overlap?
   proved require test < @demands.size, @is_settled()
   proved require if overlap is some(shared) { shared.holder < @demands.size }
   claim @are_tests(result)
+  claim @quotas[test] > old @quotas[test] or identical(self, old self)
+  claim if overlap is none and first_batch > 0 { @lacks(test) == 0 or @has_none_free(test) }
   claim @is_settled(), @only_grew(test, old self)
 
   // Readers are found in batches, for speed. A search that fails costs much more than one that
@@ -318,6 +359,11 @@ fn Seating.grow_fully(edit self, test: Size, first_batch: Int, overlap: Overlap?
       @only_grew(test, old self),
       batch <= @lacks(test),
       @are_tests(pinned.stuck)
+    invariant @quotas[test] > old @quotas[test] or identical(self, old self)
+    invariant if overlap is none and first_batch > 0 and batch <= 0 {
+      @lacks(test) == 0 or @has_none_free(test)
+    }
+
     decreases (@lacks(test), batch)
 
     pinned = Pinned {}
@@ -335,7 +381,8 @@ fn Seating.grow_fully(edit self, test: Size, first_batch: Int, overlap: Overlap?
 // its holder first gives up as many, for the two harmless tests to share.
 fn Seating.grow(edit self, test: Size, count: Int, overlap: Overlap?, edit pinned: Pinned) -> Bool {
   proved require test < @demands.size, @is_settled(), 0 < count <= @lacks(test)
-  proved require every other: Int { not pinned.moved.has(other) }
+  proved require every other: Int { not pinned.moved.has(other) and not pinned.barred.has(other) }
+  claim if count == 1 and overlap is none and not result { @has_none_free(test) }
   proved require if overlap is some(shared) { shared.holder < @demands.size }
   claim if @are_tests((old pinned).stuck) { @are_tests(pinned.stuck) }
   claim @is_settled(), @only_grew(test, old self)
@@ -409,6 +456,12 @@ fn Seating.fill(edit self, test: Size, edit pinned: Pinned) -> Bool {
   claim has_all(pinned.stuck, (old pinned).stuck), has_all(pinned.moved, (old pinned).moved)
   claim if result { @are_filled(pinned.moved) } else { pinned.stuck.has(test) }
   claim if @are_tests((old pinned).stuck) { @are_tests(pinned.stuck) }
+  claim if not result
+      and @members[test].size() + 1 == @quotas[test]
+      and not (old pinned).barred.has(test) {
+    @has_none_free(test)
+  }
+
   claim if not result { identical(@members, old @members) }
   claim if result { @members[test].size() == @quotas[test] }
   claim every other in 0..@demands.size { @members[other].size() >= (old @members)[other].size() }
@@ -422,6 +475,7 @@ fn Seating.fill(edit self, test: Size, edit pinned: Pinned) -> Bool {
   while @choose(test, missing, pinned) is some(readers) {
     invariant identical(@members, members_before)
     invariant identical(pinned.moved, moved_before), has_all(pinned.stuck, (old pinned).stuck)
+    invariant identical(pinned.barred, (old pinned).barred)
     decreases @count_others(pinned.stuck)
     invariant if @are_tests((old pinned).stuck) { @are_tests(pinned.stuck) }
 
@@ -478,6 +532,11 @@ fn Seating.fill_each(edit self, tests: [Size], edit pinned: Pinned) -> Bool {
 // Picks more readers for a test: first those whom no rival has, and then those of unpinned rivals.
 fn Seating.choose(self, test: Size, count: Int, pinned: Pinned) -> ReaderSet? {
   proved require test < @demands.size, count > 0
+  claim if count == 1 and not pinned.barred.has(test) and not @has_none_free(test) {
+    result is some(readers)
+      and every rival in @demands[test].rivals { readers.is_apart_from(@members[rival].value) }
+  }
+
   claim if result is some(readers) {
     every rival in @demands[test].rivals {
       if pinned.has(rival) { readers.is_apart_from(@members[rival].value) }
@@ -501,6 +560,13 @@ fn Seating.choose(self, test: Size, count: Int, pinned: Pinned) -> ReaderSet? {
     invariant allowed.is_within(@demands[test].eligible),
       allowed.is_apart_from(@members[test].value)
     invariant every other in movable { other < @demands.size }
+    invariant every other in movable { @demands[test].rivals.has(other) }
+    invariant every other in @demands[test].rivals[..at] { pinned.has(other) or movable.has(other) }
+    invariant if not pinned.barred.has(test) {
+      every reader: Int {
+        if @is_free(reader, test) { allowed.has(reader) }
+      }
+    }
 
     if pinned.has(rival) { allowed.remove_all(@members[rival].value) } else { movable.push(rival) }
   }
@@ -509,6 +575,13 @@ fn Seating.choose(self, test: Size, count: Int, pinned: Pinned) -> ReaderSet? {
   spec candidates = allowed
   free = @without(allowed, movable)
   prove free.is_within(allowed)
+  prove if not pinned.barred.has(test) {
+    every reader: Int {
+      if @is_free(reader, test) { free.has(reader) }
+    }
+  }
+
+  prove every rival in @demands[test].rivals { free.is_apart_from(@members[rival].value) }
   var chosen = free.lowest(count)
   missing = count - chosen.count()
   if missing == 0 { return chosen }
@@ -589,4 +662,29 @@ proof fn fewer_others(seating: Seating, before: BitSet, after: BitSet) {
   claim if any test in 0..seating.demands.size { after.has(test) and not before.has(test) } {
     seating.count_others(after) < seating.count_others(before)
   }
+}
+
+// If no eligible reader is free, a test and its admitted rivals have them all between them.
+proof fn rivals_hold_the_rest(seating: Seating, test: Size) {
+  require test < seating.demands.size, seating.has_none_free(test)
+  require every other in 0..seating.demands.size {
+    other == test or seating.admitted.has(other) or seating.quotas[other] == 0
+  }
+
+  claim seating.demands[test].eligible.size()
+    <= seating.quotas[test] + total_size(seating.demands, seating.admitted_rivals(test))
+
+  rivals = seating.admitted_rivals(test)
+  prove every rival in seating.demands[test].rivals {
+    seating.members[rival].size() == 0 or rivals.has(rival)
+  } by {
+    prove range_list(0, seating.demands.size)[rival] == rival
+  }
+
+  size_of_cover(
+    seating.demands[test].eligible,
+    seating.members[test].value,
+    seating.members,
+    rivals,
+  )
 }
