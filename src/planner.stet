@@ -194,6 +194,7 @@ spec fn Draw.is_demand(self, test: Size, demand: Demand) -> Bool {
   proposals = @request.proposals
   test < proposals.size
     and demand.size == proposals[test].size
+    and demand.rivals.all_distinct(rival => rival)
     and (every reader: Int {
       demand.eligible.has(reader) == (@audiences[test].has(reader) and not @resting.has(reader))
     })

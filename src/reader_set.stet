@@ -125,6 +125,7 @@ pub fn ReaderSet.lowest(self, count: Int) -> ReaderSet {
   require count >= 0
   claim result.is_within(self)
   claim result.size() == min(count, @size())
+  claim if count >= @size() { @is_within(result) }
 
   var lowest = ReaderSet.new(), size = 0
   for reader in @bits.iter() {
@@ -224,4 +225,9 @@ proof fn size_of_union(first: ReaderSet, sets: [Frozen<ReaderSet>], picks: [Int]
       <= numbers().count(n => is_in_any(n, first, sets, others))
         + numbers().count(n => sets[last].has(n))
   }
+}
+
+pub proof fn shares_add_up(whole: ReaderSet, a: ReaderSet, b: ReaderSet) {
+  require a.is_apart_from(b)
+  claim whole.shared(a) + whole.shared(b) <= whole.size()
 }

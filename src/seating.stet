@@ -2,7 +2,7 @@
 // readers with low numbers are taken first. So tests that don't conflict pile onto the same
 // readers, which leaves the most for a test that conflicts with them all.
 import bitset { BitSet }
-import ./reader_set { ReaderSet, size_of_cover }
+import ./reader_set { ReaderSet, shares_add_up, size_of_cover }
 
 pub data Demand {
   size: Int,
@@ -34,9 +34,11 @@ pub type Seating {
 // Conflicts go both ways, and no test conflicts with itself.
 pub spec fn are_consistent(demands: [Demand]) -> Bool {
   every test, demand in demands {
-    demand.size >= 0 and every rival in demand.rivals {
-      rival < demands.size and rival != test and demands[rival].rivals.has(test)
-    }
+    demand.size >= 0
+      and demand.rivals.all_distinct(rival => rival)
+      and every rival in demand.rivals {
+        rival < demands.size and rival != test and demands[rival].rivals.has(test)
+      }
   }
 }
 
@@ -69,6 +71,45 @@ pub spec fn Seating.admitted_rivals(self, test: Size) -> [Int] {
     other => @demands[test].rivals.any(rival => rival == other)
       and @admitted.any(admitted => admitted == other)
   )
+}
+
+// These are admitted rivals of the test, with none twice, and the largest holder first.
+pub spec fn Seating.are_rivals(self, holders: [Holder], test: Size) -> Bool {
+  test < @demands.size
+    and holders.all_distinct(holder => holder.test)
+    and (every i in 1..holders.size { holders[i - 1].held >= holders[i].held })
+    and every holder in holders {
+      @admitted.has(holder.test) and @demands[test].rivals.has(holder.test)
+    }
+}
+
+// Each holder has just as many of the test's eligible readers as it's said to.
+spec fn Seating.are_counted(self, holders: [Holder], test: Size) -> Bool {
+  test < @demands.size and every holder in holders {
+    holder.test < @demands.size
+      and holder.held == @demands[test].eligible.shared(@members[holder.test].value)
+  }
+}
+
+// This is another seating of the same tests, at the same sizes, and of one more.
+spec fn Seating.is_attempt(self, test: Size, before: Seating) -> Bool {
+  identical(@demands, before.demands)
+    and @admitted == before.admitted
+    and @is_settled()
+    and @only_grew(test, before)
+}
+
+spec fn Seating.has_moved_aside(self, test: Size) -> Bool {
+  test < @demands.size and every rival in @demands[test].rivals { @is_out_of_the_way(rival, test) }
+}
+
+// A rival has none of the test's eligible readers, or has no other free readers to move to.
+spec fn Seating.is_out_of_the_way(self, rival: Size, test: Size) -> Bool {
+  test < @demands.size
+    and rival < @demands.size
+    and (@members[rival].is_apart_from(@demands[test].eligible) or every reader: Int {
+      if @is_free(reader, rival) { @demands[test].eligible.has(reader) }
+    })
 }
 
 // What these tests need, all together.
@@ -186,7 +227,21 @@ pub fn Seating.admit(edit self, test: Size) -> Shortfall? {
   }
 
   claim if result is some(shortfall) {
-    every holder in shortfall.holders { @admitted.has(holder.test) }
+    shortfall.holders.is_empty() == (eligible < @demands[test].size)
+      and @are_rivals(shortfall.holders, test)
+      and every holder in shortfall.holders {
+        0 <= holder.held <= min(@demands[holder.test].size, eligible - shortfall.available)
+      }
+  }
+
+  // The counts are all those of one seating, in which the test has what's available.
+  claim if result is some(shortfall) {
+    any best: Seating {
+      best.is_attempt(test, self)
+        and best.members[test].size() == shortfall.available
+        and best.has_moved_aside(test)
+        and best.are_counted(shortfall.holders, test)
+    }
   }
 
   before = @members
@@ -198,6 +253,16 @@ pub fn Seating.admit(edit self, test: Size) -> Shortfall? {
   proof rivals_hold_the_rest(self, test)
   @clear_audience(test)
   shortfall = Shortfall { available: @quotas[test], holders: @blame(test) }
+  spec best = self
+  prove best.is_attempt(test, old self)
+    and best.has_moved_aside(test)
+    and best.are_counted(shortfall.holders, test)
+  prove every holder in shortfall.holders { holder.held + shortfall.available <= eligible } by {
+    shares_add_up(@demands[test].eligible, @members[holder.test].value, @members[test].value)
+  }
+
+  prove if eligible >= @demands[test].size { @admitted_rivals(test).size > 0 }
+  prove if eligible >= @demands[test].size { @demands[test].rivals.has(@admitted_rivals(test)[0]) }
   @members = before
   @quotas[test] = 0
   shortfall
@@ -207,10 +272,11 @@ pub fn Seating.admit(edit self, test: Size) -> Shortfall? {
 // The search only moves a rival where that gains a reader, and it doesn't if a second rival stays.
 fn Seating.clear_audience(edit self, test: Size) {
   proved require test < @demands.size, @is_settled()
-  claim @is_settled()
+  claim @is_settled(), @has_moved_aside(test)
 
-  for rival in @demands[test].rivals {
+  for at, rival in @demands[test].rivals {
     invariant @is_settled(), keeps_rivals_apart(@demands, @members)
+    invariant every other in @demands[test].rivals[..at] { @is_out_of_the_way(other, test) }
 
     var held = copy @members[rival].value
     held.retain_all(@demands[test].eligible)
@@ -219,10 +285,24 @@ fn Seating.clear_audience(edit self, test: Size) {
     var elsewhere = @without(@demands[rival].eligible, @demands[rival].rivals + [rival])
     elsewhere.remove_all(@demands[test].eligible)
     taken = elsewhere.lowest(held.count())
+    spec before = self
+    prove every reader: Int {
+      if @is_free(reader, rival) { elsewhere.has(reader) or @demands[test].eligible.has(reader) }
+    }
+
     @members[rival].edit_value(members => {
       members.remove_all(held.lowest(taken.count()))
       members.add_all(taken)
     })
+
+    prove @is_out_of_the_way(rival, test) by { cases taken.size() == held.size() }
+    prove every other in @demands[test].rivals[..at] {
+      every reader: Int {
+        if @is_free(reader, other) {
+          before.is_free(reader, other) or @demands[test].eligible.has(reader)
+        }
+      }
+    }
   }
 }
 
@@ -230,7 +310,10 @@ fn Seating.clear_audience(edit self, test: Size) {
 // could stay, with the largest first. It's empty if the test wouldn't fit even without any rivals.
 fn Seating.blame(self, test: Size) -> List<Holder> {
   proved require test < @demands.size
-  claim every holder in result { @admitted.has(holder.test) }
+  claim @are_rivals(result, test), @are_counted(result, test)
+  claim result.is_empty()
+    == (@demands[test].eligible.size() < @demands[test].size
+      or every rival in @demands[test].rivals { not @admitted.has(rival) })
 
   demand = @demands[test]
   if demand.eligible.count() < demand.size { return [] }
@@ -240,17 +323,19 @@ fn Seating.blame(self, test: Size) -> List<Holder> {
   })
 
   holders.sort_by(holder => holder.held)
+  spec all_holders = holders
+  prove is_sublist(holders, holders)
 
   // Each trial plans the round again, so begin with the few suspects, if they're enough.
   var blamed = @suspects(test, holders)
-  if not @has_room_without(test, blamed) { blamed = holders }
+  if blamed.is_empty() or not @has_room_without(test, blamed) { blamed = holders }
 
   // Try to excuse each in turn, smallest first. The search can miss, so excusing one casts doubt on
   // those that seemed needed, and this goes around until all have failed in a row.
   var at = 0, failures = 0
   while blamed.size > 1 and failures < blamed.size {
     invariant 0 <= at < blamed.size or blamed.size <= 1, 0 <= failures
-    invariant every holder in blamed { @admitted.has(holder.test) }
+    invariant is_sublist(blamed, all_holders), blamed.is_empty() == all_holders.is_empty()
     decreases (blamed.size, blamed.size - failures)
 
     others = blamed[..at] + blamed[at + 1..]
@@ -272,12 +357,15 @@ fn Seating.blame(self, test: Size) -> List<Holder> {
 // the earlier ones if it can.
 fn Seating.suspects(self, test: Size, holders: [Holder]) -> List<Holder> {
   proved require test < @demands.size, every holder in holders { holder.test < @demands.size }
-  claim every suspect in result { holders.has(suspect) }
+  proved require is_sublist(holders, holders)
+  claim is_sublist(result, holders)
 
   demand = @demands[test]
   var left = copy demand.eligible, suspects = List<Holder>()
   var surplus = left.count() - demand.size
-  for holder in holders {
+  for at, holder in holders {
+    invariant is_sublist(suspects, holders[..at])
+
     lost = left.count_shared(@members[holder.test].value)
     if lost <= surplus {
       left.remove_all(@members[holder.test].value)
@@ -687,4 +775,13 @@ proof fn rivals_hold_the_rest(seating: Seating, test: Size) {
     seating.members,
     rivals,
   )
+}
+
+// These are some of the holders, with none twice, and the smallest first.
+spec fn is_sublist(picked: [Holder], holders: [Holder]) -> Bool {
+  (every holder in picked { holders.has(holder) }) and every j in 0..picked.size {
+    every i in 0..j {
+      picked[i].test != picked[j].test and picked[i].held <= picked[j].held
+    }
+  }
 }
