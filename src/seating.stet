@@ -241,6 +241,7 @@ pub fn Seating.admit(edit self, test: Size) -> Shortfall? {
         and best.members[test].size() == shortfall.available
         and best.has_moved_aside(test)
         and best.are_counted(shortfall.holders, test)
+        and shortfall.holders == best.blame(test)
     }
   }
 
@@ -315,6 +316,16 @@ fn Seating.blame(self, test: Size) -> List<Holder> {
     == (@demands[test].eligible.size() < @demands[test].size
       or every rival in @demands[test].rivals { not @admitted.has(rival) })
 
+  // Withdrawing them all makes room, or else leaves the test with no rivals, and none could stay.
+  claim result.is_empty()
+    or @has_room_without(test, result.reversed())
+    or every rival in @demands[test].rivals {
+      if @admitted.has(rival) { result.any(holder => holder.test == rival) }
+    }
+
+  claim result.size <= 1
+    or every i in 0..result.size { not @has_room_without(test, result.reversed().without(i)) }
+
   demand = @demands[test]
   if demand.eligible.count() < demand.size { return [] }
 
@@ -325,20 +336,53 @@ fn Seating.blame(self, test: Size) -> List<Holder> {
   holders.sort_by(holder => holder.held)
   spec all_holders = holders
   prove is_sublist(holders, holders)
+  prove @are_counted(holders, test)
+  prove every holder in holders {
+    @admitted.has(holder.test) and demand.rivals.has(holder.test)
+  }
+
+  prove every rival in demand.rivals {
+    if @admitted.has(rival) { holders.any(holder => holder.test == rival) }
+  }
 
   // Each trial plans the round again, so begin with the few suspects, if they're enough.
   var blamed = @suspects(test, holders)
   if blamed.is_empty() or not @has_room_without(test, blamed) { blamed = holders }
 
-  // Try to excuse each in turn, smallest first. The search can miss, so excusing one casts doubt on
-  // those that seemed needed, and this goes around until all have failed in a row.
-  var at = 0, failures = 0
+  needed = @excuse(test, blamed)
+  proof reversed_twice(needed)
+  prove is_sublist(needed, all_holders)
+  prove every holder in needed { needed.reversed().has(holder) }
+  prove every holder in needed.reversed() { all_holders.has(holder) }
+  prove @are_rivals(needed.reversed(), test)
+  needed.reversed()
+}
+
+// Tries to excuse each holder in turn, smallest first, and returns those that are left. The search
+// can miss, so excusing one casts doubt on those that seemed needed, and this goes around until all
+// have failed in a row.
+fn Seating.excuse(self, test: Size, holders: [Holder]) -> List<Holder> {
+  proved require test < @demands.size, is_sublist(holders, holders)
+  claim is_sublist(result, holders), result.is_empty() == holders.is_empty()
+  claim result == holders or @has_room_without(test, result)
+  claim result.size <= 1
+    or every i in 0..result.size { not @has_room_without(test, result.without(i)) }
+
+  var blamed = copy holders, at = 0, failures = 0
   while blamed.size > 1 and failures < blamed.size {
     invariant 0 <= at < blamed.size or blamed.size <= 1, 0 <= failures
-    invariant is_sublist(blamed, all_holders), blamed.is_empty() == all_holders.is_empty()
+    invariant is_sublist(blamed, holders), blamed.is_empty() == holders.is_empty()
+    invariant blamed == holders or @has_room_without(test, blamed)
+    invariant every i in 0..blamed.size {
+      if at - failures <= i < at or i >= at - failures + blamed.size {
+        not @has_room_without(test, blamed.without(i))
+      }
+    }
+
     decreases (blamed.size, blamed.size - failures)
 
     others = blamed[..at] + blamed[at + 1..]
+    prove others == blamed.without(at)
     if @has_room_without(test, others) {
       blamed = others
       failures = 0
@@ -350,7 +394,7 @@ fn Seating.blame(self, test: Size) -> List<Holder> {
     if at == blamed.size { at = 0 }
   }
 
-  blamed.reversed()
+  blamed
 }
 
 // Returns holders whose readers would be enough for a test even if nobody else moved. It leaves out
@@ -382,16 +426,39 @@ fn Seating.suspects(self, test: Size, holders: [Holder]) -> List<Holder> {
 // finds depends on where it begins, so this begins with nobody seated, as the next plan would.
 fn Seating.has_room_without(self, test: Size, withdrawn: [Holder]) -> Bool {
   proved require test < @demands.size
+  claim if result {
+    any other: Seating {
+      identical(other.demands, @demands)
+        and other.is_full(test)
+        and other.seats_all(@admitted, withdrawn)
+    }
+  }
 
   var seating = Seating.empty(@demands)
-  for other in @admitted {
+  for at, other in @admitted {
     invariant seating.is_settled(), identical(seating.demands, @demands)
+    invariant seating.seats_all(@admitted[..at], withdrawn)
 
     if withdrawn.any(holder => holder.test == other) { continue }
     if not seating.find_room(other) { return false }
   }
 
-  seating.find_room(test)
+  has_room = seating.find_room(test)
+  prove if has_room {
+    seating.is_full(test) and seating.seats_all(@admitted, withdrawn)
+  }
+
+  has_room
+}
+
+spec fn Seating.is_full(self, test: Size) -> Bool {
+  test < @demands.size and @members[test].size() == @demands[test].size
+}
+
+spec fn Seating.seats_all(self, tests: [Size], withdrawn: [Holder]) -> Bool {
+  every test in tests {
+    @is_full(test) or withdrawn.any(holder => holder.test == test)
+  }
 }
 
 // Gives a test as many readers as can be found for it, and returns whether that's its full size.
