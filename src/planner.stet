@@ -1,19 +1,23 @@
 // The library's entry point, which turns a request into a plan. It reads and writes nothing.
 import random
 import xxh
-import ./audience { belongs }
+import ./audience { Condition, Subscriber, belongs }
 import ./audit
 import ./groups
 import ./plan { Blocker, Decision, Plan, Postponed, Reason, Started }
-import ./reader_set { ReaderSet }
+import ./reader_set { ReaderSet, counts_below, size_of_difference }
+import ./reasons
 import ./request { Invalid, Request, is_valid }
 import ./rest
 import ./seating { Demand, Seating, Shortfall, are_consistent }
+
+part proofs/planner
 
 // It can't read a clock, a file or a random number, so the plan depends on the request alone.
 pub fn make_plan(request: Request) -> Plan fails Invalid uses nothing {
   claim succeeds == is_valid(request)
   claim if succeeds { audit.keeps_promises(request, result) }
+  claim if succeeds { reasons.explains_postponements(request, result) }
   claim never panics except ["deep recursion"]
   claim terminates
 
@@ -27,7 +31,7 @@ pub fn make_plan(request: Request) -> Plan fails Invalid uses nothing {
 
 fn search(request: Request) -> Plan {
   proved require is_valid(request)
-  claim audit.keeps_promises(request, result)
+  claim audit.keeps_promises(request, result), reasons.explains_postponements(request, result)
 
   draw = Draw.new(request)
   var seating = Seating.new(draw.demands())
@@ -40,12 +44,27 @@ fn search(request: Request) -> Plan {
         and (at < turn or not postponements.has(other))
     }
 
-    invariant every other, postponed in postponements {
-      0 <= other < request.proposals.size and postponed.id == request.proposals[other].id
-    }
+    invariant are_justified(request, seating.admitted, postponements)
 
+    spec before = seating.admitted
     if seating.admit(test) is some(shortfall) {
-      postponements[test] = draw.postpone(test, shortfall)
+      postponed = draw.postpone(test, shortfall)
+      prove every other in seating.admitted {
+        reasons.outranks(request.proposals, other, test)
+      } by {
+        prove ranking.has(other)
+      }
+
+      proof report_is_justified(draw, seating, test, shortfall, postponed)
+      postponements[test] = postponed
+    } else {
+      prove every other, _ in postponements {
+        reasons.outranks(request.proposals, other, test)
+      } by {
+        prove ranking.has(other)
+      }
+
+      proof stay_justified(request, before, test, postponements)
     }
   }
 
@@ -55,14 +74,12 @@ fn search(request: Request) -> Plan {
 // Groups are dealt last, since a test's readers aren't settled until every test has had its turn.
 fn Draw.finish(self, seating: Seating, postponements: Map<Int, Postponed>) -> Plan {
   proved require is_valid(@request), seating.is_all_or_nothing(), @are_demands(seating.demands)
+  proved require are_justified(@request, seating.admitted, postponements)
   proved require every test in 0..seating.demands.size {
-    match postponements.get(test) {
-      some(postponed) => postponed.id == @request.proposals[test].id
-      none => seating.admitted.has(test)
-    }
+    postponements.has(test) != seating.admitted.has(test)
   }
 
-  claim audit.keeps_promises(@request, result)
+  claim audit.keeps_promises(@request, result), reasons.explains_postponements(@request, result)
 
   tests = List<Decision>.filled_by(@request.proposals.size, test => match postponements.get(test) {
     some(postponed) => :postponed(postponed)
@@ -89,6 +106,7 @@ fn Draw.finish(self, seating: Seating, postponements: Map<Int, Postponed>) -> Pl
     ids_are_apart(self, seating.members[i].value, seating.members[j].value, tests[i], tests[j])
   }
 
+  proof plan_explains(@request, seating.admitted, postponements, Plan { tests })
   Plan { tests }
 }
 
@@ -97,6 +115,9 @@ fn by_priority(request: Request) -> List<Size> {
   claim result.size == request.proposals.size, result.all_distinct(test => test)
   claim every test in result { test < request.proposals.size }
   claim every test in 0..request.proposals.size { result.has(test) }
+  claim every j in 0..result.size {
+    every i in 0..j { reasons.outranks(request.proposals, result[i], result[j]) }
+  }
 
   var tests = List<Size>.filled_by(request.proposals.size, test => test)
   tests.sort_with((a, b) => request.proposals[a].priority > request.proposals[b].priority)
@@ -112,6 +133,7 @@ type Draw {
 }
   claim @order.size == @request.subscribers.size, @order.all_distinct(index => index)
   claim every index in @order { index < @request.subscribers.size }
+  claim is_permutation(@order.map(index => Int(index)), range_list(0, @request.subscribers.size))
   claim @audiences.size == @request.proposals.size
   claim every test, proposal in @request.proposals {
     every reader: Int {
@@ -241,9 +263,11 @@ fn Draw.start(self, test: Size, readers: [Size]) -> Started {
 }
 
 fn Draw.postpone(self, test: Size, shortfall: Shortfall) -> Postponed {
-  proved require test < @request.proposals.size
+  proved require is_valid(@request), test < @request.proposals.size
   proved require every holder in shortfall.holders { holder.test < @request.proposals.size }
+  claim @is_report(result, test, shortfall)
 
+  proof audience_is_counted(self, @audiences[test], @request.proposals[test].audience)
   proposal = @request.proposals[test]
   in_audience = @audiences[test].count()
   resting = @audiences[test].count_shared(@resting)
@@ -267,11 +291,4 @@ fn Draw.postpone(self, test: Size, shortfall: Shortfall) -> Postponed {
 fn reason_for(needed: Int, in_audience: Size, resting: Size) -> Reason {
   if in_audience < needed { return :small_audience }
   if in_audience - resting < needed { :resting } else { :competition }
-}
-
-// Different readers have different ids.
-proof fn ids_are_apart(draw: Draw, ours: ReaderSet, theirs: ReaderSet, a: Decision, b: Decision) {
-  require is_valid(draw.request), ours.is_apart_from(theirs)
-  require draw.is_drawn_from(ours, audit.members(a)), draw.is_drawn_from(theirs, audit.members(b))
-  claim audit.are_apart(a, b)
 }

@@ -231,3 +231,21 @@ pub proof fn shares_add_up(whole: ReaderSet, a: ReaderSet, b: ReaderSet) {
   require a.is_apart_from(b)
   claim whole.shared(a) + whole.shared(b) <= whole.size()
 }
+
+// A set that only has numbers below `end` can be counted from those.
+pub proof fn counts_below(set: ReaderSet, other: ReaderSet, end: Size) {
+  require every n: Int {
+    if set.has(n) { n < end }
+  }
+
+  claim set.size() == range_list(0, end).count(n => set.has(n))
+  claim set.shared(other) == range_list(0, end).count(n => set.has(n) and other.has(n))
+
+  count_below(end, n => set.has(n))
+  count_below(end, n => set.has(n) and other.has(n))
+}
+
+pub proof fn size_of_difference(whole: ReaderSet, removed: ReaderSet, rest: ReaderSet) {
+  require every n: Int { rest.has(n) == (whole.has(n) and not removed.has(n)) }
+  claim rest.size() == whole.size() - whole.shared(removed)
+}

@@ -73,6 +73,22 @@ pub spec fn Seating.admitted_rivals(self, test: Size) -> [Int] {
   )
 }
 
+// A test only waits once it has found every eligible reader whom its rivals can't be holding, and
+// they're blamed just if it has enough eligible readers.
+pub spec fn Seating.is_shortfall(self, test: Size, shortfall: Shortfall) -> Bool {
+  require test < @demands.size
+
+  demand = @demands[test]
+  eligible = demand.eligible.size()
+  0 <= shortfall.available < demand.size
+    and eligible - total_size(@demands, @admitted_rivals(test)) <= shortfall.available <= eligible
+    and shortfall.holders.is_empty() == (eligible < demand.size)
+    and @are_rivals(shortfall.holders, test)
+    and every holder in shortfall.holders {
+      0 <= holder.held <= min(@demands[holder.test].size, eligible - shortfall.available)
+    }
+}
+
 // These are admitted rivals of the test, with none twice, and the largest holder first.
 pub spec fn Seating.are_rivals(self, holders: [Holder], test: Size) -> Bool {
   test < @demands.size
@@ -218,21 +234,7 @@ pub fn Seating.admit(edit self, test: Size) -> Shortfall? {
   proved require test < @demands.size, @is_all_or_nothing(), not @admitted.has(test)
   claim @is_all_or_nothing()
   claim if result is none { @admitted == old @admitted + [test] } else { identical(self, old self) }
-
-  // A test only waits once it has found every eligible reader whom its rivals can't be holding.
-  spec eligible = (old @demands)[test].eligible.size()
-  claim if result is some(shortfall) {
-    0 <= shortfall.available < @demands[test].size
-      and eligible - total_size(@demands, @admitted_rivals(test)) <= shortfall.available <= eligible
-  }
-
-  claim if result is some(shortfall) {
-    shortfall.holders.is_empty() == (eligible < @demands[test].size)
-      and @are_rivals(shortfall.holders, test)
-      and every holder in shortfall.holders {
-        0 <= holder.held <= min(@demands[holder.test].size, eligible - shortfall.available)
-      }
-  }
+  claim if result is some(shortfall) { @is_shortfall(test, shortfall) }
 
   // The counts are all those of one seating, in which the test has what's available.
   claim if result is some(shortfall) {
@@ -255,6 +257,7 @@ pub fn Seating.admit(edit self, test: Size) -> Shortfall? {
   @clear_audience(test)
   shortfall = Shortfall { available: @quotas[test], holders: @blame(test) }
   spec best = self
+  spec eligible = @demands[test].eligible.size()
   prove best.is_attempt(test, old self)
     and best.has_moved_aside(test)
     and best.are_counted(shortfall.holders, test)
