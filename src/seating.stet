@@ -4,6 +4,8 @@
 import bitset { BitSet }
 import ./reader_set { ReaderSet, shares_add_up, size_of_cover }
 
+part seating_terms, proofs/seating
+
 pub data Demand {
   size: Int,
   eligible: ReaderSet,  // the readers in its audience who aren't resting
@@ -31,131 +33,6 @@ pub type Seating {
   }
   claim every test in @admitted { test < @demands.size }
 
-// Conflicts go both ways, and no test conflicts with itself.
-pub spec fn are_consistent(demands: [Demand]) -> Bool {
-  every test, demand in demands {
-    demand.size >= 0
-      and demand.rivals.all_distinct(rival => rival)
-      and every rival in demand.rivals {
-        rival < demands.size and rival != test and demands[rival].rivals.has(test)
-      }
-  }
-}
-
-// Each test has only eligible readers, and none that a rival has.
-pub spec fn keeps_rivals_apart(demands: [Demand], members: [Frozen<ReaderSet>]) -> Bool {
-  members.size == demands.size and every test, demand in demands {
-    members[test].is_within(demand.eligible) and every rival in demand.rivals {
-      rival < members.size and members[test].is_apart_from(members[rival].value)
-    }
-  }
-}
-
-// No test is waiting for readers to replace those that it gave up.
-spec fn Seating.is_settled(self) -> Bool {
-  every test in 0..@demands.size { @members[test].size() == @quotas[test] }
-}
-
-// The admitted tests have their full sizes, and the others have nobody.
-pub spec fn Seating.is_all_or_nothing(self) -> Bool {
-  @is_settled() and every test in 0..@demands.size {
-    @quotas[test] == if @admitted.has(test) { @demands[test].size } else { 0 }
-  }
-}
-
-// The admitted tests that conflict with this one.
-pub spec fn Seating.admitted_rivals(self, test: Size) -> [Int] {
-  require test < @demands.size
-
-  range_list(0, @demands.size).filter(
-    other => @demands[test].rivals.any(rival => rival == other)
-      and @admitted.any(admitted => admitted == other)
-  )
-}
-
-// A test only waits once it has found every eligible reader whom its rivals can't be holding, and
-// they're blamed just if it has enough eligible readers.
-pub spec fn Seating.is_shortfall(self, test: Size, shortfall: Shortfall) -> Bool {
-  require test < @demands.size
-
-  demand = @demands[test]
-  eligible = demand.eligible.size()
-  0 <= shortfall.available < demand.size
-    and eligible - total_size(@demands, @admitted_rivals(test)) <= shortfall.available <= eligible
-    and shortfall.holders.is_empty() == (eligible < demand.size)
-    and @are_rivals(shortfall.holders, test)
-    and every holder in shortfall.holders {
-      0 <= holder.held <= min(@demands[holder.test].size, eligible - shortfall.available)
-    }
-}
-
-// These are admitted rivals of the test, with none twice, and the largest holder first.
-pub spec fn Seating.are_rivals(self, holders: [Holder], test: Size) -> Bool {
-  test < @demands.size
-    and holders.all_distinct(holder => holder.test)
-    and (every i in 1..holders.size { holders[i - 1].held >= holders[i].held })
-    and every holder in holders {
-      @admitted.has(holder.test) and @demands[test].rivals.has(holder.test)
-    }
-}
-
-// Each holder has just as many of the test's eligible readers as it's said to.
-spec fn Seating.are_counted(self, holders: [Holder], test: Size) -> Bool {
-  test < @demands.size and every holder in holders {
-    holder.test < @demands.size
-      and holder.held == @demands[test].eligible.shared(@members[holder.test].value)
-  }
-}
-
-// This is another seating of the same tests, at the same sizes, and of one more.
-spec fn Seating.is_attempt(self, test: Size, before: Seating) -> Bool {
-  identical(@demands, before.demands)
-    and @admitted == before.admitted
-    and @is_settled()
-    and @only_grew(test, before)
-}
-
-spec fn Seating.has_moved_aside(self, test: Size) -> Bool {
-  test < @demands.size and every rival in @demands[test].rivals { @is_out_of_the_way(rival, test) }
-}
-
-// A rival has none of the test's eligible readers, or has no other free readers to move to.
-spec fn Seating.is_out_of_the_way(self, rival: Size, test: Size) -> Bool {
-  test < @demands.size
-    and rival < @demands.size
-    and (@members[rival].is_apart_from(@demands[test].eligible) or every reader: Int {
-      if @is_free(reader, rival) { @demands[test].eligible.has(reader) }
-    })
-}
-
-// What these tests need, all together.
-pub spec fn total_size(demands: [Demand], tests: [Int]) -> Int {
-  tests.sum(test => if 0 <= test < demands.size { demands[test].size } else { 0 })
-}
-
-// A test could have this reader with nobody moving.
-spec fn Seating.is_free(self, reader: Int, test: Size) -> Bool {
-  test < @demands.size
-    and @demands[test].eligible.has(reader)
-    and not @members[test].has(reader)
-    and every rival in @demands[test].rivals { not @members[rival].has(reader) }
-}
-
-spec fn Seating.has_none_free(self, test: Size) -> Bool {
-  every reader: Int { not @is_free(reader, test) }
-}
-
-// Every test has the quota that it had before, except that this one's may be larger.
-spec fn Seating.only_grew(self, test: Size, before: Seating) -> Bool {
-  @quotas.size == before.quotas.size and every other in 0..@quotas.size {
-    if other == test {
-      @quotas[other] >= before.quotas[other]
-    } else {
-      @quotas[other] == before.quotas[other]
-    }
-  }
-}
-
 // What a search has to leave alone. The moved and stuck tests keep their readers. They only grow
 // until it backs up, and it only backs up when a test is stuck, so it takes polynomial time.
 type Pinned {
@@ -166,29 +43,6 @@ type Pinned {
 }
 
 fn Pinned.has(self, test: Size) -> Bool { @moved.has(test) or @stuck.has(test) }
-
-spec fn has_all(tests: BitSet, some_tests: BitSet) -> Bool {
-  every test: Int {
-    if some_tests.has(test) { tests.has(test) }
-  }
-}
-
-// How many tests aren't among these.
-spec fn Seating.count_others(self, tests: BitSet) -> Int {
-  range_list(0, @demands.size).count(test => 0 <= test < @demands.size and not tests.has(test))
-}
-
-spec fn Seating.are_filled(self, tests: BitSet) -> Bool {
-  every test in 0..@demands.size {
-    if tests.has(test) { @members[test].size() == @quotas[test] }
-  }
-}
-
-spec fn Seating.are_tests(self, tests: BitSet) -> Bool {
-  every test: Int {
-    if tests.has(test) { 0 <= test < @demands.size }
-  }
-}
 
 // The readers whom two harmless tests could share, if a rival of both didn't hold some of them.
 type Overlap {
@@ -338,7 +192,7 @@ fn Seating.blame(self, test: Size) -> List<Holder> {
 
   holders.sort_by(holder => holder.held)
   spec all_holders = holders
-  prove is_sublist(holders, holders)
+  prove are_picked_from(holders, holders)
   prove @are_counted(holders, test)
   prove every holder in holders {
     @admitted.has(holder.test) and demand.rivals.has(holder.test)
@@ -354,7 +208,7 @@ fn Seating.blame(self, test: Size) -> List<Holder> {
 
   needed = @excuse(test, blamed)
   proof reversed_twice(needed)
-  prove is_sublist(needed, all_holders)
+  prove are_picked_from(needed, all_holders)
   prove every holder in needed { needed.reversed().has(holder) }
   prove every holder in needed.reversed() { all_holders.has(holder) }
   prove @are_rivals(needed.reversed(), test)
@@ -365,8 +219,8 @@ fn Seating.blame(self, test: Size) -> List<Holder> {
 // can miss, so excusing one casts doubt on those that seemed needed, and this goes around until all
 // have failed in a row.
 fn Seating.excuse(self, test: Size, holders: [Holder]) -> List<Holder> {
-  proved require test < @demands.size, is_sublist(holders, holders)
-  claim is_sublist(result, holders), result.is_empty() == holders.is_empty()
+  proved require test < @demands.size, are_picked_from(holders, holders)
+  claim are_picked_from(result, holders), result.is_empty() == holders.is_empty()
   claim result == holders or @has_room_without(test, result)
   claim result.size <= 1
     or every i in 0..result.size { not @has_room_without(test, result.without(i)) }
@@ -374,7 +228,7 @@ fn Seating.excuse(self, test: Size, holders: [Holder]) -> List<Holder> {
   var blamed = copy holders, at = 0, failures = 0
   while blamed.size > 1 and failures < blamed.size {
     invariant 0 <= at < blamed.size or blamed.size <= 1, 0 <= failures
-    invariant is_sublist(blamed, holders), blamed.is_empty() == holders.is_empty()
+    invariant are_picked_from(blamed, holders), blamed.is_empty() == holders.is_empty()
     invariant blamed == holders or @has_room_without(test, blamed)
     invariant every i in 0..blamed.size {
       if at - failures <= i < at or i >= at - failures + blamed.size {
@@ -404,14 +258,14 @@ fn Seating.excuse(self, test: Size, holders: [Holder]) -> List<Holder> {
 // the earlier ones if it can.
 fn Seating.suspects(self, test: Size, holders: [Holder]) -> List<Holder> {
   proved require test < @demands.size, every holder in holders { holder.test < @demands.size }
-  proved require is_sublist(holders, holders)
-  claim is_sublist(result, holders)
+  proved require are_picked_from(holders, holders)
+  claim are_picked_from(result, holders)
 
   demand = @demands[test]
   var left = copy demand.eligible, suspects = List<Holder>()
   var surplus = left.count() - demand.size
   for at, holder in holders {
-    invariant is_sublist(suspects, holders[..at])
+    invariant are_picked_from(suspects, holders[..at])
 
     lost = left.count_shared(@members[holder.test].value)
     if lost <= surplus {
@@ -452,16 +306,6 @@ fn Seating.has_room_without(self, test: Size, withdrawn: [Holder]) -> Bool {
   }
 
   has_room
-}
-
-spec fn Seating.is_full(self, test: Size) -> Bool {
-  test < @demands.size and @members[test].size() == @demands[test].size
-}
-
-spec fn Seating.seats_all(self, tests: [Size], withdrawn: [Holder]) -> Bool {
-  every test in tests {
-    @is_full(test) or withdrawn.any(holder => holder.test == test)
-  }
 }
 
 // Gives a test as many readers as can be found for it, and returns whether that's its full size.
@@ -540,11 +384,11 @@ fn Seating.grow_fully(edit self, test: Size, first_batch: Int, overlap: Overlap?
 fn Seating.grow(edit self, test: Size, count: Int, overlap: Overlap?, edit pinned: Pinned) -> Bool {
   proved require test < @demands.size, @is_settled(), 0 < count <= @lacks(test)
   proved require every other: Int { not pinned.moved.has(other) and not pinned.barred.has(other) }
-  claim if count == 1 and overlap is none and not result { @has_none_free(test) }
   proved require if overlap is some(shared) { shared.holder < @demands.size }
   claim if @are_tests((old pinned).stuck) { @are_tests(pinned.stuck) }
   claim @is_settled(), @only_grew(test, old self)
   claim if result { @quotas[test] == old @quotas[test] + count } else { identical(self, old self) }
+  claim if count == 1 and overlap is none and not result { @has_none_free(test) }
 
   before = @members
   if overlap is some(shared) {
@@ -611,18 +455,25 @@ fn Seating.overlaps(self, newcomer: Size, stuck: BitSet) -> List<Overlap> {
 fn Seating.fill(edit self, test: Size, edit pinned: Pinned) -> Bool {
   proved require test < @demands.size, @are_filled(pinned.moved)
   decreases (@count_others(pinned.moved), 0)
-  claim has_all(pinned.stuck, (old pinned).stuck), has_all(pinned.moved, (old pinned).moved)
-  claim if result { @are_filled(pinned.moved) } else { pinned.stuck.has(test) }
-  claim if @are_tests((old pinned).stuck) { @are_tests(pinned.stuck) }
+  claim if result {
+    @members[test].size() == @quotas[test]
+  } else {
+    identical(@members, old @members)
+  }
+
+  claim every other in 0..@demands.size { @members[other].size() >= (old @members)[other].size() }
+
+  // A test that lacks just one reader gets one, if any is free.
   claim if not result
       and @members[test].size() + 1 == @quotas[test]
       and not (old pinned).barred.has(test) {
     @has_none_free(test)
   }
 
-  claim if not result { identical(@members, old @members) }
-  claim if result { @members[test].size() == @quotas[test] }
-  claim every other in 0..@demands.size { @members[other].size() >= (old @members)[other].size() }
+  // The search ends because it keeps pinning more tests.
+  claim has_all(pinned.stuck, (old pinned).stuck), has_all(pinned.moved, (old pinned).moved)
+  claim if result { @are_filled(pinned.moved) } else { pinned.stuck.has(test) }
+  claim if @are_tests((old pinned).stuck) { @are_tests(pinned.stuck) }
 
   missing = @quotas[test] - @members[test].count()
   if missing == 0 { return true }
@@ -634,8 +485,8 @@ fn Seating.fill(edit self, test: Size, edit pinned: Pinned) -> Bool {
     invariant identical(@members, members_before)
     invariant identical(pinned.moved, moved_before), has_all(pinned.stuck, (old pinned).stuck)
     invariant identical(pinned.barred, (old pinned).barred)
-    decreases @count_others(pinned.stuck)
     invariant if @are_tests((old pinned).stuck) { @are_tests(pinned.stuck) }
+    decreases @count_others(pinned.stuck)
 
     losers = @seat(test, readers)
     spec stuck_before = pinned.stuck
@@ -690,21 +541,18 @@ fn Seating.fill_each(edit self, tests: [Size], edit pinned: Pinned) -> Bool {
 // Picks more readers for a test: first those whom no rival has, and then those of unpinned rivals.
 fn Seating.choose(self, test: Size, count: Int, pinned: Pinned) -> ReaderSet? {
   proved require test < @demands.size, count > 0
-  claim if count == 1 and not pinned.barred.has(test) and not @has_none_free(test) {
-    result is some(readers)
-      and every rival in @demands[test].rivals { readers.is_apart_from(@members[rival].value) }
-  }
-
-  claim if result is some(readers) {
-    every rival in @demands[test].rivals {
-      if pinned.has(rival) { readers.is_apart_from(@members[rival].value) }
-    }
-  }
-
   claim if result is some(readers) {
     readers.size() == count
       and readers.is_within(@demands[test].eligible)
       and readers.is_apart_from(@members[test].value)
+      and every rival in @demands[test].rivals {
+        if pinned.has(rival) { readers.is_apart_from(@members[rival].value) }
+      }
+  }
+
+  claim if count == 1 and not pinned.barred.has(test) and not @has_none_free(test) {
+    result is some(readers)
+      and every rival in @demands[test].rivals { readers.is_apart_from(@members[rival].value) }
   }
 
   var allowed = copy @demands[test].eligible, movable = List<Size>()
@@ -785,10 +633,8 @@ fn Seating.seat(edit self, test: Size, readers: ReaderSet) -> List<Size> {
     @demands[test].rivals.has(loser) and not readers.is_apart_from((old @members)[loser].value)
   }
 
-  claim every other: Size {
-    if other < @demands.size and other != test and not result.has(other) {
-      identical(@members[other], (old @members)[other])
-    }
+  claim every other in 0..@demands.size {
+    other == test or result.has(other) or identical(@members[other], (old @members)[other])
   }
 
   losers = @demands[test].rivals.filter(rival => @members[rival].has_any(readers))
@@ -812,46 +658,4 @@ fn Seating.seat(edit self, test: Size, readers: ReaderSet) -> List<Size> {
   prove keeps_rivals_apart(@demands, @members)
   @members[test].edit_value(members => members.add_all(readers))
   losers
-}
-
-proof fn fewer_others(seating: Seating, before: BitSet, after: BitSet) {
-  require has_all(after, before)
-  claim 0 <= seating.count_others(after) <= seating.count_others(before)
-  claim if any test in 0..seating.demands.size { after.has(test) and not before.has(test) } {
-    seating.count_others(after) < seating.count_others(before)
-  }
-}
-
-// If no eligible reader is free, a test and its admitted rivals have them all between them.
-proof fn rivals_hold_the_rest(seating: Seating, test: Size) {
-  require test < seating.demands.size, seating.has_none_free(test)
-  require every other in 0..seating.demands.size {
-    other == test or seating.admitted.has(other) or seating.quotas[other] == 0
-  }
-
-  claim seating.demands[test].eligible.size()
-    <= seating.quotas[test] + total_size(seating.demands, seating.admitted_rivals(test))
-
-  rivals = seating.admitted_rivals(test)
-  prove every rival in seating.demands[test].rivals {
-    seating.members[rival].size() == 0 or rivals.has(rival)
-  } by {
-    prove range_list(0, seating.demands.size)[rival] == rival
-  }
-
-  size_of_cover(
-    seating.demands[test].eligible,
-    seating.members[test].value,
-    seating.members,
-    rivals,
-  )
-}
-
-// These are some of the holders, with none twice, and the smallest first.
-spec fn is_sublist(picked: [Holder], holders: [Holder]) -> Bool {
-  (every holder in picked { holders.has(holder) }) and every j in 0..picked.size {
-    every i in 0..j {
-      picked[i].test != picked[j].test and picked[i].held <= picked[j].held
-    }
-  }
 }
