@@ -7,7 +7,7 @@ import ./groups
 import ./plan { Blocker, Decision, Plan, Postponed, Reason, Started }
 import ./reader_set { ReaderSet, counts_below, size_of_difference }
 import ./reasons
-import ./request { Invalid, Request, is_valid }
+import ./request { Invalid, Proposal, Request, is_valid }
 import ./rest
 import ./seating { Demand, Seating, Shortfall, are_consistent }
 
@@ -273,8 +273,7 @@ fn Draw.postpone(self, test: Size, shortfall: Shortfall) -> Postponed {
   resting = @audiences[test].count_shared(@resting)
   blocked_by = shortfall.holders.map(holder => {
     rival = @request.proposals[holder.test]
-    parts = @request.parts.filter(part => proposal.changes.has(part) and rival.changes.has(part))
-    Blocker { id: rival.id, parts, held: holder.held }
+    Blocker { id: rival.id, parts: @shared_parts(proposal, rival), held: holder.held }
   })
 
   Postponed {
@@ -286,6 +285,21 @@ fn Draw.postpone(self, test: Size, shortfall: Shortfall) -> Postponed {
     available: shortfall.available,
     blocked_by,
   }
+}
+
+// Returns the parts that both tests change, once each, in the request's order.
+fn Draw.shared_parts(self, a: Proposal, b: Proposal) -> List<Text> {
+  claim result.all_distinct(part => part)
+  claim every part: Text {
+    result.has(part) == (@request.parts.has(part) and a.changes.has(part) and b.changes.has(part))
+  }
+
+  var shared = List<Text>()
+  for part in @request.parts {
+    if a.changes.has(part) and b.changes.has(part) { shared.push_unique(part) }
+  }
+
+  shared
 }
 
 fn reason_for(needed: Int, in_audience: Size, resting: Size) -> Reason {

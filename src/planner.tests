@@ -1,4 +1,4 @@
-import ./request { PastTest, Proposal }
+import ./request { PastTest }
 import ./samples { among, date, proposal, reader_id, readers_in, request_for }
 
 fn sizes(request: Request) -> List<Int> {
@@ -102,4 +102,11 @@ test "rivals that share the same readers are both blamed" {
     proposal("late", "subject layout", 2),
   ])
   expect last_blockers(request).map(blocker => blocker.id).sorted() == ["a", "b"]
+}
+
+test "a part that the request lists twice is named once" {
+  var request =
+    request_for(2, [proposal("a", "offer subject", 2), proposal("b", "subject offer", 2)])
+  request.parts = ["subject", "offer", "subject"]
+  expect last_blockers(request) == [Blocker { id: "a", parts: ["subject", "offer"], held: 2 }]
 }

@@ -89,7 +89,7 @@ pub spec fn has_true_blockers(
 }
 
 pub spec fn names(blocker: Blocker, rival: Proposal, proposal: Proposal) -> Bool {
-  blocker.id == rival.id and every part: Text {
+  blocker.id == rival.id and blocker.parts.all_distinct(part => part) and every part: Text {
     blocker.parts.has(part) == (rival.changes.has(part) and proposal.changes.has(part))
   }
 }
