@@ -145,13 +145,7 @@ fn check_proposals(request: Request, tests: [Decision]) -> Bool {
   claim if is_valid(request) and is_sound { result }
 
   var index_of = Map<Text, Size>()
-  for index, subscriber in request.subscribers {
-    invariant every earlier in request.subscribers[..index] { index_of.has(earlier.id) }
-    invariant every id, at in index_of { at < index and request.subscribers[at].id == id }
-
-    index_of[subscriber.id] = index
-  }
-
+  for index, subscriber in request.subscribers { index_of[subscriber.id] = index }
   for i, decision in tests {
     if not check_proposal(request, index_of, request.proposals[i], decision) { return false }
   }

@@ -86,15 +86,11 @@ fn Draw.finish(self, seating: Seating, postponements: Map<Int, Postponed>) -> Pl
     none => :started(@start(test, seating.readers(test)))
   })
 
-  prove every test, decision in tests {
-    audit.is_as_proposed(@request, @request.proposals[test], decision)
-  }
-
+  // What's true of the seating's numbers is true of the plan's ids.
   prove every test, decision in tests {
     @is_drawn_from(seating.members[test].value, audit.members(decision))
   }
 
-  prove audit.respects_rest(@request, tests)
   prove every i in 0..tests.size {
     every j in 0..i {
       if @request.proposals[i].conflicts_with(@request.proposals[j]) {

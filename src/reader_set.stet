@@ -81,7 +81,6 @@ pub fn ReaderSet.count_shared(self, other: ReaderSet) -> Size {
   theirs = other.bits.key()
   var count = 0
   for at in 0..min(ours.size, theirs.size) {
-    invariant 0 <= count <= 64 * at
     invariant count == range_list(0, 64 * at).count(n => @has(n) and other.has(n))
 
     proof count_word(self, other, at, ours[at] & theirs[at])

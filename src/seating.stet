@@ -110,16 +110,11 @@ pub fn Seating.admit(edit self, test: Size) -> Shortfall? {
   proof rivals_hold_the_rest(self, test)
   @clear_audience(test)
   shortfall = Shortfall { available: @quotas[test], holders: @blame(test) }
-  spec best = self
   spec eligible = @demands[test].eligible.size()
-  prove best.is_attempt(test, old self)
-    and best.has_moved_aside(test)
-    and best.are_counted(shortfall.holders, test)
   prove every holder in shortfall.holders { holder.held + shortfall.available <= eligible } by {
     shares_add_up(@demands[test].eligible, @members[holder.test].value, @members[test].value)
   }
 
-  prove if eligible >= @demands[test].size { @admitted_rivals(test).size > 0 }
   prove if eligible >= @demands[test].size { @demands[test].rivals.has(@admitted_rivals(test)[0]) }
   @members = before
   @quotas[test] = 0
@@ -144,16 +139,13 @@ fn Seating.clear_audience(edit self, test: Size) {
     elsewhere.remove_all(@demands[test].eligible)
     taken = elsewhere.lowest(held.count())
     spec before = self
-    prove every reader: Int {
-      if @is_free(reader, rival) { elsewhere.has(reader) or @demands[test].eligible.has(reader) }
-    }
 
     @members[rival].edit_value(members => {
       members.remove_all(held.lowest(taken.count()))
       members.add_all(taken)
     })
 
-    prove @is_out_of_the_way(rival, test) by { cases taken.size() == held.size() }
+    prove @is_out_of_the_way(rival, test)
     prove every other in @demands[test].rivals[..at] {
       every reader: Int {
         if @is_free(reader, other) {
@@ -192,7 +184,6 @@ fn Seating.blame(self, test: Size) -> List<Holder> {
 
   holders.sort_by(holder => holder.held)
   spec all_holders = holders
-  prove are_picked_from(holders, holders)
   prove @are_counted(holders, test)
   prove every holder in holders {
     @admitted.has(holder.test) and demand.rivals.has(holder.test)
@@ -209,7 +200,6 @@ fn Seating.blame(self, test: Size) -> List<Holder> {
   needed = @excuse(test, blamed)
   proof reversed_twice(needed)
   prove are_picked_from(needed, all_holders)
-  prove every holder in needed { needed.reversed().has(holder) }
   prove every holder in needed.reversed() { all_holders.has(holder) }
   prove @are_rivals(needed.reversed(), test)
   needed.reversed()
@@ -227,9 +217,7 @@ fn Seating.excuse(self, test: Size, holders: [Holder]) -> List<Holder> {
 
   var blamed = copy holders, at = 0, failures = 0
   while blamed.size > 1 and failures < blamed.size {
-    invariant 0 <= at < blamed.size or blamed.size <= 1, 0 <= failures
-    invariant are_picked_from(blamed, holders), blamed.is_empty() == holders.is_empty()
-    invariant blamed == holders or @has_room_without(test, blamed)
+    // The last `failures` holders before `at`, going around, couldn't be excused.
     invariant every i in 0..blamed.size {
       if at - failures <= i < at or i >= at - failures + blamed.size {
         not @has_room_without(test, blamed.without(i))
@@ -239,7 +227,6 @@ fn Seating.excuse(self, test: Size, holders: [Holder]) -> List<Holder> {
     decreases (blamed.size, blamed.size - failures)
 
     others = blamed[..at] + blamed[at + 1..]
-    prove others == blamed.without(at)
     if @has_room_without(test, others) {
       blamed = others
       failures = 0
@@ -293,19 +280,13 @@ fn Seating.has_room_without(self, test: Size, withdrawn: [Holder]) -> Bool {
 
   var seating = Seating.empty(@demands)
   for at, other in @admitted {
-    invariant seating.is_settled(), identical(seating.demands, @demands)
     invariant seating.seats_all(@admitted[..at], withdrawn)
 
     if withdrawn.any(holder => holder.test == other) { continue }
     if not seating.find_room(other) { return false }
   }
 
-  has_room = seating.find_room(test)
-  prove if has_room {
-    seating.is_full(test) and seating.seats_all(@admitted, withdrawn)
-  }
-
-  has_room
+  seating.find_room(test)
 }
 
 // Gives a test as many readers as can be found for it, and returns whether that's its full size.
@@ -322,8 +303,6 @@ fn Seating.find_room(edit self, test: Size) -> Bool {
 
   var stuck = @grow_fully(test, min(@demands[test].size, @demands[test].eligible.count()))
   while @lacks(test) > 0 {
-    invariant @is_settled(), @only_grew(test, old self), @are_tests(stuck)
-    invariant @lacks(test) == 0 or @has_none_free(test)
     decreases @lacks(test)
 
     lacked = @lacks(test)
@@ -357,11 +336,6 @@ fn Seating.grow_fully(edit self, test: Size, first_batch: Int, overlap: Overlap?
   // succeeds, so batches shrink faster than they grow.
   var batch = min(first_batch, @lacks(test)), pinned = Pinned {}
   while batch > 0 {
-    invariant @is_settled(),
-      @only_grew(test, old self),
-      batch <= @lacks(test),
-      @are_tests(pinned.stuck)
-    invariant @quotas[test] > old @quotas[test] or identical(self, old self)
     invariant if overlap is none and first_batch > 0 and batch <= 0 {
       @lacks(test) == 0 or @has_none_free(test)
     }
@@ -482,16 +456,13 @@ fn Seating.fill(edit self, test: Size, edit pinned: Pinned) -> Bool {
   members_before = @members
   moved_before = pinned.moved
   while @choose(test, missing, pinned) is some(readers) {
-    invariant identical(@members, members_before)
-    invariant identical(pinned.moved, moved_before), has_all(pinned.stuck, (old pinned).stuck)
-    invariant identical(pinned.barred, (old pinned).barred)
-    invariant if @are_tests((old pinned).stuck) { @are_tests(pinned.stuck) }
+    // Each try begins from the same seating, with more tests known to be stuck.
+    invariant identical(@members, members_before), identical(pinned.moved, moved_before)
     decreases @count_others(pinned.stuck)
 
     losers = @seat(test, readers)
     spec stuck_before = pinned.stuck
     prove every loser in losers { not pinned.has(loser) }
-    prove pinned.moved.has(test) and not (old pinned).moved.has(test)
     proof fewer_others(self, (old pinned).moved, pinned.moved)
     if @fill_each(losers, edit pinned) { return true }
     proof fewer_others(self, stuck_before, pinned.stuck)
@@ -521,17 +492,11 @@ fn Seating.fill_each(edit self, tests: [Size], edit pinned: Pinned) -> Bool {
 
   claim every other in 0..@demands.size { @members[other].size() >= (old @members)[other].size() }
 
-  for at, test in tests {
+  for test in tests {
     invariant @are_filled(pinned.moved),
       has_all(pinned.moved, (old pinned).moved),
       has_all(pinned.stuck, (old pinned).stuck)
-    invariant if @are_tests((old pinned).stuck) { @are_tests(pinned.stuck) }
-    invariant every other in tests[..at] { @members[other].size() == @quotas[other] }
-    invariant every other in 0..@demands.size {
-      @members[other].size() >= (old @members)[other].size()
-    }
 
-    proof fewer_others(self, (old pinned).moved, pinned.moved)
     if not @fill(test, edit pinned) { return false }
   }
 
@@ -565,7 +530,6 @@ fn Seating.choose(self, test: Size, count: Int, pinned: Pinned) -> ReaderSet? {
 
     invariant allowed.is_within(@demands[test].eligible),
       allowed.is_apart_from(@members[test].value)
-    invariant every other in movable { other < @demands.size }
     invariant every other in movable { @demands[test].rivals.has(other) }
     invariant every other in @demands[test].rivals[..at] { pinned.has(other) or movable.has(other) }
     invariant if not pinned.barred.has(test) {
@@ -580,7 +544,6 @@ fn Seating.choose(self, test: Size, count: Int, pinned: Pinned) -> ReaderSet? {
   if allowed.count() < count { return none }
   spec candidates = allowed
   free = @without(allowed, movable)
-  prove free.is_within(allowed)
   prove if not pinned.barred.has(test) {
     every reader: Int {
       if @is_free(reader, test) { free.has(reader) }
@@ -640,7 +603,6 @@ fn Seating.seat(edit self, test: Size, readers: ReaderSet) -> List<Size> {
   losers = @demands[test].rivals.filter(rival => @members[rival].has_any(readers))
   spec before = @members
   for at, loser in losers {
-    invariant @members.size == before.size
     invariant every other in 0..before.size {
       if losers[..at].has(other) {
         @members[other].is_within(before[other].value) and @members[other].is_apart_from(readers)

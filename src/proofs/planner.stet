@@ -64,15 +64,6 @@ proof fn count_in_order(
     range_list(0, k).count(has_number)
       == order[..k].count(i => 0 <= i < subscribers.size and has_subscriber(subscribers[i]))
   }
-
-  prove every k in 0..order.size + 1 {
-    range_list(0, k).count(i => 0 <= i < subscribers.size and has_subscriber(subscribers[i]))
-      == subscribers[..k].count(has_subscriber)
-  }
-
-  prove order.count(i => 0 <= i < subscribers.size and has_subscriber(subscribers[i]))
-    == range_list(0, order.size)
-      .count(i => 0 <= i < subscribers.size and has_subscriber(subscribers[i]))
 }
 
 // The admitted tests that outrank this one and conflict with it.

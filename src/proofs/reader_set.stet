@@ -23,8 +23,6 @@ proof fn count_below(end: Int, is_member: fn(Int) -> Bool) {
   claim numbers().count(is_member) == range_list(0, end).count(is_member)
 
   range_list_join(0, end, limit)
-  count_join(range_list(0, end), range_list(end, limit), is_member)
-  count_range(range_list(end, limit), is_member)
 }
 
 // If `first` and the picked sets have all of a set's readers, it's no larger than they are
@@ -45,7 +43,6 @@ pub proof fn size_of_cover(
   claim whole.size() <= first.size() + picks.sum(pick => sets[pick].size())
 
   size_of_union(first, sets, picks)
-  prove whole.size() <= numbers().count(n => is_in_any(n, first, sets, picks))
 }
 
 spec fn is_in_any(n: Int, first: ReaderSet, sets: [Frozen<ReaderSet>], picks: [Int]) -> Bool {
@@ -60,13 +57,6 @@ proof fn size_of_union(first: ReaderSet, sets: [Frozen<ReaderSet>], picks: [Int]
   if picks.last() is some(last) {
     others = picks[..picks.size - 1]
     size_of_union(first, sets, others)
-    prove every n in numbers() {
-      is_in_any(n, first, sets, picks) == (is_in_any(n, first, sets, others) or sets[last].has(n))
-    }
-
-    prove numbers().count(n => is_in_any(n, first, sets, picks))
-      <= numbers().count(n => is_in_any(n, first, sets, others))
-        + numbers().count(n => sets[last].has(n))
   }
 }
 
