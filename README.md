@@ -50,11 +50,12 @@ An audience is a list of conditions, which all have to hold. Each names an `attr
 - A `postponed` test has a `reason`, which is `small_audience`, `resting` or `competition`, and the
   counts `needed`, `in_audience`, `resting` and `available`. For competition, `blocked_by` has the
   tests that would make room if they were all withdrawn, each with its `id`, the `parts` that both
-  change, and how many of the audience it `held` after moving aside as far as it could.
+  change, and how many of the audience it `held` after moving to any free readers outside it.
 
 None of the blamed tests can be left off: with only the others withdrawn, the planner would still
 find no room. Room is judged beside the started tests that outrank the postponed one. So once the
-blamed tests are withdrawn, a more important postponed test may take that room first.
+blamed tests are withdrawn, a more important postponed test may take that room first. And if every
+rival is blamed, the search may on rare occasions then miss the place of another started test.
 
 A test's groups are drawn at random from its readers, so they can be compared with each other. But
 its readers aren't a fair sample of its audience where a narrow rival takes part of that, or where it
@@ -63,24 +64,54 @@ drawn from its whole audience.
 
 ## How sure it is
 
-**Checked on every call.** A finished plan is audited, and one that failed would be a panic, and not
-an answer. It's proved that in any plan that passes:
-- no reader is in two tests that change the same part;
-- no reader is in a test during their rest period;
-- a started test has exactly its required size, with no reader twice, all from its audience;
-- its groups are the ones that it named, and differ in size by at most one reader.
+**Proved of `make_plan`,** for every request:
+- It refuses just the requests that repeat a subscriber's or a proposal's id or a test's group name,
+  change a part that isn't in `parts`, or have a test with fewer readers than groups. For any other it
+  comes to an end and returns a plan.
+- No reader is in two tests that change the same part.
+- No reader is in a test during their rest period. The resting readers are exactly those of the tests
+  that ended fewer than `rest_days` whole days before the start, or haven't ended.
+- A started test has exactly its required size, with no reader twice, and each of them meets every
+  limit of every condition in its audience.
+- Its groups are the ones that it named, and differ in size by at most one reader.
+- A test starts whenever its audience has enough rested readers for it and for all the started rivals
+  that outrank it. A less important test can't take that room.
+- A postponement's `reason`, `needed`, `in_audience` and `resting` are right. `available` is less than
+  it needed, no more than its rested audience, and at least what those rivals would have to leave.
+- `blocked_by` has entries just if the reason is competition. Each is a different started rival that
+  outranks the test, with just the parts that both change, and the largest holder is first.
 
-**Proved.** The resting readers are exactly those of the tests that ended fewer than `rest_days` whole
-days before the start, or haven't ended. Dealing readers into groups balances them, and neither
-loses nor repeats anyone.
+**Proved of the search,** in src/seating.stet, where tests and readers are numbers. `make_plan` passes
+these results on, but its own claims don't repeat them.
+- There's a seating of the started tests that outrank a postponed one in which it has `available`
+  readers, each blocker has exactly `held` of its audience, and no blocker could give up one of those
+  for a free reader outside it.
+- If it waits for competition, either all of its rivals among those are blamed, or there's a seating
+  without the blamed tests in which it and the rest have their full sizes.
+- If several are blamed, the search was tried with each of them staying, and found no room.
 
-**Only tested.** Whether a subscriber meets an audience's conditions, the JSON and the summary,
-priorities, the reasons for postponements, which tests are blamed, and that the seed's draw is fair
-and repeatable.
+**Where the proofs stop.** They begin at a `Request` and end at a `Plan`. They suppose that memory and
+the stack don't run out, and the search goes a level deeper for each test in a chain of moves. They
+trust Stet's libraries, including how two JSON numbers compare and how days are counted. They don't
+say that the search finds all the room that there is.
+
+**Checked by the compiler.** Planning can't read a clock, a file or a random number, so a plan depends
+on the request and its seed alone.
+
+**Checked on every call.** A finished plan is still audited for conflicts, rest, sizes, audiences and
+groups, and one that failed would be a panic. It's proved that none does.
+
+**Only tested.**
+- Reading and writing the JSON, the summary, the exit codes, and which mistake a refusal names.
+- That the seed's draw is fair, and that the order of the subscribers makes no difference.
+- That less important tests make no difference at all to whether a test starts, or to why it waits.
+- That withdrawing tests and planning the round again turns out as the blame said, and that a rival
+  who is blamed alone couldn't have stayed.
 
 It's also only tested that a test starts when there's room for it beside the started tests that
 outrank it. In a round of three proposals it always does, on a list of any size, and `available` is
-the most that it could have. Nor is a test postponed needlessly if each test changes one part.
+the most that it could have. That's tested with resting readers and mixed priorities too. Nor is a
+test postponed needlessly if each test changes one part.
 
 Otherwise the problem is NP-hard. The planner can miss room that's there, and `available` can be too
 low. These are the drawn, crowded rounds in which it did, from longer runs of the tests:
@@ -93,4 +124,5 @@ low. These are the drawn, crowded rounds in which it did, from longer runs of th
 **Speed.** With more demand than the list can meet, 100,000 readers and 40 proposals take 1 to 4
 seconds, and a million readers and 100 proposals take 20 to 60 seconds. The time grows fastest with
 the number of postponements, since finding whom to blame plans the round again for each suspect. On
-20,000 readers, 500 proposals take about 30 seconds, and a thousand take minutes.
+20,000 readers, 500 proposals take about 30 seconds, and a thousand take minutes. That varies widely
+with the round: one of 200 proposals, with mixed sizes, took 50 to 80 seconds.
