@@ -1,8 +1,10 @@
 // Where there's room to spare, a test's readers are like its audience.
+import random
+import ./audience { Condition }
 import ./plan { Decision }
 import ./planner { make_plan }
 import ./request { Proposal, Request }
-import ./samples { living_in, proposal, readers_in, request_by_country }
+import ./samples { living_in, proposal, readers_in, request_by_country, request_for }
 
 fn large_list(take proposals: List<Proposal>, seed: Int) -> Request {
   request_by_country([("US", 3000), ("GB", 3000), ("DE", 3000)], proposals, seed)
@@ -29,4 +31,72 @@ test "a test of everyone isn't given just the country that its rival passed over
   ]
   plan = make_plan(large_list(proposals, seed: each(0..5)))
   expect 15 <= count_germans(plan.tests[2]) <= 45
+}
+
+const parts: List<Text> = ["subject", "layout", "offer", "subject layout", "layout offer"]
+
+// Each reader has about half of the topics, and most tests are for the readers of one topic. With
+// many topics, hardly any two readers are in the same audiences.
+fn roomy_round(seed: Int, topics: [Text]) -> Request {
+  var rng = random.new(seed), request = request_for(10_000, [], seed)
+  for edit subscriber in request.subscribers {
+    for topic in topics { subscriber.attributes[topic] = :flag(rng.chance(0.5)) }
+  }
+
+  for test in 0..topics.size + 3 {
+    changes = parts[rng.below(parts.size)]
+    var proposed = proposal("{test}", changes, rng.between(50, 120), priority: rng.below(3))
+    if topics.get(test) is some(topic) {
+      proposed.audience = [Condition { attribute: topic, one_of: [:flag(true)] }]
+    }
+
+    request.proposals.push(proposed)
+  }
+
+  request
+}
+
+test "in a roomy round, every test has its audience's share of each sort of reader" {
+  set_time_limit(120s)
+  topics = List.filled_by(each(1, 3, 16), n => "topic-{n}")
+  request = roomy_round(each(0..10), topics)
+  plan = make_plan(request)
+  for test, proposed in request.proposals {
+    members = Set.of(readers_in(plan.tests[test]))
+    drawn = request.subscribers.filter(subscriber => members.has(subscriber.id))
+    for topic in topics {
+      count = drawn.count(subscriber => subscriber.attributes[topic] == :flag(true))
+      if proposed.audience.any(condition => condition.attribute == topic) {
+        expect count == proposed.size
+      } else {
+        // This is four and a half standard deviations.
+        expect F64(2 * count - proposed.size).abs() <= 4.5 * F64(proposed.size).sqrt()
+      }
+    }
+  }
+}
+
+test "behind a narrow rival, each reader is about as likely to be drawn as any other" {
+  proposals: List<Proposal> = [
+    living_in("DE", proposal("german", "subject", 2)),
+    proposal("everyone", "subject", 2),
+  ]
+  var times_drawn = Map<Text, Int>()
+  for seed in 0..4000 {
+    plan = make_plan(request_by_country([("US", 20), ("DE", 20)], proposals, seed))
+    for reader in readers_in(plan.tests[1]) { times_drawn.increment(reader) }
+  }
+
+  expect times_drawn.size == 40
+  for _, times in times_drawn { expect 140 <= times <= 270 }
+}
+
+test "harmless tests still overlap when one of them has a narrow rival" {
+  proposals: List<Proposal> = [
+    living_in("DE", proposal("german", "subject", 100)),
+    proposal("everyone", "subject", 210),
+    proposal("harmless", "layout", 900),
+  ]
+  plan = make_plan(large_list(proposals, seed: each(0..5)))
+  expect Set.of(plan.tests.flat_map(decision => readers_in(decision))).size == 900
 }
