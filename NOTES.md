@@ -13,6 +13,7 @@ None.
 7. The same request and seed give the same plan.
 8. In a round of three proposals, my test waits only if there's truly no room for it.
 9. No test is blamed that could have stayed while mine started, as far as the planner can find.
+10. Where no test needs the room, my test is drawn from its whole audience.
 
 ## Other rules
 - Everyone has the same rest period, counted from the end of their own tests.
@@ -22,8 +23,9 @@ None.
 - Between equal priorities, the proposal that's listed first wins.
 - A less important test can change which readers a more important one gets, but not how many.
 - A postponed test holds no readers, so a less important one may start in its place.
-- Harmless tests are drawn in the same order, so they overlap where their audiences do, which leaves
-  more readers untested. They're only moved to overlap further for a test that then starts.
+- Among readers who are in just the same audiences, every test draws in the same order. So harmless
+  tests overlap, which leaves more readers untested. Their samples are only narrowed to overlap
+  further for a test that then starts.
 - Only tests that conflict with a postponed one are blamed. One that merely keeps a rival from moving
   aside isn't named. The largest holder comes first. If there's a choice of whom to blame, the smaller
   holders are excused first.

@@ -57,10 +57,11 @@ find no room. Room is judged beside the started tests that outrank the postponed
 blamed tests are withdrawn, a more important postponed test may take that room first. And if every
 rival is blamed, the search may on rare occasions then miss the place of another started test.
 
-A test's groups are drawn at random from its readers, so they can be compared with each other. But
-its readers aren't a fair sample of its audience where a narrow rival takes part of that, or where it
-has to share readers with a harmless test to make room for another. If no test needs the room, it's
-drawn from its whole audience.
+A test's groups are drawn at random from its readers, so they can be compared with each other. Its
+readers are drawn at random from all of its audience that its rivals have left. So with room to spare,
+they're like that audience. In a crowded round they may not be: a narrow rival may have taken much of
+one part, the test may have to share readers with a harmless one, and rivals that fill most of an
+audience between them may split it unevenly.
 
 ## How sure it is
 
@@ -103,7 +104,8 @@ groups, and one that failed would be a panic. It's proved that none does.
 
 **Only tested.**
 - Reading and writing the JSON, the summary, the exit codes, and which mistake a refusal names.
-- That the seed's draw is fair, and that the order of the subscribers makes no difference.
+- That the seed's draw is fair where there's room, that harmless tests overlap, and that the order of
+  the subscribers makes no difference.
 - That less important tests make no difference at all to whether a test starts, or to why it waits.
 - That withdrawing tests and planning the round again turns out as the blame said, and that a rival
   who is blamed alone couldn't have stayed.

@@ -33,6 +33,16 @@ test "a test of everyone isn't given just the country that its rival passed over
   expect 15 <= count_germans(plan.tests[2]) <= 45
 }
 
+test "a test that gives up one country replaces those readers from all the others" {
+  proposals: List<Proposal> = [
+    proposal("everyone", "subject", 900),
+    living_in("DE", proposal("german", "subject", 300)),
+    living_in("GB", proposal("british", "subject", 3000)),
+  ]
+  plan = make_plan(large_list(proposals, seed: each(0..5)))
+  expect 380 <= count_germans(plan.tests[0]) <= 480
+}
+
 const parts: List<Text> = ["subject", "layout", "offer", "subject layout", "layout offer"]
 
 // Each reader has about half of the topics, and most tests are for the readers of one topic. With

@@ -68,6 +68,8 @@ fn search(request: Request) -> Plan {
     }
   }
 
+  var rng = random.new(request.seed)
+  seating.redraw(edit rng)
   draw.finish(seating, postponements)
 }
 

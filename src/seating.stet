@@ -2,6 +2,8 @@
 // readers with low numbers are taken first. So tests that don't conflict pile onto the same
 // readers, which leaves the most for a test that conflicts with them all.
 import bitset { BitSet }
+import random
+import ./lottery
 import ./reader_set { ReaderSet, shares_add_up, size_of_cover }
 
 part seating_terms, proofs/seating
@@ -119,6 +121,33 @@ pub fn Seating.admit(edit self, test: Size) -> Shortfall? {
   @members = before
   @quotas[test] = 0
   shortfall
+}
+
+// Draws the admitted tests' readers again, from all those whom their rivals have left. The search
+// takes the lowest that are free, and those are no fair sample once a rival has picked them over.
+pub fn Seating.redraw(edit self, edit rng: random.Rng) {
+  proved require @is_all_or_nothing()
+  claim @is_all_or_nothing()
+
+  prove every test in @admitted { test < @demands.size }
+  kinds = lottery.kinds_of(@admitted.map(test => @demands[test].eligible), edit rng)
+  var ahead = BitSet.new()
+  for test in @admitted {
+    demand = @demands[test]
+    had_first_pick = not demand.rivals.any(rival => ahead.has(rival))
+    ahead.add(test)
+
+    // A test that had the first pick, and has kept it, has a fair sample already.
+    if had_first_pick
+        and demand.eligible.lowest(demand.size).count_shared(@members[test].value) == demand.size {
+      continue
+    }
+
+    pool = @without(demand.eligible, demand.rivals)
+    prove @members[test].is_within(pool)
+    prove pool.shared(@members[test].value) == demand.size
+    @members[test] = Frozen.of(lottery.draw(pool, demand.size, kinds, edit rng))
+  }
 }
 
 // Moves a test's rivals out of its audience, as far as there are free readers for them elsewhere.
