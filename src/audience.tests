@@ -2,9 +2,11 @@ import json
 
 const ann = `{"id": "ann", "attributes": {"country": "DE", "opens": 7, "paid": true, "zip": "10"}}`
 
-fn has_ann(audience: Str) -> Bool {
-  json.decode<Subscriber>(ann).is_in(json.decode_strict<List<Condition>>(audience))
+fn is_in(subscriber: Subscriber, audience: Str) -> Bool {
+  subscriber.is_in(json.decode_strict<List<Condition>>(audience))
 }
+
+fn has_ann(audience: Str) -> Bool { is_in(json.decode<Subscriber>(ann), audience) }
 
 test "an audience with no conditions has everyone" { expect has_ann("[]") }
 
@@ -59,5 +61,38 @@ test "a number that's too large to compare doesn't slip past none_of" {
   bob = json.decode<Subscriber>(`{"id": "bob", "attributes": {"opens": 1e1000000000000000}}`)
   huge = each("1e1000000000000000", "10e999999999999999")
   audience = "[\{\"attribute\": \"opens\", \"none_of\": [{huge}]}]"
-  expect not bob.is_in(json.decode_strict<List<Condition>>(audience))
+  expect not is_in(bob, audience)
+}
+
+// The numbers in a row are equal, and differ from those of other rows, though some round alike.
+const spellings: List<Text> = [
+  "0 -0 0.0 -0.0 0e5",
+  "1e-400 10e-401",
+  "-1e-400",
+  "7 7.0 70e-1 0.7E+1",
+  "-7 -7.00",
+  "0.1 1e-1",
+  "0.1000000000000000000001",
+  "9007199254740992 9.007199254740992e15",
+  "9007199254740993 9007199254740993.0 90071992547409930000000000e-10",
+  "123456789012345678901234567890 1.2345678901234567890123456789e29",
+  "1e400 10e399",
+  "2e400",
+  "-1e400",
+  `"7"`,
+  "true",
+]
+
+test "a value is in a list just if it's there in some spelling" {
+  row = each(0..spellings.size)
+  others = spellings.filter(other => other != spellings[row]).join(" ").replace(" ", ", ")
+  for value in spellings[row].words() {
+    bob = json.decode<Subscriber>("\{\"id\": \"bob\", \"attributes\": \{\"n\": {value}}}")
+    expect not is_in(bob, "[\{\"attribute\": \"n\", \"one_of\": [{others}]}]")
+    expect is_in(bob, "[\{\"attribute\": \"n\", \"none_of\": [{others}]}]")
+    for same in spellings[row].words() {
+      expect is_in(bob, "[\{\"attribute\": \"n\", \"one_of\": [{others}, {same}]}]")
+      expect not is_in(bob, "[\{\"attribute\": \"n\", \"none_of\": [{others}, {same}]}]")
+    }
+  }
 }
