@@ -36,8 +36,8 @@ None.
 - A subscriber who lacks an attribute meets no condition on it, not even `none_of`. Only numbers meet
   `at_least` and `at_most`, which include their ends.
 - Ids, parts and text values are compared exactly, including case. Numbers are compared by value.
-- A number whose exponent has over 15 digits can't be compared with another. A subscriber doesn't meet
-  a limit that depends on such a comparison, not even `none_of`.
+- A number whose exponent has over 15 digits can't be compared exactly. A subscriber doesn't meet a
+  limit that depends on such a comparison, unless it's `none_of` and the two are plainly far apart.
 - Readers in the history who aren't subscribers are ignored.
 - A test that changes no parts conflicts with nothing.
 - A request is refused if it has an unknown field, repeats a subscriber's or a proposal's id or a

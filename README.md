@@ -93,8 +93,9 @@ these results on, but its own claims don't repeat them.
 
 **Where the proofs stop.** They begin at a `Request` and end at a `Plan`. They suppose that memory and
 the stack don't run out, and the search goes a level deeper for each test in a chain of moves. They
-trust Stet's libraries, including how two JSON numbers compare and how days are counted. They don't
-say that the search finds all the room that there is.
+trust Stet's libraries, including how two JSON numbers compare and how days are counted. They also
+trust that equal numbers round to the same float, which is only tested. They don't say that the search
+finds all the room that there is.
 
 **Checked by the compiler.** Planning can't read a clock, a file or a random number, so a plan depends
 on the request and its seed alone.

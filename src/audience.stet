@@ -1,5 +1,6 @@
 // Subscribers, and the conditions by which a proposal picks its audience from them.
 import json { Json }
+import xxh
 
 pub type Value = text(Text) | number(json.Number) | flag(Bool)
 
@@ -20,7 +21,8 @@ pub data Condition {
 
 pub Condition is Json
 
-// Who is in an audience. This calls none of the code below, so that a slip there can't change it.
+// Who is in an audience. This calls none of the code that matches them, apart from `rounded`, so
+// that a slip there can't change it.
 pub spec fn belongs(subscriber: Subscriber, audience: [Condition]) -> Bool {
   every condition in audience {
     subscriber.attributes.get(condition.attribute) is some(value) and satisfies(value, condition)
@@ -40,41 +42,97 @@ spec fn satisfies(value: Value, condition: Condition) -> Bool {
     })
 }
 
+// Equal numbers always round alike. That's spelled out since proofs don't know it.
 spec fn is_same(a: Value, b: Value) -> Bool {
-  if a is :number(x) and b is :number(y) { x.compare(y) == 0 } else { a == b }
+  if a is :number(x) and b is :number(y) {
+    rounded(x) == rounded(y) and x.compare(y) == 0
+  } else {
+    a == b
+  }
 }
 
-// Two numbers are neither the same nor different if an exponent is too long to compare.
+// Numbers that round alike are neither the same nor different if an exponent is too long to
+// compare.
 spec fn is_different(a: Value, b: Value) -> Bool {
   if a is :number(x) and b is :number(y) {
-    x.compare(y) is some(order) and order != 0
+    rounded(x) != rounded(y) or (x.compare(y) is some(order) and order != 0)
   } else {
     a != b
   }
 }
 
+// The bits of the nearest float, with no sign. It's infinite for a number that's too large.
+fn rounded(number: json.Number) -> u64 { (number.float() else F64.infinity()).abs().bits() }
+
+// An audience's conditions, ready to be tried on many subscribers.
+pub type Audience { pub readonly conditions: List<Condition>, lists: List<Lists> }
+  claim @lists.size == @conditions.size
+  claim every i, condition in @conditions { @lists[i].are_of(condition) }
+
+// A condition's `one_of` and `none_of`, which can be as long as the mailing list.
+type Lists { one_of: Buckets, none_of: Buckets }
+
+type Buckets = Map<u64, List<Value>>
+
+spec fn Lists.are_of(self, condition: Condition) -> Bool {
+  holds_just(@none_of, condition.none_of)
+    and if condition.one_of is some(allowed) { holds_just(@one_of, allowed) }
+}
+
+spec fn holds_just(buckets: Buckets, values: [Value]) -> Bool {
+  (every value in values {
+    buckets.get(value.bucket()) is some(bucket) and bucket.has(value)
+  })
+    and every key, bucket in buckets {
+      every value in bucket { values.has(value) and value.bucket() == key }
+    }
+}
+
+pub fn Audience.new(conditions: [Condition]) -> Audience {
+  claim identical(result.conditions, conditions)
+
+  lists = conditions.map(condition => Lists {
+    one_of: in_buckets(condition.one_of else []),
+    none_of: in_buckets(condition.none_of),
+  })
+
+  Audience { conditions: copy conditions, lists }
+}
+
+fn in_buckets(values: [Value]) -> Buckets {
+  claim holds_just(result, values)
+
+  values.group_by(value => value.bucket())
+}
+
 // An audience with no conditions has every subscriber.
-pub fn Subscriber.is_in(self, audience: [Condition]) -> Bool {
-  claim result == belongs(self, audience)
+pub fn Audience.has(self, subscriber: Subscriber) -> Bool {
+  claim result == belongs(subscriber, @conditions)
 
   // Whatever else an audience says, a value that it names in `none_of` keeps a subscriber out.
-  claim every condition in audience {
-    if @attributes.get(condition.attribute) is some(value) and condition.none_of.has(value) {
+  claim every condition in @conditions {
+    if subscriber.attributes.get(condition.attribute) is some(value)
+        and condition.none_of.has(value) {
       not result
     }
   }
 
-  audience.all(condition => @meets(condition))
+  for i, condition in @conditions {
+    // A subscriber who lacks the attribute meets no condition on it, not even a `none_of`.
+    // Otherwise a misspelled attribute would let in the very readers that it was meant to keep out.
+    value = subscriber.attributes.get(condition.attribute) else return false
+    if not condition.accepts(value, @lists[i]) { return false }
+  }
+
+  true
 }
 
-// A subscriber who lacks the attribute meets no condition on it, not even a `none_of`. Otherwise a
-// misspelled attribute would let in the very readers that it was meant to keep out.
-fn Subscriber.meets(self, condition: Condition) -> Bool {
-  @attributes.get(condition.attribute) is some(value) and condition.accepts(value)
-}
+fn Condition.accepts(self, value: Value, lists: Lists) -> Bool {
+  proved require lists.are_of(self)
+  claim result == satisfies(value, self)
 
-fn Condition.accepts(self, value: Value) -> Bool {
-  if @one_of is some(allowed) and not allowed.any(other => value.equals(other) == true) {
+  if @one_of is not none
+      and not value.near(lists.one_of).any(other => value.equals(other) == true) {
     return false
   }
 
@@ -86,7 +144,22 @@ fn Condition.accepts(self, value: Value) -> Bool {
     return false
   }
 
-  @none_of.all(other => value.equals(other) == false)
+  value.near(lists.none_of).all(other => value.equals(other) == false)
+}
+
+// Returns the few listed values that could be equal to this one.
+fn Value.near(self, buckets: Buckets) -> [Value] {
+  if buckets.is_empty() { return [] }
+  if buckets.get(@bucket()) is some(values) { values } else { [] }
+}
+
+// Equal values have the same bucket.
+fn Value.bucket(self) -> u64 {
+  match self {
+    :text(text) => xxh.xxh64(text)
+    :number(number) => rounded(number)
+    :flag(flag) => u64(flag)
+  }
 }
 
 // Numbers are compared by value, since `==` would tell 7 from 7.0. Returns none for two numbers

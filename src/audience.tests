@@ -3,7 +3,7 @@ import json
 const ann = `{"id": "ann", "attributes": {"country": "DE", "opens": 7, "paid": true, "zip": "10"}}`
 
 fn is_in(subscriber: Subscriber, audience: Str) -> Bool {
-  subscriber.is_in(json.decode_strict<List<Condition>>(audience))
+  Audience(json.decode_strict<List<Condition>>(audience)).has(subscriber)
 }
 
 fn has_ann(audience: Str) -> Bool { is_in(json.decode<Subscriber>(ann), audience) }
@@ -62,6 +62,11 @@ test "a number that's too large to compare doesn't slip past none_of" {
   huge = each("1e1000000000000000", "10e999999999999999")
   audience = "[\{\"attribute\": \"opens\", \"none_of\": [{huge}]}]"
   expect not is_in(bob, audience)
+}
+
+test "a number that's too large to compare still differs from an ordinary one" {
+  expect has_ann(`[{"attribute": "opens", "none_of": [1e1000000000000000]}]`)
+  expect not has_ann(`[{"attribute": "opens", "none_of": [7e0000000000000000]}]`)
 }
 
 // The numbers in a row are equal, and differ from those of other rows, though some round alike.

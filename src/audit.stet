@@ -1,6 +1,6 @@
 // The promises that a plan makes to readers and editors, and a check that it keeps them. The check
 // works from the request and the finished plan alone, so it holds however the plan was found.
-import ./audience { belongs }
+import ./audience { Audience, belongs }
 import ./groups { Group, is_balanced, readers_of }
 import ./plan { Decision, Plan }
 import ./request { Proposal, Request, first_repeat, is_valid }
@@ -171,14 +171,14 @@ fn check_proposal(
     :postponed(postponed) => postponed.id == proposal.id
     :started(started) => {
       readers = list_members(decision)
+      audience = Audience(proposal.audience)
       started.id == proposal.id
         and started.groups.map(group => group.name) == proposal.groups
         and check_balance(started.groups)
         and readers.size == proposal.size
         and first_repeat(readers) is none
         and readers.all(reader => {
-          index_of.get(reader) is some(index)
-            and request.subscribers[index].is_in(proposal.audience)
+          index_of.get(reader) is some(index) and audience.has(request.subscribers[index])
         })
     }
   }

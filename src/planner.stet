@@ -1,7 +1,7 @@
 // The library's entry point, which turns a request into a plan. It reads and writes nothing.
 import random
 import xxh
-import ./audience { Condition, Subscriber, belongs }
+import ./audience { Audience, Condition, Subscriber, belongs }
 import ./audit
 import ./groups
 import ./plan { Blocker, Decision, Plan, Postponed, Reason, Started }
@@ -161,6 +161,7 @@ fn Draw.new(request: Request) -> Draw {
   var order = List<Size>.filled_by(hashes.size, index => index)
   order.sort_by(index => (hashes[index], request.subscribers[index].id[..]))
 
+  matchers = request.proposals.map(proposal => Audience(proposal.audience))
   resting_ids = rest.resting_readers(request)
   var audiences = List.filled(request.proposals.size, ReaderSet.new()), resting = ReaderSet.new()
   for reader, index in order {
@@ -179,7 +180,7 @@ fn Draw.new(request: Request) -> Draw {
 
     subscriber = request.subscribers[index]
     if resting_ids.has(subscriber.id) { resting.add(reader) }
-    for test, proposal in request.proposals {
+    for test, matcher in matchers {
       invariant audiences.size == request.proposals.size
       invariant every other, proposed in request.proposals {
         every n: Int {
@@ -189,7 +190,7 @@ fn Draw.new(request: Request) -> Draw {
         }
       }
 
-      if subscriber.is_in(proposal.audience) { audiences[test].add(reader) }
+      if matcher.has(subscriber) { audiences[test].add(reader) }
     }
   }
 
