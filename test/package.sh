@@ -7,20 +7,59 @@ stet new user tool empty > /dev/null
 cd user
 stet add "$library" news/readers
 cat > src/main.stet <<'END'
+import json
 import time
-import news/readers { Proposal, Request, Subscriber, make_plan, summarize }
+import news/readers
 
-fn main() {
-  plan = make_plan(Request {
+fn request(size: Int) -> readers.Request {
+  paid = readers.Value.flag(true)
+  audience: List<readers.Condition> = [readers.Condition { attribute: "paid", one_of: [paid] }]
+  readers.Request {
     start: time.Date { year: 2027, month: 3, day: 15 },
     seed: 1,
     rest_days: 14,
     parts: ["subject"],
-    subscribers: ["ada", "ben", "cem"].map(id => Subscriber { id }),
-    proposals: [Proposal { id: "emoji", changes: ["subject"], size: 3 }],
-  })
+    subscribers: ["ada", "ben", "cem"].map(id => {
+      readers.Subscriber { id, attributes: Map.of_pairs([("paid", paid)]) }
+    }),
+    history: [
+      readers.PastTest { id: "old", ended: time.Date { year: 2027, month: 3, day: 8 }, readers: ["cem"] },
+    ],
+    proposals: ["emoji", "question"].map(id => {
+      readers.Proposal { id, changes: ["subject"], size, audience }
+    }),
+  }
+}
 
-  Console.print(summarize(plan).trim())
+fn show_start(test: readers.Started) {
+  groups: [readers.Group] = test.groups
+  Console.print(groups.flat_map(group => group.readers).sorted().join(" "))
+}
+
+fn show_wait(test: readers.Postponed) {
+  blocker: readers.Blocker = test.blocked_by[0]
+  Console.print("{test.reason == readers.Reason.competition} {blocker.id}")
+}
+
+fn main() {
+  plan: readers.Plan = readers.make_plan(json.decode_strict<readers.Request>(json.encode(request(2))))
+  decisions: [readers.Decision] = plan.tests
+  for decision in decisions {
+    match decision {
+      :started(test) => show_start(test)
+      :postponed(test) => show_wait(test)
+    }
+  }
+
+  Console.print(readers.summarize(plan).lines()[0])
+  _ = readers.make_plan(request(1)) catch readers.Invalid(mistake) { return Console.print("{mistake}") }
 }
 END
-test "$(stet run src/main.stet)" = "emoji starts with 3 readers (A: 2, B: 1)."
+
+stet run src/main.stet > printed
+diff - printed <<'END'
+ada ben
+true emoji
+emoji starts with 2 readers (A: 1, B: 1).
+"emoji" needs a size of at least one reader for each group
+END
