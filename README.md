@@ -23,8 +23,12 @@ wrong option or a file that can't be read, and 3 if the output was lost.
 
 ## The library
 
-`make_plan` in src/planner.stet takes a `Request` and returns a `Plan`, or fails with `Invalid`. It
-reads and writes nothing. [examples/demo.stet](examples/demo.stet) is a whole program that calls it.
+In your own project, run `stet add THIS_FOLDER news/readers`, and write `import news/readers`.
+[readers.stet](readers.stet) lists what that gives you.
+
+`make_plan` takes a `Request` and returns a `Plan`, or fails with `Invalid`. It reads and writes
+nothing. [examples/demo.stet](examples/demo.stet) is a whole program that calls it. To read a request
+from JSON, use `json.decode_strict`, since `json.decode` would skip a misspelled `history`.
 
 ## The request
 

@@ -1,8 +1,6 @@
 // Calls the library directly. Two subject tests want three of the same four readers.
+import readers { Proposal, Request, Subscriber, make_plan }
 import time
-import /src/audience { Subscriber }
-import /src/planner { make_plan }
-import /src/request { Proposal, Request }
 
 fn main() {
   plan = make_plan(Request {
