@@ -123,3 +123,10 @@ test "a test's only rival is blamed, even if the search would then miss another 
   expect summarize(make_plan(request)).lines()[5]
     == "late is postponed. It needs 1 reader, but could get 0, because pin also changes subject and holds 1 of its audience."
 }
+
+test "a bystander isn't blamed just because the search would miss another test's place" {
+  var request = fragile_round(one_of([2], "late", "subject"))
+  request.proposals.insert(0, one_of([0], "bystander", "subject"))
+  expect summarize(make_plan(request)).lines()[6]
+    == "late is postponed. It needs 1 reader, but could get 0, because pin also changes subject and holds 1 of its audience."
+}
