@@ -1,4 +1,6 @@
 // Which tests are named when another is postponed.
+import random
+import ./plan { Plan }
 import ./planner { make_plan }
 import ./request { Proposal, Request }
 import ./samples { among, living_in, proposal, request_for, three_countries }
@@ -11,16 +13,7 @@ pub fn expect_fair_blame(request: Request) {
     :postponed(postponed) = decision else continue
     if postponed.reason is not :competition { continue }
 
-    // The postponed test, and the started ones that outrank it.
-    var proposals = List<Proposal>()
-    for other, proposed in request.proposals {
-      is_ahead = (-proposed.priority, other) < (-request.proposals[test].priority, test)
-      if other == test or (is_ahead and plan.tests[other] is :started(_)) {
-        proposals.push(proposed)
-      }
-    }
-
-    round = Request { ..request, proposals }
+    round = round_of(request, plan, test)
     blamed = postponed.blocked_by.map(blocker => blocker.id)
     expect all_start_without(round, blamed)
     for staying in blamed {
@@ -31,9 +24,26 @@ pub fn expect_fair_blame(request: Request) {
   }
 }
 
-fn all_start_without(request: Request, withdrawn: [Text]) -> Bool {
+// The postponed test, and the started ones that outrank it.
+fn round_of(request: Request, plan: Plan, test: Int) -> Request {
+  var proposals = List<Proposal>()
+  for other, proposed in request.proposals {
+    is_ahead = (-proposed.priority, other) < (-request.proposals[test].priority, test)
+    if other == test or (is_ahead and plan.tests[other] is :started(_)) { proposals.push(proposed) }
+  }
+
+  Request { ..request, proposals }
+}
+
+fn waiting_without(request: Request, withdrawn: [Text]) -> Set<Text> {
   proposals = request.proposals.filter(proposed => not withdrawn.has(proposed.id))
-  make_plan(Request { ..request, proposals }).tests.all(decision => decision is :started(_))
+  Set.of(make_plan(Request { ..request, proposals }).tests.filter_map(decision => {
+    if decision is :postponed(postponed) { postponed.id } else { none }
+  }))
+}
+
+fn all_start_without(request: Request, withdrawn: [Text]) -> Bool {
+  waiting_without(request, withdrawn).is_empty()
 }
 
 fn summary_of(take proposals: List<Proposal>) -> Text {
@@ -129,4 +139,39 @@ test "a bystander isn't blamed just because the search would miss another test's
   request.proposals.insert(0, one_of([0], "bystander", "subject"))
   expect summarize(make_plan(request)).lines()[6]
     == "late is postponed. It needs 1 reader, but could get 0, because pin also changes subject and holds 1 of its audience."
+}
+
+test "where the search misses, each blamed test is still worth withdrawing" {
+  set_time_limit(120s)
+  parts: List<Text> = ["subject", "subject", "subject layout", "subject offer", "sender"]
+  var misses = 0
+  for seed in 0..3000 {
+    var rng = random.new(seed), request = fragile_round(one_of([2], "late", "subject"))
+    for n in 0..rng.between(1, 3) {
+      audience = rng.sample([0, 1, 2, 3, 4], rng.between(1, 3))
+      extra = one_of(audience, "extra-{n}", parts[rng.below(parts.size)])
+      request.proposals.insert(rng.below(request.proposals.size), extra)
+    }
+
+    plan = make_plan(request)
+    for test, decision in plan.tests {
+      :postponed(postponed) = decision else continue
+      round = round_of(request, plan, test)
+      blamed = postponed.blocked_by.map(blocker => blocker.id)
+      rivals = round.proposals.filter(other => other.conflicts_with(request.proposals[test]))
+      all_rivals = rivals.map(rival => rival.id).filter(id => id != postponed.id)
+
+      // Withdrawing the blamed tests does as well as withdrawing every rival, and fewer do worse.
+      waiting = waiting_without(round, blamed)
+      expect not waiting.has(postponed.id)
+      expect waiting_without(round, all_rivals).has_all(waiting)
+      for staying in blamed {
+        expect not waiting.has_all(waiting_without(round, blamed.filter(id => id != staying)))
+      }
+
+      misses += Int(not waiting.is_empty())
+    }
+  }
+
+  expect misses >= 100
 }
