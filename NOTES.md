@@ -29,8 +29,9 @@ None.
 - Only tests that conflict with a postponed one are blamed. One that merely keeps a rival from moving
   aside isn't named. The largest holder comes first. If there's a choice of whom to blame, the smaller
   holders are excused first.
-- A rival is only excused if every started test that outranks mine would still start. Where the search
-  misses a way to do that, the rival stays blamed, even if it holds none of my audience.
+- A rival is excused if no more tests would wait with it than without it, of mine and the started ones
+  that outrank mine. So one that holds none of my audience is only blamed if the search would otherwise
+  miss some test's place.
 - The order of the subscribers makes no difference to the plan.
 - If a size doesn't divide evenly, the first groups get the extra readers.
 - A subscriber who lacks an attribute meets no condition on it, not even `none_of`. Only numbers meet

@@ -58,8 +58,12 @@ An audience is a list of conditions, which all have to hold. Each names an `attr
 
 None of the blamed tests can be left off: with only the others withdrawn, the planner would still
 find no room. Room is judged beside the started tests that outrank the postponed one. So once the
-blamed tests are withdrawn, a more important postponed test may take that room first. And if every
-rival is blamed, the search may on rare occasions then miss the place of another started test.
+blamed tests are withdrawn, a more important postponed test may take that room first. On rare
+occasions the search then misses another started test's place, but only if it would also miss it with
+every rival withdrawn.
+
+`available` and the blockers' `held` can add up to less than `needed`, since withdrawing a test also
+lets other rivals move aside.
 
 A test's groups are drawn at random from its readers, so they can be compared with each other. Its
 readers are drawn at random from all of its audience that its rivals have left. So with room to spare,
@@ -91,9 +95,10 @@ these results on, but its own claims don't repeat them.
 - There's a seating of the started tests that outrank a postponed one in which it has `available`
   readers, each blocker has exactly `held` of its audience, and no blocker could give up one of those
   for a free reader outside it.
-- If it waits for competition, either all of its rivals among those are blamed, or there's a seating
-  without the blamed tests in which it and the rest have their full sizes.
-- If several are blamed, the search was tried with each of them staying, and found no room.
+- If it waits for competition, there's a seating without the blamed tests in which it and the rest
+  have their full sizes, apart from any that the search couldn't seat with every rival withdrawn.
+- If several are blamed, the search was tried with each of them staying, and each time it couldn't
+  seat some test that it otherwise could.
 
 **Where the proofs stop.** They begin at a `Request` and end at a `Plan`. They suppose that memory and
 the stack don't run out, and the search goes a level deeper for each test in a chain of moves. They

@@ -194,15 +194,21 @@ fn Seating.blame(self, test: Size) -> List<Holder> {
     == (@demands[test].eligible.size() < @demands[test].size
       or every rival in @demands[test].rivals { not @admitted.has(rival) })
 
-  // Withdrawing them all makes room, or else leaves the test with no rivals, and none could stay.
+  // Withdrawing them all makes room, or else does as well as withdrawing every rival.
   claim result.is_empty()
-    or @has_room_without(test, result.reversed())
-    or every rival in @demands[test].rivals {
-      if @admitted.has(rival) { result.any(holder => holder.test == rival) }
+    or @waiting_without(test, result.reversed()).is_empty()
+    or any all: List<Holder> {
+      @has_every_rival(all, test)
+        and are_among(@waiting_without(test, result.reversed()), @waiting_without(test, all))
     }
 
-  claim result.size <= 1
-    or every i in 0..result.size { not @has_room_without(test, result.reversed().without(i)) }
+  // If any of them stayed, some test would wait that otherwise wouldn't.
+  claim result.size <= 1 or every i in 0..result.size {
+    not are_among(
+      @waiting_without(test, result.reversed().without(i)),
+      @waiting_without(test, result.reversed()),
+    )
+  }
 
   demand = @demands[test]
   if demand.eligible.count() < demand.size { return [] }
@@ -218,15 +224,17 @@ fn Seating.blame(self, test: Size) -> List<Holder> {
     @admitted.has(holder.test) and demand.rivals.has(holder.test)
   }
 
-  prove every rival in demand.rivals {
-    if @admitted.has(rival) { holders.any(holder => holder.test == rival) }
-  }
+  prove @has_every_rival(holders, test)
 
   // Each trial plans the round again, so begin with the few suspects, if they're enough.
   var blamed = @suspects(test, holders)
-  if blamed.is_empty() or not @has_room_without(test, blamed) { blamed = holders }
+  var waiting = @waiting_without(test, blamed)
+  if blamed.is_empty() or not waiting.is_empty() {
+    blamed = holders
+    waiting = @waiting_without(test, blamed)
+  }
 
-  needed = @excuse(test, blamed)
+  needed = @excuse(test, blamed, waiting)
   proof reversed_twice(needed)
   prove are_picked_from(needed, all_holders)
   prove every holder in needed.reversed() { all_holders.has(holder) }
@@ -234,30 +242,42 @@ fn Seating.blame(self, test: Size) -> List<Holder> {
   needed.reversed()
 }
 
-// Tries to excuse each holder in turn, smallest first, and returns those that are left. The search
-// can miss, so excusing one casts doubt on those that seemed needed, and this goes around until all
-// have failed in a row.
-fn Seating.excuse(self, test: Size, holders: [Holder]) -> List<Holder> {
+// Tries to excuse each holder in turn, smallest first, and returns those that are left. `at_first`
+// has the tests that would wait if all were withdrawn, and one is excused if that adds none.
+//
+// The search can miss, so excusing one casts doubt on those that seemed needed, and this goes
+// around until all have failed in a row.
+fn Seating.excuse(self, test: Size, holders: [Holder], at_first: [Size]) -> List<Holder> {
   proved require test < @demands.size, are_picked_from(holders, holders)
   claim are_picked_from(result, holders), result.is_empty() == holders.is_empty()
-  claim result == holders or @has_room_without(test, result)
-  claim result.size <= 1
-    or every i in 0..result.size { not @has_room_without(test, result.without(i)) }
+  claim if at_first == @waiting_without(test, holders) {
+    are_among(@waiting_without(test, result), at_first)
+      and (result.size <= 1 or every i in 0..result.size {
+        not are_among(@waiting_without(test, result.without(i)), @waiting_without(test, result))
+      })
+  }
 
-  var blamed = copy holders, at = 0, failures = 0
+  var blamed = copy holders, waiting = copy at_first, at = 0, failures = 0
   while blamed.size > 1 and failures < blamed.size {
+    invariant are_among(waiting, at_first)
+    invariant if at_first == @waiting_without(test, holders) {
+      waiting == @waiting_without(test, blamed)
+    }
+
     // The last `failures` holders before `at`, going around, couldn't be excused.
     invariant every i in 0..blamed.size {
       if at - failures <= i < at or i >= at - failures + blamed.size {
-        not @has_room_without(test, blamed.without(i))
+        not are_among(@waiting_without(test, blamed.without(i)), waiting)
       }
     }
 
     decreases (blamed.size, blamed.size - failures)
 
     others = blamed[..at] + blamed[at + 1..]
-    if @has_room_without(test, others) {
+    would_wait = @waiting_without(test, others)
+    if would_wait.all(other => waiting.has(other)) {
       blamed = others
+      waiting = would_wait
       failures = 0
     } else {
       at += 1
@@ -295,27 +315,33 @@ fn Seating.suspects(self, test: Size, holders: [Holder]) -> List<Holder> {
   suspects
 }
 
-// Whether a test and the admitted ones would all start if these were withdrawn. What the search
-// finds depends on where it begins, so this begins with nobody seated, as the next plan would.
-fn Seating.has_room_without(self, test: Size, withdrawn: [Holder]) -> Bool {
+// Returns those of a test and the admitted ones that would wait if these were withdrawn. What the
+// search finds depends on where it begins, so this begins with nobody seated, as the next plan
+// would.
+fn Seating.waiting_without(self, test: Size, withdrawn: [Holder]) -> List<Size> {
   proved require test < @demands.size
-  claim if result {
-    any other: Seating {
-      identical(other.demands, @demands)
-        and other.is_full(test)
-        and other.seats_all(@admitted, withdrawn)
+  claim any other: Seating {
+    identical(other.demands, @demands)
+      and (other.is_full(test) or result.has(test))
+      and other.seats_all(@admitted, withdrawn, result)
+  }
+
+  var seating = Seating.empty(@demands), waiting = List<Size>()
+  for at, other in @admitted {
+    invariant seating.seats_all(@admitted[..at], withdrawn, waiting)
+
+    if withdrawn.any(holder => holder.test == other) { continue }
+    members = seating.members
+    quota = seating.quotas[other]
+    if not seating.find_room(other) {
+      seating.members = members
+      seating.quotas[other] = quota
+      waiting.push(other)
     }
   }
 
-  var seating = Seating.empty(@demands)
-  for at, other in @admitted {
-    invariant seating.seats_all(@admitted[..at], withdrawn)
-
-    if withdrawn.any(holder => holder.test == other) { continue }
-    if not seating.find_room(other) { return false }
-  }
-
-  seating.find_room(test)
+  if not seating.find_room(test) { waiting.push(test) }
+  waiting
 }
 
 // Gives a test as many readers as can be found for it, and returns whether that's its full size.

@@ -155,10 +155,20 @@ spec fn Seating.is_full(self, test: Size) -> Bool {
   test < @demands.size and @members[test].size() == @demands[test].size
 }
 
-// Each of these tests has its full size, unless it's withdrawn.
-spec fn Seating.seats_all(self, tests: [Size], withdrawn: [Holder]) -> Bool {
+// Each of these tests has its full size, unless it's withdrawn or waiting.
+spec fn Seating.seats_all(self, tests: [Size], withdrawn: [Holder], waiting: [Size]) -> Bool {
   every test in tests {
-    @is_full(test) or withdrawn.any(holder => holder.test == test)
+    @is_full(test) or withdrawn.any(holder => holder.test == test) or waiting.has(test)
+  }
+}
+
+spec fn are_among(some_tests: [Size], tests: [Size]) -> Bool {
+  every test in some_tests { tests.has(test) }
+}
+
+spec fn Seating.has_every_rival(self, holders: [Holder], test: Size) -> Bool {
+  test < @demands.size and every rival in @demands[test].rivals {
+    if @admitted.has(rival) { holders.any(holder => holder.test == rival) }
   }
 }
 
