@@ -159,7 +159,11 @@ fn Draw.new(request: Request) -> Draw {
   // Readers are sorted by a hash, and not shuffled, so that the list's order makes no difference.
   hashes = request.subscribers.map(subscriber => seeded_hash(request, subscriber.id))
   var order = List<Size>.filled_by(hashes.size, index => index)
+  prove order.map(index => Int(index)) == range_list(0, request.subscribers.size)
   order.sort_by(index => (hashes[index], request.subscribers[index].id[..]))
+
+  // Sorting loses nobody. Saying so here keeps the proof quick.
+  prove is_permutation(order.map(index => Int(index)), range_list(0, request.subscribers.size))
 
   matchers = request.proposals.map(proposal => Audience(proposal.audience))
   resting_ids = rest.resting_readers(request)

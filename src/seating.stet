@@ -158,6 +158,8 @@ fn Seating.clear_audience(edit self, test: Size) {
 
   for at, rival in @demands[test].rivals {
     invariant @is_settled(), keeps_rivals_apart(@demands, @members)
+
+    // A rival that has moved aside stays that way, since only readers of the audience are freed.
     invariant every other in @demands[test].rivals[..at] { @is_out_of_the_way(other, test) }
 
     var held = copy @members[rival].value
