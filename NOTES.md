@@ -1,7 +1,15 @@
 # Notes
 
 ## Open questions
-None.
+- **Should rivals that fill an audience split it evenly?** Here they may not. On a list that's a third
+  German, behind a test of a third of the Germans, two tests that take nearly all the rest got 17% and
+  33% Germans. Giving both 25% would take a step that trades readers between rivals.
+- **Should a limit of the wrong type be refused?** Here `"none_of": ["10115"]` doesn't keep out a
+  reader whose value is the number 10115, and a misspelled attribute just empties the audience. The
+  planner could refuse both, but would then refuse some sound requests too.
+- **Is a rare miss acceptable in a round of four or more?** Here a test can wait though there's room,
+  and withdrawing the blamed tests can cost another test its place. An exhaustive search would end
+  both, but could take far too long.
 
 ## Rules that must always hold
 1. No reader joins two tests that change the same part of the email.
