@@ -52,6 +52,17 @@ test "a mistake in the request is named, and no plan is printed" with scenarios 
   })
 }
 
+test "a none_of that can't match a reader is refused, with its names quoted" with scenarios {
+  input = request_json
+    .replace(`{"id": "bob"}`, `{"id": "b\"ob", "attributes": {"zip\ncode": 10115}}`)
+    .replace(`"size": 2`, `"size": 2, "audience": [{"attribute": "zip\ncode", "none_of": ["1"]}]`)
+  message = `"pair" has a none_of that can't match "b\"ob", whose "zip\ncode" is a number`
+  with_tool(() => {
+    expect run_command("", input: input)
+      == CommandResult { exit_code: 1, stderr: "readers: {message}\n" }
+  })
+}
+
 test "a missing file and a closed output have their own exit codes" with scenarios {
   with_tool(() => {
     expect run_command("x")
