@@ -61,6 +61,21 @@ spec fn is_different(a: Value, b: Value) -> Bool {
   }
 }
 
+// The condition's `none_of` lists values, but none of the type that this subscriber's has.
+pub spec fn slips_past(subscriber: Subscriber, condition: Condition) -> Bool {
+  subscriber.attributes.get(condition.attribute) is some(value)
+    and condition.none_of.size > 0
+    and every other in condition.none_of { not is_same_type(value, other) }
+}
+
+pub spec fn is_same_type(a: Value, b: Value) -> Bool {
+  match a {
+    :text(_) => b is :text(_)
+    :number(_) => b is :number(_)
+    :flag(_) => b is :flag(_)
+  }
+}
+
 // The bits of the nearest float, with no sign. It's infinite for a number that's too large.
 fn rounded(number: json.Number) -> u64 { (number.float() else F64.infinity()).abs().bits() }
 

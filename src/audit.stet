@@ -1,6 +1,6 @@
 // The promises that a plan makes to readers and editors, and a check that it keeps them. The check
 // works from the request and the finished plan alone, so it holds however the plan was found.
-import ./audience { Audience, belongs }
+import ./audience { Audience, Subscriber, belongs, is_same_type }
 import ./groups { Group, is_balanced, readers_of }
 import ./plan { Decision, Plan }
 import ./request { Proposal, Request, first_repeat, is_valid }
@@ -55,6 +55,23 @@ pub spec fn keeps_promises(request: Request, plan: Plan) -> Bool {
   keeps_conflicts_apart(request.proposals, plan.tests)
     and respects_rest(request, plan.tests)
     and every i, decision in plan.tests { is_as_proposed(request, request.proposals[i], decision) }
+}
+
+// Whoever is in a test was compared with a value of their own type in each of its exclusion lists.
+pub spec fn heeds_exclusions(request: Request, plan: Plan) -> Bool {
+  plan.tests.size == request.proposals.size and every i, decision in plan.tests {
+    every subscriber in request.subscribers {
+      if members(decision).has(subscriber.id) { was_screened(subscriber, request.proposals[i]) }
+    }
+  }
+}
+
+spec fn was_screened(subscriber: Subscriber, proposal: Proposal) -> Bool {
+  every condition in proposal.audience {
+    condition.none_of.size == 0
+      or (subscriber.attributes.get(condition.attribute) is some(value)
+        and any listed in condition.none_of { is_same_type(value, listed) })
+  }
 }
 
 pub fn passes(request: Request, plan: Plan) -> Bool {

@@ -1,5 +1,6 @@
 // A `none_of` that can't match a reader of its audience gets the request refused.
 import json
+import random
 import ./audience { Condition, Subscriber, Value }
 import ./planner { make_plan }
 import ./request { PastTest, Proposal, Request }
@@ -135,4 +136,97 @@ test "any other mistake is named first, even in a later proposal" {
     == `"emoji" changes "subjct", which isn't in parts`
   expect outcome(round(customers, [coupon, proposal("emoji", "subject", 1)]))
     == `"emoji" needs a size of at least one reader for each group`
+}
+
+// The model works on values as they're written in JSON, and calls nothing of the planner's.
+const written_values: List<Text> = ["1", "2", `"1"`, `"true"`, "true", "false"]
+const attribute_names: List<Text> = ["a", "b"]
+
+data Limits { attribute: Text, one_of: List<Text>?, none_of: List<Text>, is_ranged: Bool }
+data World { readers: List<Map<Text, Text>>, audiences: List<List<Limits>> }
+
+fn random_world(edit rng: random.Rng) -> World {
+  readers = List.filled_by(rng.between(0, names.size), _ => {
+    Map.of(rng.sample(attribute_names, rng.between(1, 2)), name => {
+      (name, written_values[rng.below(written_values.size)])
+    })
+  })
+
+  audiences = List.filled_by(rng.between(1, 3), _ => List.filled_by(rng.below(4), _ => Limits {
+    attribute: attribute_names[rng.below(attribute_names.size)],
+    one_of: if rng.below(4) == 0 { rng.sample(written_values, 4) } else { none },
+    none_of: rng.sample(written_values, rng.below(4)),
+    is_ranged: rng.below(6) == 0,
+  }))
+
+  World { readers, audiences }
+}
+
+fn Limits.json(self) -> Text {
+  one_of = if @one_of is some(values) { "[{values.join(", ")}]" } else { "null" }
+  at_least = if @is_ranged { "2" } else { "null" }
+  "\{\"attribute\": \"{@attribute}\", \"one_of\": {one_of}, "
+    + "\"none_of\": [{@none_of.join(", ")}], \"at_least\": {at_least}}"
+}
+
+fn Limits.let_in(self, reader: Map<Text, Text>) -> Bool {
+  value = reader.get(@attribute) else return false
+  (@one_of else written_values).has(value)
+    and not @none_of.has(value)
+    and (value == "2" or not @is_ranged)
+}
+
+fn type_of(value: Str) -> Text {
+  if value.starts_with("\"") { return "text" }
+  if value.to_int() is none { "a boolean" } else { "a number" }
+}
+
+fn World.refusal(self) -> Text? {
+  for test, audience in @audiences {
+    for i, reader in @readers {
+      if not audience.all(limits => limits.let_in(reader)) { continue }
+      for limits in audience {
+        held = type_of(reader[limits.attribute])
+        if limits.none_of.size > 0 and not limits.none_of.map(value => type_of(value)).has(held) {
+          return "\"t{test}\" has a none_of that can't match \"{names[i]}\", "
+            + "whose \"{limits.attribute}\" is {held}"
+        }
+      }
+    }
+  }
+
+  none
+}
+
+// The seed, the sizes, the priorities and who is resting should all make no difference.
+fn World.request(self, edit rng: random.Rng) -> Request {
+  attributes = @readers.map(reader => {
+    "\{{reader.map((name, value) => "\"{name}\": {value}").join(", ")}}"
+  })
+
+  proposals = List.filled_by(@audiences.size, test => {
+    audience = "[{@audiences[test].map(limits => limits.json()).join(", ")}]"
+    Proposal { ..aimed("t{test}", "offer", rng.between(2, 4), audience), priority: rng.below(3) }
+  })
+
+  resting = PastTest { id: "old", ended: date("2027-03-12"), readers: rng.sample(names, 2) }
+  Request { ..round(attributes, proposals), seed: rng.below(100), history: [resting] }
+}
+
+test "a drawn request is refused just when the rule says, and its first mismatch is named" {
+  var refusals = 0
+  for seed in 0..3000 {
+    var rng = random.new(seed)
+    world = random_world(edit rng)
+    request = world.request(edit rng)
+    if world.refusal() is some(message) {
+      expect outcome(request) == message
+      refusals += 1
+    } else {
+      expect make_plan(request) succeeds
+    }
+  }
+
+  // Both answers have to be common, or the test would show little.
+  expect 500 <= refusals <= 2500
 }

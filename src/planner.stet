@@ -17,6 +17,7 @@ part proofs/planner
 pub fn make_plan(request: Request) -> Plan fails Invalid uses nothing {
   claim succeeds == is_valid(request)
   claim if succeeds { audit.keeps_promises(request, result) }
+  claim if succeeds { audit.heeds_exclusions(request, result) }
   claim if succeeds { reasons.explains_postponements(request, result) }
   claim never panics except ["deep recursion"]
   claim terminates

@@ -1,7 +1,7 @@
 // What the planner is given: the mailing list, its recent tests and the editors' proposals.
 import json { Json }
 import time
-import ./audience { Condition, Subscriber }
+import ./audience { Condition, Subscriber, belongs, slips_past }
 
 pub type Days = Int where it >= 0
 pub type GroupNames = List<Text> where it.size >= 1, "has to name at least one group"
@@ -62,8 +62,18 @@ pub spec fn is_valid(request: Request) -> Bool {
     and every proposal in request.proposals {
       proposal.groups.all_distinct(name => name)
         and proposal.size >= proposal.groups.size
-        and every part in proposal.changes { request.parts.has(part) }
+        and (every part in proposal.changes { request.parts.has(part) })
+        and can_exclude(proposal.audience, request.subscribers)
     }
+}
+
+// Nobody is in the audience past a `none_of` that could never have matched them.
+spec fn can_exclude(audience: [Condition], subscribers: [Subscriber]) -> Bool {
+  every subscriber in subscribers {
+    if belongs(subscriber, audience) {
+      every condition in audience { not slips_past(subscriber, condition) }
+    }
+  }
 }
 
 pub fn Request.validate(self) fails Invalid {
