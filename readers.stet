@@ -14,6 +14,7 @@ pub type Request = request.Request
 pub type Days = request.Days
 pub type Subscriber = audience.Subscriber
 pub type Value = audience.Value
+pub type ValueType = audience.ValueType
 pub type PastTest = request.PastTest
 pub type Proposal = request.Proposal
 pub type GroupNames = request.GroupNames

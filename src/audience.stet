@@ -6,6 +6,12 @@ pub type Value = text(Text) | number(json.Number) | flag(Bool)
 
 pub Value is Json { tag = :untagged }
 
+pub table ValueType | description: Str {
+  text              | "text"
+  number            | "a number"
+  flag              | "a boolean"
+}
+
 pub data Subscriber { id: Text, attributes: Map<Text, Value> = Map() }
 
 pub Subscriber is Json
@@ -166,6 +172,14 @@ fn Condition.accepts(self, value: Value, lists: Lists) -> Bool {
 fn Value.near(self, buckets: Buckets) -> [Value] {
   if buckets.is_empty() { return [] }
   if buckets.get(@bucket()) is some(values) { values } else { [] }
+}
+
+pub fn Value.value_type(self) -> ValueType {
+  match self {
+    :text(_) => :text
+    :number(_) => :number
+    :flag(_) => :flag
+  }
 }
 
 // Equal values have the same bucket.

@@ -1,7 +1,8 @@
 // What the planner is given: the mailing list, its recent tests and the editors' proposals.
 import json { Json }
 import time
-import ./audience { Condition, Subscriber, belongs, slips_past }
+import ./audience { Audience, Condition, Subscriber, ValueType, belongs, slips_past }
+import ./gaps { falls_in, gaps_in, who_fall_in }
 
 pub type Days = Int where it >= 0
 pub type GroupNames = List<Text> where it.size >= 1, "has to name at least one group"
@@ -43,6 +44,7 @@ pub type Invalid =
   | repeated_group(proposal: Text, group: Text)
   | unknown_part(proposal: Text, part: Text)
   | empty_group(proposal: Text)
+  | mismatched_none_of(proposal: Text, subscriber: Text, attribute: Text, value_type: ValueType)
 
 pub Invalid is Shown {
   fn text(self) -> Text {
@@ -52,6 +54,9 @@ pub Invalid is Shown {
       :repeated_group(id, group) => "{json.quote(id)} has two groups named {json.quote(group)}"
       :unknown_part(id, part) => "{json.quote(id)} changes {json.quote(part)}, which isn't in parts"
       :empty_group(id) => "{json.quote(id)} needs a size of at least one reader for each group"
+      :mismatched_none_of(id, subscriber, attribute, value_type) =>
+        "{json.quote(id)} has a none_of that can't match {json.quote(subscriber)}, "
+          + "whose {json.quote(attribute)} is {value_type.description}"
     }
   }
 }
@@ -59,12 +64,12 @@ pub Invalid is Shown {
 pub spec fn is_valid(request: Request) -> Bool {
   request.subscribers.all_distinct(subscriber => subscriber.id)
     and request.proposals.all_distinct(proposal => proposal.id)
-    and every proposal in request.proposals {
+    and (every proposal in request.proposals {
       proposal.groups.all_distinct(name => name)
         and proposal.size >= proposal.groups.size
-        and (every part in proposal.changes { request.parts.has(part) })
-        and can_exclude(proposal.audience, request.subscribers)
-    }
+        and every part in proposal.changes { request.parts.has(part) }
+    })
+    and every proposal in request.proposals { can_exclude(proposal.audience, request.subscribers) }
 }
 
 // Nobody is in the audience past a `none_of` that could never have matched them.
@@ -88,6 +93,39 @@ pub fn Request.validate(self) fails Invalid {
     // If editors could spell a part in two ways, their tests wouldn't be seen to conflict.
     for part in proposal.changes {
       if not @parts.has(part) { fail :unknown_part(proposal.id, part) }
+    }
+  }
+
+  // This comes last, so that any other mistake is named first.
+  @check_exclusions()
+}
+
+// A `none_of` of the wrong type would let in the very readers that it was meant to keep out.
+fn Request.check_exclusions(self) fails Invalid {
+  claim succeeds == every proposal in @proposals { can_exclude(proposal.audience, @subscribers) }
+
+  // Few subscribers fall in any gap, so only those are tried on each audience.
+  all_gaps = @proposals.flat_map(proposal => gaps_in(proposal.audience))
+  suspects = who_fall_in(all_gaps, @subscribers)
+  if suspects.is_empty() { return }
+  for proposal in @proposals { proposal.check_suspects(@subscribers, suspects) }
+}
+
+fn Proposal.check_suspects(self, subscribers: [Subscriber], suspects: [Size]) fails Invalid {
+  proved require every index in suspects { index < subscribers.size }
+  proved require every index, subscriber in subscribers {
+    suspects.has(index) or every condition in @audience { not slips_past(subscriber, condition) }
+  }
+
+  claim succeeds == can_exclude(@audience, subscribers)
+
+  audience = Audience(@audience)
+  gaps = gaps_in(@audience)
+  for index in suspects {
+    subscriber = subscribers[index]
+    if audience.has(subscriber)
+        and gaps.first_where(gap => falls_in(subscriber, gap)) is some(gap) {
+      fail :mismatched_none_of(@id, subscriber.id, gap.attribute, gap.value_type)
     }
   }
 }

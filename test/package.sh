@@ -41,6 +41,14 @@ fn show_wait(test: readers.Postponed) {
   Console.print("{test.reason == readers.Reason.competition} {blocker.id}")
 }
 
+fn show_mismatch() {
+  var round = request(2)
+  round.proposals[1].audience = [readers.Condition { attribute: "paid", none_of: [:text("true")] }]
+  _ = readers.make_plan(round) catch :mismatched_none_of(test, reader, attribute, value_type) {
+    return Console.print("{test} {reader} {attribute} {value_type == readers.ValueType.flag}")
+  }
+}
+
 fn main() {
   plan: readers.Plan = readers.make_plan(json.decode_strict<readers.Request>(json.encode(request(2))))
   decisions: [readers.Decision] = plan.tests
@@ -52,6 +60,7 @@ fn main() {
   }
 
   Console.print(readers.summarize(plan).lines()[0])
+  show_mismatch()
   _ = readers.make_plan(request(1)) catch readers.Invalid(mistake) { return Console.print("{mistake}") }
 }
 END
@@ -61,5 +70,6 @@ diff - printed <<'END'
 ada ben
 true emoji
 emoji starts with 2 readers (A: 1, B: 1).
+question ada paid true
 "emoji" needs a size of at least one reader for each group
 END
