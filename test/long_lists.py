@@ -8,8 +8,8 @@ READERS = 200_000
 IDS = [str(n) for n in range(READERS)]
 
 
-def readers_drawn(customers=IDS, history=(), **proposal):
-    """Plans one test that needs half of the readers, and returns their ids in order."""
+def run(customers=IDS, history=(), **proposal):
+    """Plans one test that needs half of the readers."""
     request = json.dumps({
         "start": "2027-03-15",
         "seed": 7,
@@ -24,8 +24,16 @@ def readers_drawn(customers=IDS, history=(), **proposal):
     })
 
     # This takes under a second, but far longer if each reader is compared with a whole list.
-    output = subprocess.check_output([os.environ["PROGRAM"]], input=request.encode(), timeout=20)
-    groups = json.loads(output)["tests"][0]["groups"]
+    return subprocess.run(
+        [os.environ["PROGRAM"]], input=request, capture_output=True, text=True, timeout=20
+    )
+
+
+def readers_drawn(*arguments, **named):
+    """Returns the ids of that test's readers, in order."""
+    done = run(*arguments, **named)
+    assert done.returncode == 0, done.stderr
+    groups = json.loads(done.stdout)["tests"][0]["groups"]
     return sorted((reader for group in groups for reader in group["readers"]), key=int)
 
 
@@ -34,6 +42,23 @@ for spell in (int, float, lambda n: n / 7, lambda n: f"customer-{n:012}"):
     for limit, expected in (("none_of", IDS[1::2]), ("one_of", IDS[::2])):
         audience = [{"attribute": "customer", limit: customers[::2]}]
         assert readers_drawn(customers, audience=audience) == expected
+
+# Half of the customer numbers are text, and the list has only numbers.
+mixed = [str(n) if n % 2 else n for n in range(READERS)]
+numbers = {"attribute": "customer", "none_of": mixed[::2]}
+
+# One text at its very end is enough.
+audience = [{**numbers, "none_of": mixed[::2] + ["nobody"]}]
+assert readers_drawn(mixed, audience=audience) == IDS[1::2]
+
+# A range keeps the text out anyway.
+audience = [{**numbers, "none_of": list(range(1, READERS, 2)), "at_least": 0}]
+assert readers_drawn(mixed, audience=audience) == IDS[::2]
+
+# Only the last subscriber would get past the list.
+done = run(mixed, audience=[numbers, {"attribute": "customer", "one_of": mixed[::2] + IDS[-1:]}])
+message = f'''"offer" has a none_of that can't match "{IDS[-1]}", whose "customer" is text'''
+assert (done.returncode, done.stdout, done.stderr) == (1, "", f"readers: {message}\n")
 
 one_long_test = [{"id": "old", "ended": "2027-03-14", "readers": IDS[::2]}]
 many_tests = [{"id": reader, "ended": "2027-03-14", "readers": [reader]} for reader in IDS[::2]]
