@@ -1,15 +1,7 @@
 # Notes
 
 ## Open questions
-- **Should rivals that fill an audience split it evenly?** Here they may not. On a list that's a third
-  German, behind a test of a third of the Germans, two tests that take nearly all the rest got 17% and
-  33% Germans. Giving both 25% would take a step that trades readers between rivals.
-- **Should a limit of the wrong type be refused?** Here `"none_of": ["10115"]` doesn't keep out a
-  reader whose value is the number 10115, and a misspelled attribute just empties the audience. The
-  planner could refuse both, but would then refuse some sound requests too.
-- **Is a rare miss acceptable in a round of four or more?** Here a test can wait though there's room,
-  and withdrawing the blamed tests can cost another test its place. An exhaustive search would end
-  both, but could take far too long.
+None.
 
 ## Rules that must always hold
 1. No reader joins two tests that change the same part of the email.
@@ -22,6 +14,8 @@
 8. In a round of three proposals, my test waits only if there's truly no room for it.
 9. No test is blamed that could have stayed while mine started, as far as the planner can find.
 10. Where no test needs the room, my test is drawn from its whole audience.
+11. Nobody gets into my test past a `none_of` that lists values, but none of the type that theirs has.
+12. My request is refused for that only if some subscriber would otherwise be in an audience in that way.
 
 ## Other rules
 - Everyone has the same rest period, counted from the end of their own tests.
@@ -44,6 +38,8 @@
 - If a size doesn't divide evenly, the first groups get the extra readers.
 - A subscriber who lacks an attribute meets no condition on it, not even `none_of`. Only numbers meet
   `at_least` and `at_most`, which include their ends.
+- Each `none_of` has to list a subscriber's type by itself, even if another condition on the same
+  attribute lists it.
 - Ids, parts and text values are compared exactly, including case. Numbers are compared by value.
 - A number whose exponent has over 15 digits can't be compared exactly. A subscriber doesn't meet a
   limit that depends on such a comparison, unless it's `none_of` and the two are plainly far apart.

@@ -47,6 +47,30 @@ from JSON, use `json.decode_strict`, since `json.decode` would skip a misspelled
 An audience is a list of conditions, which all have to hold. Each names an `attribute`, and any of
 `one_of`, `none_of`, `at_least` and `at_most`.
 
+### Types in a condition
+
+A value is text, a number or a boolean, and is never converted, so `"1000"` isn't `1000`. A `none_of`
+of the wrong type would keep nobody out. So a request is refused if a proposal's audience has a
+subscriber whose value is of a type that the condition's `none_of` doesn't list at all:
+
+    readers: "coupon" has a none_of that can't match "ada", whose "customer" is a number
+
+That names the first such proposal, then its first such subscriber, then their first such condition,
+each as listed. Any other mistake in the request is named before it. A resting subscriber counts, and
+so does a proposal that would be postponed. A subscriber who's outside the audience anyway doesn't,
+and an empty `none_of` is never refused.
+
+**To put it right,** write the list's values in the type that the subscribers have, as in
+`[1000, 1001]`, or export the attribute in the list's type. If the subscribers have both types, list
+each value both ways, as in `[10115, "10115"]`. If those of the other type shouldn't be in the test at
+all, keep them out with another limit, as `at_least` does for everything but numbers.
+
+**A mixed list can still miss someone.** One value of the subscriber's type is enough to pass. So
+`["10115", 20095]` is accepted, and doesn't keep out a reader whose value is the number 10115.
+
+A wrong type in `one_of`, a range on values that aren't numbers, and an attribute that nobody has are
+not refused. They only keep readers out, and a postponement gives the audience's size.
+
 ## The plan
 
 `tests` has an entry for each proposal, in order, with its `id` and `status`.
@@ -75,8 +99,10 @@ audience between them may split it unevenly.
 
 **Proved of `make_plan`,** for every request:
 - It refuses just the requests that repeat a subscriber's or a proposal's id or a test's group name,
-  change a part that isn't in `parts`, or have a test with fewer readers than groups. For any other it
-  comes to an end and returns a plan.
+  change a part that isn't in `parts`, have a test with fewer readers than groups, or have someone in
+  an audience past a `none_of` that lists values, but none of their type. For any other it comes to an
+  end and returns a plan.
+- Nobody gets into a test past a `none_of` that lists values, but none of the type that theirs has.
 - No reader is in two tests that change the same part.
 - No reader is in a test during their rest period. The resting readers are exactly those of the tests
   that ended fewer than `rest_days` whole days before the start, or haven't ended.
@@ -113,7 +139,8 @@ on the request and its seed alone.
 groups, and one that failed would be a panic. It's proved that none does.
 
 **Only tested.**
-- Reading and writing the JSON, the summary, the exit codes, and which mistake a refusal names.
+- Reading and writing the JSON, the summary, the exit codes, and which mistake a refusal names,
+  including the proposal, subscriber, attribute and type for a `none_of`.
 - That the seed's draw is fair where there's room, that harmless tests overlap, and that the order of
   the subscribers makes no difference.
 - That less important tests make no difference at all to whether a test starts, or to why it waits.
