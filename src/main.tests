@@ -52,6 +52,29 @@ test "a mistake in the request is named, and no plan is printed" with scenarios 
   })
 }
 
+test "a mistake in a season names later_starts or the proposal" with scenarios {
+  with_tool(() => {
+    expect_refusal(
+      `"seed"`,
+      `"later_starts": ["2027-03-22", "2027-03-22"], "seed"`,
+      "later_starts has to be strictly rising, and after start",
+    )
+    expect_refusal(`"seed"`, `"later_starts": [], "seed"`, `"solo" needs days, of at least 1`)
+    expect_refusal(
+      `"size": 2`,
+      `"size": 2, "days": 7`,
+      `"pair" has days, not_before or end_by, which need later_starts`,
+    )
+
+    input = request_json
+      .replace(`"seed"`, `"later_starts": [], "seed"`)
+      .replace(`"size"`, `"days": 7, "end_by": "2027-03-20", "size"`)
+    message = `no day suits "solo", since it would start too early or end too late`
+    expect run_command("", input: input)
+      == CommandResult { exit_code: 1, stderr: "readers: {message}\n" }
+  })
+}
+
 test "a none_of that can't match a reader is refused, with its names quoted" with scenarios {
   input = request_json
     .replace(`{"id": "bob"}`, `{"id": "b\"ob", "attributes": {"zip\ncode": 10115}}`)

@@ -3,12 +3,14 @@ import json { Json }
 import time
 import ./audience { Audience, Condition, Subscriber, ValueType, belongs, slips_past }
 import ./gaps { falls_in, gaps_in, who_fall_in }
+import ./season
 
 pub type Days = Int where it >= 0
 pub type GroupNames = List<Text> where it.size >= 1, "has to name at least one group"
 
 pub data Request {
-  start: time.Date,  // the day that the tests would start
+  start: time.Date,                       // the first day on which tests may start
+  later_starts: List<time.Date>? = none,  // the others, if it books a whole season
   seed: Int,
   rest_days: Days,
   parts: List<Text>,  // the parts of the email that a test can change
@@ -26,6 +28,11 @@ pub data Proposal {
   priority: Int = 0,  // the highest goes first
   audience: List<Condition> = [],
   groups: GroupNames = ["A", "B"],
+
+  // Only a season's proposals have these, and each of them needs `days`.
+  days: Int? = none,  // how long it runs, counting its first and last days
+  not_before: time.Date? = none,
+  end_by: time.Date? = none,
 }
 
 pub Request is Json
@@ -44,6 +51,10 @@ pub type Invalid =
   | repeated_group(proposal: Text, group: Text)
   | unknown_part(proposal: Text, part: Text)
   | empty_group(proposal: Text)
+  | unordered_starts
+  | missing_days(proposal: Text)
+  | no_suitable_day(proposal: Text)
+  | dates_without_season(proposal: Text)
   | mismatched_none_of(proposal: Text, subscriber: Text, attribute: Text, value_type: ValueType)
 
 pub Invalid is Shown {
@@ -54,6 +65,12 @@ pub Invalid is Shown {
       :repeated_group(id, group) => "{json.quote(id)} has two groups named {json.quote(group)}"
       :unknown_part(id, part) => "{json.quote(id)} changes {json.quote(part)}, which isn't in parts"
       :empty_group(id) => "{json.quote(id)} needs a size of at least one reader for each group"
+      :unordered_starts => "later_starts has to be strictly rising, and after start"
+      :missing_days(id) => "{json.quote(id)} needs days, of at least 1"
+      :no_suitable_day(id) =>
+        "no day suits {json.quote(id)}, since it would start too early or end too late"
+      :dates_without_season(id) =>
+        "{json.quote(id)} has days, not_before or end_by, which need later_starts"
       :mismatched_none_of(id, subscriber, attribute, value_type) =>
         "{json.quote(id)} has a none_of that can't match {json.quote(subscriber)}, "
           + "whose {json.quote(attribute)} is {value_type.description}"
@@ -69,7 +86,19 @@ pub spec fn is_valid(request: Request) -> Bool {
         and proposal.size >= proposal.groups.size
         and every part in proposal.changes { request.parts.has(part) }
     })
+    and season.has_rising_starts(request)
+    and (every proposal in request.proposals { has_valid_dates(request, proposal) })
     and every proposal in request.proposals { can_exclude(proposal.audience, request.subscribers) }
+}
+
+pub spec fn has_valid_dates(request: Request, proposal: Proposal) -> Bool {
+  if request.later_starts is none {
+    proposal.days is none and proposal.not_before is none and proposal.end_by is none
+  } else {
+    proposal.days is some(days)
+      and days >= 1
+      and any day: time.Date { season.suits(request, proposal, day) }
+  }
 }
 
 // Nobody is in the audience past a `none_of` that could never have matched them.
@@ -96,8 +125,23 @@ pub fn Request.validate(self) fails Invalid {
     }
   }
 
+  if not season.check_starts(self) { fail :unordered_starts }
+  for proposal in @proposals { @check_dates(proposal) }
+
   // This comes last, so that any other mistake is named first.
   @check_exclusions()
+}
+
+fn Request.check_dates(self, proposal: Proposal) fails Invalid {
+  claim succeeds == has_valid_dates(self, proposal)
+
+  if @later_starts is none {
+    if proposal.days is none and proposal.not_before is none and proposal.end_by is none { return }
+    fail :dates_without_season(proposal.id)
+  }
+
+  if not (proposal.days is some(days) and days >= 1) { fail :missing_days(proposal.id) }
+  if season.suitable_days(self, proposal).is_empty() { fail :no_suitable_day(proposal.id) }
 }
 
 // A `none_of` of the wrong type would let in the very readers that it was meant to keep out.

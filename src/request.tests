@@ -1,4 +1,4 @@
-import ./samples { proposal, request_for }
+import ./samples { date, lasting, proposal, request_for, weekly }
 
 test "tests conflict when they share a part" {
   both = proposal("both", "subject layout", 2)
@@ -34,4 +34,43 @@ test "every group needs a reader" {
   expect request_for(4, [proposal("a", "subject", each(1, 0, -5))]).validate() fails :empty_group(
     "a"
   )
+}
+
+fn season_of(take proposals: List<Proposal>) -> Request { weekly(5, request_for(4, proposals)) }
+
+test "later starts have to be strictly rising, and after the first" {
+  var request = season_of([lasting(7, proposal("short", "subject", 2))])
+  request.validate()
+
+  later = each("2027-03-08 2027-03-08", "2027-03-15 2027-03-08", "2027-03-01", "2027-02-28")
+  request.later_starts = later.words().map(day => date(day))
+  expect request.validate() fails :unordered_starts
+}
+
+test "each of a season's proposals needs days, even if there are no later starts" {
+  emoji = Proposal { ..proposal("emoji", "subject", 2), days: each(none, 0, -1, Int.min_value()) }
+  request = weekly(each(1, 5), request_for(4, [lasting(7, proposal("short", "subject", 2)), emoji]))
+  expect request.validate() fails :missing_days("emoji")
+}
+
+test "a proposal that no day suits is refused" {
+  easter = proposal("easter", "offer", 2)
+  season_of([lasting(7, easter, not_before: "2027-03-09", end_by: "2027-03-21")]).validate()
+  unsuited = each(
+    lasting(7, easter, not_before: "2027-03-09", end_by: "2027-03-20"),
+    lasting(1, easter, not_before: "2027-03-30"),
+    lasting(1, easter, end_by: "2027-02-28"),
+    lasting(Int.max_value(), easter),
+  )
+  expect season_of([unsuited]).validate() fails :no_suitable_day("easter")
+}
+
+test "a proposal can't have days or dates without later starts" {
+  a = proposal("a", "subject", 2)
+  dated = each(
+    Proposal { ..a, days: 7 },
+    Proposal { ..a, not_before: date("2027-01-01") },
+    Proposal { ..a, end_by: date("9999-12-31") },
+  )
+  expect request_for(4, [dated]).validate() fails :dates_without_season("a")
 }

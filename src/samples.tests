@@ -61,6 +61,31 @@ pub fn living_in(countries: Str, take proposal: Proposal) -> Proposal {
   Proposal { ..proposal, audience: [Condition { attribute: "country", one_of: values }] }
 }
 
+// Makes a request into a season that starts on 2027-03-01, and has this many weekly starts in all.
+pub fn weekly(weeks: Int, take request: Request) -> Request {
+  start = date("2027-03-01")
+  later_starts = List.filled_by(weeks - 1, week => days_after(start, 7 * (week + 1)))
+  Request { ..request, start, later_starts }
+}
+
+pub fn days_after(day: time.Date, days: Int) -> time.Date {
+  day.plus_days(days) else panic("that isn't a date")
+}
+
+pub fn lasting(
+  days: Int,
+  take proposal: Proposal,
+  not_before: Str? = none,
+  end_by: Str? = none,
+) -> Proposal {
+  Proposal {
+    ..proposal,
+    days,
+    not_before: not_before.map(text => date(text)),
+    end_by: end_by.map(text => date(text)),
+  }
+}
+
 // Returns a test's readers in order of their ids, or none at all if it was postponed.
 pub fn readers_in(decision: Decision) -> List<Text> {
   :started(started) = decision else return []
