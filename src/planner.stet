@@ -48,7 +48,8 @@ fn search(request: Request) -> Plan {
     invariant are_justified(request, seating.admitted, postponements)
 
     spec before = seating.admitted
-    if seating.admit(test) is some(shortfall) {
+    if seating.admit(test) is some(miss) {
+      shortfall = miss.shortfall()
       postponed = draw.postpone(test, shortfall)
       prove every other in seating.admitted {
         reasons.outranks(request.proposals, other, test)

@@ -35,6 +35,11 @@ pub type Seating {
   }
   claim every test in @admitted { test < @demands.size }
 
+// A test that didn't fit, and the seating in which it came closest. Finding whom to blame takes far
+// longer than the search did, so that's left until someone asks.
+pub type Miss { pub readonly test: Size, pub readonly closest: Seating }
+  claim @closest.is_short(@test)
+
 // What a search has to leave alone. The moved and stuck tests keep their readers. They only grow
 // until it backs up, and it only backs up when a test is stuck, so it takes polynomial time.
 type Pinned {
@@ -84,24 +89,49 @@ pub fn Seating.readers(self, test: Size) -> List<Size> {
   @members[test].list()
 }
 
-// Gives a test its full size, or changes nothing and says what it lacked. Tests that were admitted
-// earlier may have to swap some readers for others, but they keep their sizes.
-pub fn Seating.admit(edit self, test: Size) -> Shortfall? {
+// Changes what a test asks for before it's admitted, such as to try it on another day.
+pub fn Seating.replace_demand(edit self, test: Size, demand: Demand) {
+  proved require test < @demands.size, @is_all_or_nothing(), not @admitted.has(test)
+  proved require demand.size >= 0, demand.rivals.all_distinct(rival => rival)
+  proved require every rival in demand.rivals { rival < @demands.size and rival != test }
+  claim @is_all_or_nothing(), @admitted == old @admitted
+  claim replaces((old @demands).value, @demands.value, test, demand)
+
+  @demands = Frozen.of(with_demand(@demands.value, test, demand))
+}
+
+fn with_demand(before: [Demand], test: Size, demand: Demand) -> List<Demand> {
+  proved require test < before.size, are_consistent(before)
+  proved require demand.size >= 0, demand.rivals.all_distinct(rival => rival)
+  proved require every rival in demand.rivals { rival < before.size and rival != test }
+  claim replaces(before, result, test, demand), are_consistent(result)
+
+  List.filled_by(before.size, other => {
+    if other == test { demand } else { before[other].with_rival(test, demand.rivals.has(other)) }
+  })
+}
+
+// Rivals are kept in order, so that the search doesn't depend on which days were tried before.
+fn Demand.with_rival(self, test: Size, is_rival: Bool) -> Demand {
+  proved require @rivals.all_distinct(rival => rival)
+  claim result.size == @size, identical(result.eligible, @eligible)
+  claim result.rivals.all_distinct(rival => rival)
+  claim every rival: Size {
+    result.rivals.has(rival) == if rival == test { is_rival } else { @rivals.has(rival) }
+  }
+
+  var rivals = @rivals.filter(rival => rival != test)
+  if is_rival { rivals.insert(rivals.count(rival => rival < test), test) }
+  Demand { size: @size, eligible: @eligible, rivals }
+}
+
+// Gives a test its full size, or changes nothing and returns how close it came. Tests that were
+// admitted earlier may have to swap some readers for others, but they keep their sizes.
+pub fn Seating.admit(edit self, test: Size) -> Miss? {
   proved require test < @demands.size, @is_all_or_nothing(), not @admitted.has(test)
   claim @is_all_or_nothing()
   claim if result is none { @admitted == old @admitted + [test] } else { identical(self, old self) }
-  claim if result is some(shortfall) { @is_shortfall(test, shortfall) }
-
-  // The counts are all those of one seating, in which the test has what's available.
-  claim if result is some(shortfall) {
-    any best: Seating {
-      best.is_attempt(test, self)
-        and best.members[test].size() == shortfall.available
-        and best.has_moved_aside(test)
-        and best.are_counted(shortfall.holders, test)
-        and shortfall.holders == best.blame(test)
-    }
-  }
+  claim if result is some(miss) { miss.test == test and miss.closest.is_attempt(test, self) }
 
   before = @members
   if @find_room(test) {
@@ -110,16 +140,39 @@ pub fn Seating.admit(edit self, test: Size) -> Shortfall? {
   }
 
   proof rivals_hold_the_rest(self, test)
-  @clear_audience(test)
-  shortfall = Shortfall { available: @quotas[test], holders: @blame(test) }
-  spec eligible = @demands[test].eligible.size()
-  prove every holder in shortfall.holders { holder.held + shortfall.available <= eligible } by {
-    shares_add_up(@demands[test].eligible, @members[holder.test].value, @members[test].value)
-  }
-
-  prove if eligible >= @demands[test].size { @demands[test].rivals.has(@admitted_rivals(test)[0]) }
+  miss = Miss { test, closest: self }
   @members = before
   @quotas[test] = 0
+  miss
+}
+
+// Says what the test lacked, and which rivals are to blame.
+pub fn Miss.shortfall(self) -> Shortfall {
+  claim @closest.is_shortfall(@test, result)
+
+  // The counts are all those of one seating, in which the test has what's available.
+  claim any best: Seating {
+    best.is_attempt(@test, @closest)
+      and best.members[@test].size() == result.available
+      and best.has_moved_aside(@test)
+      and best.are_counted(result.holders, @test)
+      and result.holders == best.blame(@test)
+  }
+
+  var best = copy @closest
+  best.clear_audience(@test)
+  shortfall = Shortfall { available: best.quotas[@test], holders: best.blame(@test) }
+  spec demand = best.demands[@test]
+  prove every holder in shortfall.holders {
+    holder.held + shortfall.available <= demand.eligible.size()
+  } by {
+    shares_add_up(demand.eligible, best.members[holder.test].value, best.members[@test].value)
+  }
+
+  prove if demand.eligible.size() >= demand.size {
+    demand.rivals.has(best.admitted_rivals(@test)[0])
+  }
+
   shortfall
 }
 

@@ -53,3 +53,17 @@ test "two tests trade places, so that the harmless one shares with the newcomer"
 test "moves that weren't enough are undone" {
   expect seated([(2, [0, 1, 2], "s"), (2, [0, 1], "s")]) == [[0, 1], []]
 }
+
+test "a test that missed can ask again, and its earlier miss is still explained" {
+  all: List<Size> = [0, 1, 2]
+  var seating = seating_for([(2, all, "s"), (2, all, "l"), (2, all, "s")])
+  expect seating.admit(0) is none and seating.admit(1) is none
+  miss = seating.admit(2) else panic("there's no room for it")
+
+  // Now its rival is the second test, and no longer the first.
+  seating.replace_demand(2, Demand { size: 2, eligible: set_of([0, 3]), rivals: [1] })
+  expect seating.admit(2) is none
+  expect seating.demands.map(demand => demand.rivals) == [[], [2], [1]]
+  expect [0, 1, 2].map(test => seating.readers(test)) == [[0, 1], [1, 2], [0, 3]]
+  expect miss.shortfall() == Shortfall { available: 1, holders: [Holder { test: 0, held: 2 }] }
+}

@@ -12,6 +12,21 @@ pub spec fn are_consistent(demands: [Demand]) -> Bool {
   }
 }
 
+// The test has this demand, and the others are as they were, except in whether it's their rival.
+pub spec fn replaces(before: [Demand], after: [Demand], test: Size, demand: Demand) -> Bool {
+  after.size == before.size
+    and test < after.size
+    and identical(after[test], demand)
+    and every other in 0..after.size {
+      other == test
+        or (after[other].size == before[other].size
+          and identical(after[other].eligible, before[other].eligible)
+          and every rival: Size {
+            rival == test or after[other].rivals.has(rival) == before[other].rivals.has(rival)
+          })
+    }
+}
+
 // Each test has only eligible readers, and none that a rival has.
 pub spec fn keeps_rivals_apart(demands: [Demand], members: [Frozen<ReaderSet>]) -> Bool {
   members.size == demands.size and every test, demand in demands {
@@ -41,6 +56,15 @@ pub spec fn Seating.admitted_rivals(self, test: Size) -> [Int] {
     other => @demands[test].rivals.any(rival => rival == other)
       and @admitted.any(admitted => admitted == other)
   )
+}
+
+// A test lacks readers, though it has found all those whom its rivals can't be holding.
+pub spec fn Seating.is_short(self, test: Size) -> Bool {
+  test < @demands.size
+    and @is_settled()
+    and @quotas[test] < @demands[test].size
+    and @demands[test].eligible.size()
+      <= @quotas[test] + total_size(@demands, @admitted_rivals(test))
 }
 
 // A test only waits once it has found every eligible reader whom its rivals can't be holding, and
@@ -78,7 +102,7 @@ spec fn Seating.are_counted(self, holders: [Holder], test: Size) -> Bool {
 }
 
 // This is another seating of the same tests, at the same sizes, and of one more.
-spec fn Seating.is_attempt(self, test: Size, before: Seating) -> Bool {
+pub spec fn Seating.is_attempt(self, test: Size, before: Seating) -> Bool {
   identical(@demands, before.demands)
     and @admitted == before.admitted
     and @is_settled()
