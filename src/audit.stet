@@ -1,10 +1,12 @@
 // The promises that a plan makes to readers and editors, and a check that it keeps them. The check
 // works from the request and the finished plan alone, so it holds however the plan was found.
+import time { Date }
 import ./audience { Audience, Subscriber, belongs, is_same_type }
 import ./groups { Group, is_balanced, readers_of }
-import ./plan { Decision, Plan }
+import ./plan { Decision, Plan, Started }
 import ./request { Proposal, Request, first_repeat, is_valid }
 import ./rest
+import ./season
 
 pub spec fn members(decision: Decision) -> [Text] {
   if decision is :started(started) { readers_of(started.groups) } else { [] }
@@ -14,18 +16,53 @@ pub spec fn are_apart(a: Decision, b: Decision) -> Bool {
   every reader in members(a) { not members(b).has(reader) }
 }
 
-pub spec fn keeps_conflicts_apart(proposals: [Proposal], tests: [Decision]) -> Bool {
-  tests.size == proposals.size and every i in 0..tests.size {
+// A test that's given no dates starts on the request's own day.
+pub fn first_day(request: Request, decision: Decision) -> Date {
+  if decision is :started(started) and started.start is some(day) { day } else { request.start }
+}
+
+pub spec fn keeps_conflicts_apart(request: Request, tests: [Decision]) -> Bool {
+  tests.size == request.proposals.size and every i in 0..tests.size {
     every j in 0..i {
-      if proposals[i].conflicts_with(proposals[j]) { are_apart(tests[i], tests[j]) }
+      if first_day(request, tests[i]) == first_day(request, tests[j])
+          and request.proposals[i].conflicts_with(request.proposals[j]) {
+        are_apart(tests[i], tests[j])
+      }
     }
   }
 }
 
+// Nobody joins a test while they're in, or resting from, one that started earlier, in the history
+// or in this plan.
 pub spec fn respects_rest(request: Request, tests: [Decision]) -> Bool {
-  every decision in tests {
-    every reader in members(decision) { not rest.is_resting(request, reader) }
-  }
+  every decision in tests { is_rested(request, tests, decision) }
+}
+
+pub spec fn is_rested(request: Request, tests: [Decision], decision: Decision) -> Bool {
+  day = first_day(request, decision)
+  (every reader in members(decision) { not rest.is_resting(request, reader, day) })
+    and every earlier in tests {
+      if keeps_readers_on(request, earlier, day) { are_apart(decision, earlier) }
+    }
+}
+
+// This test started before that day, and its readers are still in it or resting from it.
+pub fn keeps_readers_on(request: Request, decision: Decision, day: Date) -> Bool {
+  claim result
+    == (decision is :started(started)
+      and started.start is some(start)
+      and started.end is some(end)
+      and start < day
+      and day.day_number() - end.day_number() - 1 < request.rest_days)
+
+  :started(Started { start: some(start), end: some(end), .. }) = decision else return false
+  start < day and rest.is_resting_after(request, end, day)
+}
+
+pub spec fn is_on_time(request: Request, proposal: Proposal, started: Started) -> Bool {
+  day = started.start else request.start
+  season.suits(request, proposal, day)
+    and season.are_dates(proposal, day, started.start, started.end)
 }
 
 pub spec fn is_full(proposal: Proposal, readers: [Text]) -> Bool {
@@ -45,6 +82,7 @@ pub spec fn is_as_proposed(request: Request, proposal: Proposal, decision: Decis
     :postponed(postponed) => postponed.id == proposal.id
     :started(started) => started.id == proposal.id
       and started.groups.map(group => group.name) == proposal.groups
+      and is_on_time(request, proposal, started)
       and is_balanced(started.groups)
       and is_full(proposal, members(decision))
       and every reader in members(decision) { is_in_audience(request, proposal, reader) }
@@ -52,7 +90,7 @@ pub spec fn is_as_proposed(request: Request, proposal: Proposal, decision: Decis
 }
 
 pub spec fn keeps_promises(request: Request, plan: Plan) -> Bool {
-  keeps_conflicts_apart(request.proposals, plan.tests)
+  keeps_conflicts_apart(request, plan.tests)
     and respects_rest(request, plan.tests)
     and every i, decision in plan.tests { is_as_proposed(request, request.proposals[i], decision) }
 }
@@ -78,10 +116,11 @@ pub fn passes(request: Request, plan: Plan) -> Bool {
   claim if result { keeps_promises(request, plan) }
   claim if is_valid(request) and keeps_promises(request, plan) { result }
 
+  days = Set.of(plan.tests.map(decision => first_day(request, decision)))
   plan.tests.size == request.proposals.size
     and check_proposals(request, plan.tests)
-    and check_rest(request, plan.tests)
-    and check_conflicts(request.proposals, plan.tests)
+    and days.all(day => check_rest(request, plan.tests, day))
+    and days.all(day => check_conflicts(request, plan.tests, day))
 }
 
 fn list_members(decision: Decision) -> List<Text> {
@@ -90,50 +129,76 @@ fn list_members(decision: Decision) -> List<Text> {
   if decision is :started(started) { started.groups.flat_map(group => group.readers) } else { [] }
 }
 
-fn check_rest(request: Request, tests: [Decision]) -> Bool {
-  claim result == respects_rest(request, tests)
+fn check_rest(request: Request, tests: [Decision], day: Date) -> Bool {
+  claim result == every decision in tests {
+    if first_day(request, decision) == day { is_rested(request, tests, decision) }
+  }
 
-  resting = rest.resting_readers(request)
-  tests.all(decision => list_members(decision).all(reader => not resting.has(reader)))
+  var resting = rest.resting_readers(request, day)
+  for at, decision in tests {
+    invariant every reader: Text {
+      resting.has(reader)
+        == (rest.is_resting(request, reader, day) or any earlier in tests[..at] {
+          keeps_readers_on(request, earlier, day) and members(earlier).has(reader)
+        })
+    }
+
+    if keeps_readers_on(request, decision, day) { resting.extend(list_members(decision)) }
+  }
+
+  tests.all(decision => {
+    first_day(request, decision) != day
+      or list_members(decision).all(reader => not resting.has(reader))
+  })
 }
 
 // Going part by part looks at each assignment a few times, and not once for each rival.
-fn check_conflicts(proposals: [Proposal], tests: [Decision]) -> Bool {
-  require tests.size == proposals.size
-  claim result == keeps_conflicts_apart(proposals, tests)
+fn check_conflicts(request: Request, tests: [Decision], day: Date) -> Bool {
+  require tests.size == request.proposals.size
+  claim result == every i in 0..tests.size {
+    every j in 0..i {
+      if first_day(request, tests[i]) == day
+          and first_day(request, tests[j]) == day
+          and request.proposals[i].conflicts_with(request.proposals[j]) {
+        are_apart(tests[i], tests[j])
+      }
+    }
+  }
 
   var parts = Set<Text>()
-  for i, proposal in proposals {
+  for i, proposal in request.proposals {
     invariant every j in 0..i {
-      every part in proposals[j].changes { parts.has(part) }
+      every part in request.proposals[j].changes { parts.has(part) }
     }
 
     parts.extend(proposal.changes)
   }
 
-  parts.all(part => check_part(proposals, tests, part))
+  parts.all(part => {
+    check_apart(tests, List.filled_by(tests.size, i => {
+      first_day(request, tests[i]) == day and request.proposals[i].changes.has(part)
+    }))
+  })
 }
 
-fn check_part(proposals: [Proposal], tests: [Decision], part: Text) -> Bool {
-  require tests.size == proposals.size
-  claim result == is_part_unshared(proposals, tests, part)
+fn check_apart(tests: [Decision], is_picked: [Bool]) -> Bool {
+  require tests.size == is_picked.size
+  claim result == share_nobody(tests, is_picked)
 
   var taken = Set<Text>()
   for i, decision in tests {
-    invariant is_part_unshared(proposals, tests[..i], part)
+    invariant share_nobody(tests[..i], is_picked)
     invariant every j in 0..i {
-      if proposals[j].changes.has(part) {
+      if is_picked[j] {
         every reader in members(tests[j]) { taken.has(reader) }
       }
     }
 
     invariant every reader in taken {
-      any j in 0..i {
-        proposals[j].changes.has(part) and members(tests[j]).has(reader)
-      }
+      any j in 0..i { is_picked[j] and members(tests[j]).has(reader) }
     }
 
-    if not proposals[i].changes.has(part) { continue }
+    if not is_picked[i] { continue }
     readers = list_members(decision)
     if readers.any(reader => taken.has(reader)) { return false }
     taken.extend(readers)
@@ -142,12 +207,10 @@ fn check_part(proposals: [Proposal], tests: [Decision], part: Text) -> Bool {
   true
 }
 
-spec fn is_part_unshared(proposals: [Proposal], tests: [Decision], part: Text) -> Bool {
-  tests.size <= proposals.size and every i in 0..tests.size {
+spec fn share_nobody(tests: [Decision], is_picked: [Bool]) -> Bool {
+  tests.size <= is_picked.size and every i in 0..tests.size {
     every j in 0..i {
-      if proposals[i].changes.has(part) and proposals[j].changes.has(part) {
-        are_apart(tests[i], tests[j])
-      }
+      if is_picked[i] and is_picked[j] { are_apart(tests[i], tests[j]) }
     }
   }
 }
@@ -191,6 +254,7 @@ fn check_proposal(
       audience = Audience(proposal.audience)
       started.id == proposal.id
         and started.groups.map(group => group.name) == proposal.groups
+        and check_dates(request, proposal, started)
         and check_balance(started.groups)
         and readers.size == proposal.size
         and first_repeat(readers) is none
@@ -198,6 +262,20 @@ fn check_proposal(
           index_of.get(reader) is some(index) and audience.has(request.subscribers[index])
         })
     }
+  }
+}
+
+fn check_dates(request: Request, proposal: Proposal, started: Started) -> Bool {
+  claim result == is_on_time(request, proposal, started)
+
+  if not season.suitable_days(request, proposal).has(started.start else request.start) {
+    return false
+  }
+
+  match (started.start, started.end) {
+    (some(start), some(end)) => proposal.days == time.days_between(start, end) + 1
+    (none, none) => proposal.days is none
+    else => false
   }
 }
 

@@ -1,6 +1,6 @@
 import ./plan { Started }
 import ./request { PastTest }
-import ./samples { among, date, proposal, request_for }
+import ./samples { among, date, lasting, proposal, request_for, weekly }
 
 // r7 is resting, and r6 is outside b's audience.
 fn sample_request() -> Request {
@@ -37,4 +37,41 @@ test "each kind of broken plan is caught" {
   expect not passes_with(started("b", "r2 r3 r4", "r5"))  // uneven
   expect not passes_with(started("x", "r2 r3", "r4 r5"))  // another test
   expect not passes(sample_request(), Plan { tests: [started("a", "r0", "r1")] })
+}
+
+fn running(start: Str, end: Str, take decision: Decision) -> Decision {
+  if edit decision is :started(test) { (test.start, test.end) = (date(start), date(end)) }
+  decision
+}
+
+// Test a has r0 and r1 in the third week, and r7 rests until the second.
+fn passes_in_season(changes: Str, b: Decision) -> Bool {
+  var request = weekly(5, request_for(8, [
+    lasting(7, proposal("a", "subject", 2)),
+    lasting(7, proposal("b", changes, 2), end_by: "2027-04-04"),
+  ]))
+  request.history = [PastTest { id: "old", ended: date("2027-02-28"), readers: ["r7"] }]
+  passes(request, Plan {
+    tests: [running("2027-03-15", "2027-03-21", started("a", "r0", "r1")), b],
+  })
+}
+
+test "a sound season passes" {
+  expect passes_in_season("subject", running("2027-03-01", "2027-03-07", started("b", "r0", "r1")))
+  expect passes_in_season("subject", running("2027-03-08", "2027-03-14", started("b", "r2", "r7")))
+  expect passes_in_season("layout", running("2027-03-15", "2027-03-21", started("b", "r0", "r1")))
+  expect passes_in_season("subject", running("2027-03-29", "2027-04-04", started("b", "r0", "r1")))
+}
+
+test "each kind of broken season is caught" {
+  (changes, start, end, reader) = each(
+    ("subject", "2027-03-15", "2027-03-21", "r0"),  // in a conflicting test of the same day
+    ("layout", "2027-03-08", "2027-03-14", "r0"),   // given no rest before a harmless test
+    ("layout", "2027-03-22", "2027-03-28", "r0"),   // given no rest after one
+    ("layout", "2027-03-01", "2027-03-07", "r7"),   // resting from the history
+    ("layout", "2027-03-02", "2027-03-08", "r2"),   // not one of the starts
+    ("layout", "2027-03-01", "2027-03-06", "r2"),   // too short
+  )
+  expect not passes_in_season(changes, running(start, end, started("b", reader, "r3")))
+  expect not passes_in_season("layout", started("b", "r2", "r3"))  // no dates
 }

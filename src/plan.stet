@@ -1,5 +1,6 @@
-// What the planner returns.
+// What the planner returns. Its dates are all none unless the request has `later_starts`.
 import json { Json }
+import time { Date }
 import ./groups { Group }
 
 // There's a decision for each proposal, in the request's order.
@@ -7,7 +8,12 @@ pub data Plan { tests: List<Decision> }
 
 pub type Decision = started(Started) | postponed(Postponed)
 
-pub data Started { id: Text, groups: List<Group> }
+pub data Started {
+  id: Text,
+  start: Date? = none,  // its first day
+  end: Date? = none,    // its last day
+  groups: List<Group>,
+}
 
 pub data Postponed {
   id: Text,

@@ -1,5 +1,6 @@
 // The library's entry point, which turns a request into a plan. It reads and writes nothing.
 import random
+import time { Date }
 import xxh
 import ./audience { Audience, Condition, Subscriber, belongs }
 import ./audit
@@ -9,7 +10,8 @@ import ./reader_set { ReaderSet, counts_below, size_of_difference }
 import ./reasons
 import ./request { Invalid, Proposal, Request, is_valid }
 import ./rest
-import ./seating { Demand, Seating, Shortfall, are_consistent }
+import ./season
+import ./seating { Demand, Miss, Seating, Shortfall, are_consistent }
 
 part proofs/planner
 
@@ -35,11 +37,12 @@ fn search(request: Request) -> Plan {
   claim audit.keeps_promises(request, result), reasons.explains_postponements(request, result)
 
   draw = Draw.new(request)
-  var seating = Seating.new(draw.demands())
+  var days = List.filled(request.proposals.size, request.start)  // when each was last tried
+  var seating = Seating.new(draw.demands(days))
   var postponements = Map<Int, Postponed>()
   ranking = by_priority(request)
   for turn, test in ranking {
-    invariant seating.is_all_or_nothing(), draw.are_demands(seating.demands)
+    invariant seating.is_all_or_nothing(), draw.are_demands(days, seating.demands)
     invariant every at, other in ranking {
       seating.admitted.has(other) == (at < turn and not postponements.has(other))
         and (at < turn or not postponements.has(other))
@@ -48,16 +51,16 @@ fn search(request: Request) -> Plan {
     invariant are_justified(request, seating.admitted, postponements)
 
     spec before = seating.admitted
-    if seating.admit(test) is some(miss) {
+    if draw.book(test, edit days, edit seating) is some(miss) {
       shortfall = miss.shortfall()
-      postponed = draw.postpone(test, shortfall)
+      postponed = draw.postpone(test, days[test], shortfall)
       prove every other in seating.admitted {
         reasons.outranks(request.proposals, other, test)
       } by {
         prove ranking.has(other)
       }
 
-      proof report_is_justified(draw, seating, test, shortfall, postponed)
+      proof report_is_justified(draw, days, seating, test, shortfall, postponed)
       postponements[test] = postponed
     } else {
       prove every other, _ in postponements {
@@ -72,12 +75,29 @@ fn search(request: Request) -> Plan {
 
   var rng = random.new(request.seed)
   seating.redraw(edit rng)
-  draw.finish(seating, postponements)
+  draw.finish(days, seating, postponements)
+}
+
+// Admits a test on the earliest suitable day that has room, or else returns its last miss.
+fn Draw.book(self, test: Size, edit days: List<Date>, edit seating: Seating) -> Miss? {
+  var latest: Miss? = none
+  for day in season.suitable_days(@request, @request.proposals[test]) {
+    if day != days[test] {
+      days[test] = day
+      seating.replace_demand(test, @demand(days, test))
+    }
+
+    latest = try seating.admit(test)
+  }
+
+  latest
 }
 
 // Groups are dealt last, since a test's readers aren't settled until every test has had its turn.
-fn Draw.finish(self, seating: Seating, postponements: Map<Int, Postponed>) -> Plan {
-  proved require is_valid(@request), seating.is_all_or_nothing(), @are_demands(seating.demands)
+fn Draw.finish(self, days: [Date], seating: Seating, postponements: Map<Int, Postponed>) -> Plan {
+  proved require is_valid(@request),
+    seating.is_all_or_nothing(),
+    @are_demands(days, seating.demands)
   proved require are_justified(@request, seating.admitted, postponements)
   proved require every test in 0..seating.demands.size {
     postponements.has(test) != seating.admitted.has(test)
@@ -87,7 +107,7 @@ fn Draw.finish(self, seating: Seating, postponements: Map<Int, Postponed>) -> Pl
 
   tests = List<Decision>.filled_by(@request.proposals.size, test => match postponements.get(test) {
     some(postponed) => :postponed(postponed)
-    none => :started(@start(test, seating.readers(test)))
+    none => :started(@start(test, days[test], seating.readers(test)))
   })
 
   // What's true of the seating's numbers is true of the plan's ids.
@@ -97,9 +117,7 @@ fn Draw.finish(self, seating: Seating, postponements: Map<Int, Postponed>) -> Pl
 
   prove every i in 0..tests.size {
     every j in 0..i {
-      if @request.proposals[i].conflicts_with(@request.proposals[j]) {
-        audit.are_apart(tests[i], tests[j])
-      }
+      if @are_rivals(days, i, j) { audit.are_apart(tests[i], tests[j]) }
     }
   } by {
     prove seating.demands[i].rivals.has(j)
@@ -127,9 +145,9 @@ fn by_priority(request: Request) -> List<Size> {
 // The subscribers in the order that the seed draws them. A reader's number is their place in it.
 type Draw {
   request: read Request,
-  order: List<Size>,           // each reader's index among the request's subscribers
-  audiences: List<ReaderSet>,  // the readers who match each proposal
-  resting: ReaderSet,
+  order: List<Size>,              // each reader's index among the request's subscribers
+  audiences: List<ReaderSet>,     // the readers who match each proposal
+  resting: Map<Date, ReaderSet>,  // the readers whom the history rules out on each start
 }
   claim @order.size == @request.subscribers.size, @order.all_distinct(index => index)
   claim every index in @order { index < @request.subscribers.size }
@@ -142,11 +160,20 @@ type Draw {
           and belongs(@request.subscribers[@order[reader]], proposal.audience))
     }
   }
-  claim every reader: Int {
-    @resting.has(reader)
-      == (0 <= reader < @order.size
-        and rest.is_resting(@request, @request.subscribers[@order[reader]].id))
+  claim every day: Date {
+    if season.is_start(@request, day) {
+      @resting.get(day) is some(readers) and are_resting(@request, @order, day, readers)
+    }
   }
+
+spec fn are_resting(request: Request, order: [Size], day: Date, readers: ReaderSet) -> Bool {
+  every reader: Int {
+    readers.has(reader)
+      == (0 <= reader < order.size
+        and order[reader] < request.subscribers.size
+        and rest.is_resting(request, request.subscribers[order[reader]].id, day))
+  }
+}
 
 // Each of these ids is that of a reader in the set.
 spec fn Draw.is_drawn_from(self, readers: ReaderSet, ids: [Text]) -> Bool {
@@ -168,8 +195,7 @@ fn Draw.new(request: Request) -> Draw {
   prove is_permutation(order.map(index => Int(index)), range_list(0, request.subscribers.size))
 
   matchers = request.proposals.map(proposal => Audience(proposal.audience))
-  resting_ids = rest.resting_readers(request)
-  var audiences = List.filled(request.proposals.size, ReaderSet.new()), resting = ReaderSet.new()
+  var audiences = List.filled(request.proposals.size, ReaderSet.new())
   for reader, index in order {
     invariant audiences.size == request.proposals.size
     invariant every test, proposal in request.proposals {
@@ -179,13 +205,7 @@ fn Draw.new(request: Request) -> Draw {
       }
     }
 
-    invariant every n: Int {
-      resting.has(n)
-        == (0 <= n < reader and rest.is_resting(request, request.subscribers[order[n]].id))
-    }
-
     subscriber = request.subscribers[index]
-    if resting_ids.has(subscriber.id) { resting.add(reader) }
     for test, matcher in matchers {
       invariant audiences.size == request.proposals.size
       invariant every other, proposed in request.proposals {
@@ -200,54 +220,88 @@ fn Draw.new(request: Request) -> Draw {
     }
   }
 
+  var resting = Map<Date, ReaderSet>()
+  for day in season.start_days(request) { resting[day] = resting_on(request, order, day) }
   Draw { request, order, audiences, resting }
+}
+
+fn resting_on(request: Request, order: [Size], day: Date) -> ReaderSet {
+  proved require every index in order { index < request.subscribers.size }
+  claim are_resting(request, order, day, result)
+
+  ids = rest.resting_readers(request, day)
+  var resting = ReaderSet.new()
+  if ids.is_empty() { return resting }
+  for reader, index in order {
+    invariant are_resting(request, order[..reader], day, resting)
+
+    if ids.has(request.subscribers[index].id) { resting.add(reader) }
+  }
+
+  resting
 }
 
 fn seeded_hash(request: Request, id: Str) -> u64 { xxh.xxh64(id, u64.wrap(request.seed)) }
 
-fn Draw.demands(self) -> List<Demand> {
-  proved require is_valid(@request)
-  claim @are_demands(result), are_consistent(result)
+// What each test asks for, if they start on these days.
+fn Draw.demands(self, days: [Date]) -> List<Demand> {
+  proved require is_valid(@request), @are_starts(days)
+  claim @are_demands(days, result), are_consistent(result)
 
-  List.filled_by(@request.proposals.size, test => @demand(test))
+  List.filled_by(@request.proposals.size, test => @demand(days, test))
 }
 
-spec fn Draw.are_demands(self, demands: [Demand]) -> Bool {
-  demands.size == @request.proposals.size
-    and every test in 0..demands.size { @is_demand(test, demands[test]) }
+spec fn Draw.are_starts(self, days: [Date]) -> Bool {
+  days.size == @request.proposals.size and every day in days { season.is_start(@request, day) }
 }
 
-spec fn Draw.is_demand(self, test: Size, demand: Demand) -> Bool {
-  proposals = @request.proposals
-  test < proposals.size
-    and demand.size == proposals[test].size
+spec fn Draw.are_demands(self, days: [Date], demands: [Demand]) -> Bool {
+  @are_starts(days)
+    and demands.size == @request.proposals.size
+    and every test in 0..demands.size { @is_demand(days, test, demands[test]) }
+}
+
+spec fn Draw.is_demand(self, days: [Date], test: Size, demand: Demand) -> Bool {
+  test < @request.proposals.size
+    and test < days.size
+    and demand.size == @request.proposals[test].size
     and demand.rivals.all_distinct(rival => rival)
-    and (every reader: Int {
-      demand.eligible.has(reader) == (@audiences[test].has(reader) and not @resting.has(reader))
-    })
-    and every rival: Size {
-      demand.rivals.has(rival)
-        == (rival < proposals.size
-          and rival != test
-          and proposals[test].conflicts_with(proposals[rival]))
-    }
+    and @is_eligible(test, days[test], demand.eligible)
+    and every rival: Size { demand.rivals.has(rival) == @are_rivals(days, test, rival) }
 }
 
-fn Draw.demand(self, test: Size) -> Demand {
-  proved require test < @request.proposals.size
-  claim @is_demand(test, result)
+spec fn Draw.is_eligible(self, test: Size, day: Date, eligible: ReaderSet) -> Bool {
+  test < @audiences.size and @resting.get(day) is some(resting) and every reader: Int {
+    eligible.has(reader) == (@audiences[test].has(reader) and not resting.has(reader))
+  }
+}
+
+spec fn Draw.are_rivals(self, days: [Date], a: Int, b: Int) -> Bool {
+  proposals = @request.proposals
+  days.size == proposals.size
+    and 0 <= a < days.size
+    and 0 <= b < days.size
+    and a != b
+    and season.are_rivals(@request, proposals[a], days[a], proposals[b], days[b])
+}
+
+fn Draw.demand(self, days: [Date], test: Size) -> Demand {
+  proved require test < @request.proposals.size, @are_starts(days)
+  claim @is_demand(days, test, result)
 
   proposal = @request.proposals[test]
   var eligible = copy @audiences[test], rivals = List<Size>()
-  eligible.remove_all(@resting)
+  eligible.remove_all(@resting[days[test]])
   for rival, other in @request.proposals {
-    if rival != test and proposal.conflicts_with(other) { rivals.push(rival) }
+    if rival != test and season.clash(@request, proposal, days[test], other, days[rival]) {
+      rivals.push(rival)
+    }
   }
 
   Demand { size: proposal.size, eligible, rivals }
 }
 
-fn Draw.start(self, test: Size, readers: [Size]) -> Started {
+fn Draw.start(self, test: Size, day: Date, readers: [Size]) -> Started {
   proved require is_valid(@request),
     test < @request.proposals.size,
     readers.size == @request.proposals[test].size
@@ -264,18 +318,19 @@ fn Draw.start(self, test: Size, readers: [Size]) -> Started {
   // Each test has its own generator. Otherwise two tests with the same readers would have the same
   // groups, and nobody could tell their effects apart.
   var rng = random.new(seeded_hash(@request, proposal.id))
-  Started { id: proposal.id, groups: groups.deal(ids, proposal.groups, edit rng) }
+  (start, end) = season.dates(@request, proposal, day)
+  Started { id: proposal.id, start, end, groups: groups.deal(ids, proposal.groups, edit rng) }
 }
 
-fn Draw.postpone(self, test: Size, shortfall: Shortfall) -> Postponed {
+fn Draw.postpone(self, test: Size, day: Date, shortfall: Shortfall) -> Postponed {
   proved require is_valid(@request), test < @request.proposals.size
   proved require every holder in shortfall.holders { holder.test < @request.proposals.size }
-  claim @is_report(result, test, shortfall)
+  claim @is_report(result, test, day, shortfall)
 
-  proof audience_is_counted(self, @audiences[test], @request.proposals[test].audience)
+  proof audience_is_counted(self, day, @audiences[test], @request.proposals[test].audience)
   proposal = @request.proposals[test]
   in_audience = @audiences[test].count()
-  resting = @audiences[test].count_shared(@resting)
+  resting = @audiences[test].count_shared(@resting[day])
   blocked_by = shortfall.holders.map(holder => {
     rival = @request.proposals[holder.test]
     Blocker { id: rival.id, parts: @shared_parts(proposal, rival), held: holder.held }

@@ -47,7 +47,7 @@ pub spec fn has_true_counts(request: Request, proposal: Proposal, postponed: Pos
     and postponed.in_audience
       == request.subscribers.count(reader => belongs(reader, proposal.audience))
     and postponed.resting == request.subscribers.count(
-      reader => belongs(reader, proposal.audience) and is_resting(request, reader.id)
+      reader => belongs(reader, proposal.audience) and is_resting(request, reader.id, request.start)
     )
 }
 

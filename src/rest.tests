@@ -1,3 +1,4 @@
+import ./request { PastTest }
 import ./samples { date, request_for }
 
 // The new tests start on 2027-03-15.
@@ -8,7 +9,7 @@ fn resting(rest_days: Int, history: [(Str, Str)]) -> List<Text> {
     request.history.push(PastTest { id: "past", ended: date(ended), readers: [reader] })
   }
 
-  resting_readers(request).keys()
+  resting_readers(request, request.start).keys()
 }
 
 test "a reader gets the whole rest period, and no more" {

@@ -1,5 +1,6 @@
 // A plan in words, for editors.
 import printf
+import time { Date }
 import ./plan { Blocker, Decision, Plan, Postponed, Started }
 
 pub fn summarize(plan: Plan) -> Text {
@@ -20,7 +21,8 @@ pub fn summarize(plan: Plan) -> Text {
 fn describe_start(started: Started) -> Text {
   total = started.groups.sum(group => group.readers.size)
   groups = started.groups.map(group => "{group.name}: {group.readers.size}").join(", ")
-  "{started.id} starts with {readers(total)} ({groups})."
+  dates = if from_to(started.start, started.end) is some(run) { ", {run}" } else { "" }
+  "{started.id} starts with {readers(total)} ({groups}){dates}."
 }
 
 fn describe_postponement(postponed: Postponed) -> Text {
@@ -40,5 +42,7 @@ fn describe_blocker(blocker: Blocker) -> Text {
   parts = blocker.parts.join(" and ")
   "{blocker.id} also changes {parts} and holds {blocker.held} of its audience"
 }
+
+fn from_to(start: Date?, end: Date?) -> Text? { "from {try start} to {try end}" }
 
 fn readers(count: Int) -> Text { count.with_noun("reader", "readers") }

@@ -9,13 +9,19 @@ proof fn ids_are_apart(draw: Draw, ours: ReaderSet, theirs: ReaderSet, a: Decisi
 }
 
 // A postponement passes on a shortfall's counts unchanged, with the rivals' names.
-spec fn Draw.is_report(self, postponed: Postponed, test: Size, shortfall: Shortfall) -> Bool {
+spec fn Draw.is_report(
+  self,
+  postponed: Postponed,
+  test: Size,
+  day: Date,
+  shortfall: Shortfall,
+) -> Bool {
   proposals = @request.proposals
   test < proposals.size
     and reasons.has_true_counts(@request, proposals[test], postponed)
     and reasons.has_true_reason(postponed)
     and postponed.in_audience - postponed.resting
-      == @audiences[test].size() - @audiences[test].shared(@resting)
+      == @audiences[test].size() - @audiences[test].shared(@resting[day])
     and postponed.available == shortfall.available
     and postponed.blocked_by.size == shortfall.holders.size
     and every i, holder in shortfall.holders {
@@ -26,23 +32,23 @@ spec fn Draw.is_report(self, postponed: Postponed, test: Size, shortfall: Shortf
 }
 
 // The draw has each subscriber once, so counting readers counts subscribers.
-proof fn audience_is_counted(draw: Draw, readers: ReaderSet, audience: [Condition]) {
+proof fn audience_is_counted(draw: Draw, day: Date, readers: ReaderSet, audience: [Condition]) {
   require every n: Int {
     readers.has(n)
       == (0 <= n < draw.order.size and belongs(draw.request.subscribers[draw.order[n]], audience))
   }
 
   claim readers.size() == draw.request.subscribers.count(reader => belongs(reader, audience))
-  claim readers.shared(draw.resting) == draw.request.subscribers.count(
-    reader => belongs(reader, audience) and rest.is_resting(draw.request, reader.id)
+  claim readers.shared(draw.resting[day]) == draw.request.subscribers.count(
+    reader => belongs(reader, audience) and rest.is_resting(draw.request, reader.id, day)
   )
 
-  counts_below(readers, draw.resting, draw.order.size)
+  counts_below(readers, draw.resting[day], draw.order.size)
   count_in_order(draw, n => readers.has(n), reader => belongs(reader, audience))
   count_in_order(
     draw,
-    n => readers.has(n) and draw.resting.has(n),
-    reader => belongs(reader, audience) and rest.is_resting(draw.request, reader.id),
+    n => readers.has(n) and draw.resting[day].has(n),
+    reader => belongs(reader, audience) and rest.is_resting(draw.request, reader.id, day),
   )
 }
 
@@ -90,13 +96,17 @@ spec fn are_justified(
 
 proof fn report_is_justified(
   draw: Draw,
+  days: [Date],
   seating: Seating,
   test: Size,
   shortfall: Shortfall,
   postponed: Postponed,
 ) {
-  require is_valid(draw.request), draw.are_demands(seating.demands), test < seating.demands.size
-  require seating.is_shortfall(test, shortfall), draw.is_report(postponed, test, shortfall)
+  require is_valid(draw.request),
+    draw.are_demands(days, seating.demands),
+    test < seating.demands.size
+  require seating.is_shortfall(test, shortfall),
+    draw.is_report(postponed, test, days[test], shortfall)
   require every other in seating.admitted { reasons.outranks(draw.request.proposals, other, test) }
   claim reasons.is_justified(
     draw.request,
@@ -106,8 +116,8 @@ proof fn report_is_justified(
   )
 
   rivals = admitted_ahead(draw.request, seating.admitted, test)
-  prove draw.is_demand(test, seating.demands[test])
-  size_of_difference(draw.audiences[test], draw.resting, seating.demands[test].eligible)
+  prove draw.is_demand(days, test, seating.demands[test])
+  size_of_difference(draw.audiences[test], draw.resting[days[test]], seating.demands[test].eligible)
   prove every other in 0..seating.demands.size {
     is_admitted_ahead(draw.request, seating.admitted, other, test)
       == (seating.admitted.has(other) and seating.demands[test].rivals.has(other))
