@@ -10,6 +10,8 @@ import ./src/reasons
 import ./src/request
 import ./src/summary
 
+pub type Waited = plan.Waited
+
 pub type Request = request.Request
 pub type Days = request.Days
 pub type Subscriber = audience.Subscriber

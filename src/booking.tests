@@ -1,7 +1,9 @@
-// Which day each of a season's tests gets.
+// Which day each of a season's tests gets, and what it's told about those that it missed.
 import ./planner { make_plan }
 import ./request { PastTest, Proposal, Request }
-import ./samples { among, date, lasting, proposal, readers_in, request_for, weekly }
+import ./samples {
+  among, date, lasting, living_in, proposal, request_by_country, readers_in, request_for, weekly,
+}
 import ./summary { summarize }
 
 // The starts are the five Mondays of March 2027, and readers rest for a week.
@@ -68,4 +70,91 @@ test "a test can run until the last day that there is" {
   var request = march(2, [week_of("a", "subject", 2), lasting(1, proposal("b", "subject", 2))])
   request.later_starts = [date("9999-12-31")]
   expect summarize(make_plan(request)).contains("from 9999-12-31 to 9999-12-31.")
+}
+
+fn summary_of(request: Request) -> List<Text> {
+  summarize(make_plan(request)).lines().map(line => "{line}")
+}
+
+test "a test is told about the latest day that it missed" {
+  request = march(6, [
+    week_of("short", "subject", 4),
+    week_of("emoji", "subject", 4),
+    lasting(3, proposal("wide", "layout", 6)),
+    week_of("win-back", "offer", 9),
+  ])
+  expect summary_of(request) == [
+    "short starts with 4 readers (A: 2, B: 2), from 2027-03-01 to 2027-03-07.",
+    "emoji starts with 4 readers (A: 2, B: 2), from 2027-03-15 to 2027-03-21. On 2027-03-08 it needs 4 readers, but could get 2, because short runs from 2027-03-01 to 2027-03-07 and holds 4 of its audience.",
+    "wide starts with 6 readers (A: 3, B: 3), from 2027-03-01 to 2027-03-03.",
+    "win-back is postponed. On 2027-03-29 it needs 9 readers, but its audience has only 6.",
+  ]
+}
+
+test "a later test can be blamed, and isn't said to hold those whom the history rules out" {
+  var request = march(4, [week_of("emoji", "subject", 2), week_of("renewal", "offer", 4, 9)])
+  request.history = [PastTest { id: "winter", ended: date("2027-02-28"), readers: ["r0", "r1"] }]
+  expect summary_of(request) == [
+    "emoji starts with 2 readers (A: 1, B: 1), from 2027-03-08 to 2027-03-14. On 2027-03-01 it needs 2 readers, but could get 0, because renewal runs from 2027-03-08 to 2027-03-14 and holds 2 of its audience.",
+    "renewal starts with 4 readers (A: 2, B: 2), from 2027-03-08 to 2027-03-14. On 2027-03-01 it needs 4 readers, but its audience has 4, with 2 resting.",
+  ]
+}
+
+test "only the days that suit a test count as missed" {
+  request = march(4, [
+    lasting(7, proposal("easter", "offer", 4, priority: 9), not_before: "2027-03-15"),
+    week_of("week", "offer", 2),
+    lasting(8, proposal("longer", "offer", 2)),
+    lasting(8, proposal("soon", "offer", 2), end_by: "2027-03-22"),
+  ])
+  expect summary_of(request) == [
+    "easter starts with 4 readers (A: 2, B: 2), from 2027-03-15 to 2027-03-21.",
+    "week starts with 2 readers (A: 1, B: 1), from 2027-03-01 to 2027-03-07.",
+    "longer starts with 2 readers (A: 1, B: 1), from 2027-03-29 to 2027-04-05. On 2027-03-22 it needs 2 readers, but could get 0, because easter runs from 2027-03-15 to 2027-03-21 and holds 4 of its audience.",
+    "soon is postponed. On 2027-03-15 it needs 2 readers, but could get 0, because easter also changes offer and holds 4 of its audience.",
+  ]
+}
+
+test "a harmless test of another day can be blamed" {
+  request = weekly(
+    5,
+    request_by_country(
+      [("DE", 2), ("US", 4)],
+      [
+        lasting(14, proposal("broad", "subject", 4, priority: 2)),
+        living_in("DE", lasting(7, proposal("german", "layout", 2), not_before: "2027-03-02")),
+        living_in("US", lasting(1, proposal("flash", "offer", 3), "2027-03-15", "2027-03-15")),
+      ],
+    ),
+  )
+  expect summary_of(request) == [
+    "broad starts with 4 readers (A: 2, B: 2), from 2027-03-01 to 2027-03-14.",
+    "german starts with 2 readers (A: 1, B: 1), from 2027-03-08 to 2027-03-14.",
+    "flash is postponed. On 2027-03-15 it needs 3 readers, but could get 0, because broad runs from 2027-03-01 to 2027-03-14 and holds 4 of its audience.",
+  ]
+}
+
+test "tests of the same day and of another can be blamed together" {
+  var request = weekly(
+    1,
+    request_by_country(
+      [("DE", 3), ("US", 2)],
+      [
+        living_in("DE", lasting(1, proposal("short", "subject", 3))),
+        living_in("DE", lasting(3, proposal("wide", "layout", 3))),
+        living_in("US", lasting(1, proposal("coupon", "offer", 2), not_before: "2027-03-03")),
+        lasting(1, proposal("sale", "offer", 5), not_before: "2027-03-02", end_by: "2027-03-03"),
+        lasting(1, proposal("emoji", "subject", 5)),
+      ],
+    ),
+  )
+  request.later_starts = ["2027-03-02", "2027-03-03", "2027-03-04"].map(day => date(day))
+  request.rest_days = 0
+  expect summary_of(request) == [
+    "short starts with 3 readers (A: 2, B: 1), from 2027-03-01 to 2027-03-01.",
+    "wide starts with 3 readers (A: 2, B: 1), from 2027-03-01 to 2027-03-03.",
+    "coupon starts with 2 readers (A: 1, B: 1), from 2027-03-03 to 2027-03-03.",
+    "sale is postponed. On 2027-03-03 it needs 5 readers, but could get 0, because wide runs from 2027-03-01 to 2027-03-03 and holds 3 of its audience, and coupon also changes offer and holds 2 of its audience.",
+    "emoji starts with 5 readers (A: 3, B: 2), from 2027-03-04 to 2027-03-04. On 2027-03-03 it needs 5 readers, but could get 2, because wide runs from 2027-03-01 to 2027-03-03 and holds 3 of its audience.",
+  ]
 }

@@ -28,6 +28,25 @@ test "prints the plan for a file or for standard input" with scenarios {
   })
 }
 
+test "prints a season's dates, and why a test waited" with scenarios {
+  input = request_json
+    .replace(`"seed"`, `"later_starts": ["2027-03-16", "2027-03-17"], "seed"`)
+    .replace(`"rest_days": 7`, `"rest_days": 5`)
+    .replace(`{"id": "ann"}, `, "")
+    .replace(`"size": 1`, `"days": 3, "size": 1`)
+    .replace(`["subject"], "size": 2`, `[], "days": 1, "size": 1, "groups": ["all"]`)
+    .replace(`"id": "pair"`, `"id": "late", "not_before": "2027-03-17"`)
+  started = `{"status":"started","id":"solo","start":"2027-03-16","end":"2027-03-18",`
+    + `"waited":{"on":"2027-03-15","reason":"resting",`
+    + `"needed":1,"in_audience":1,"resting":1,"available":0,"blocked_by":[]},`
+    + `"groups":[{"name":"all","readers":["bob"]}]}`
+  postponed = `{"status":"postponed","id":"late","on":"2027-03-17","reason":"competition",`
+    + `"needed":1,"in_audience":1,"resting":0,"available":0,"blocked_by":[`
+    + `{"id":"solo","start":"2027-03-16","end":"2027-03-18","parts":[],"held":1}]}`
+  expected = CommandResult { stdout: json.pretty("\{\"tests\":[{started},{postponed}]}") + "\n" }
+  with_tool(() => { expect run_command("", input: input) == expected })
+}
+
 fn expect_refusal(replaced: Str, replacement: Str, message: Str) {
   expect run_command("", input: request_json.replace(replaced, replacement))
     == CommandResult { exit_code: 1, stderr: "readers: {message}\n" }

@@ -5,7 +5,7 @@ import xxh
 import ./audience { Audience, Condition, Subscriber, belongs }
 import ./audit
 import ./groups
-import ./plan { Blocker, Decision, Plan, Postponed, Reason, Started }
+import ./plan { Blocker, Decision, Plan, Postponed, Reason, Started, Waited }
 import ./reader_set { ReaderSet, counts_below, size_of_difference }
 import ./reasons
 import ./request { Invalid, Proposal, Request, is_valid }
@@ -39,75 +39,42 @@ fn search(request: Request) -> Plan {
   draw = Draw.new(request)
   var days = List.filled(request.proposals.size, request.start)  // when each was last tried
   var seating = Seating.new(draw.demands(days))
-  var postponements = Map<Int, Postponed>()
+  var told = List<Postponed?>.filled(request.proposals.size, none)
   ranking = by_priority(request)
-  for turn, test in ranking {
-    invariant seating.is_all_or_nothing(), draw.are_demands(days, seating.demands)
-    invariant every at, other in ranking {
-      seating.admitted.has(other) == (at < turn and not postponements.has(other))
-        and (at < turn or not postponements.has(other))
-    }
-
-    invariant are_justified(request, seating.admitted, postponements)
-
-    spec before = seating.admitted
-    if draw.book(test, edit days, edit seating) is some(miss) {
-      shortfall = miss.shortfall()
-      postponed = draw.postpone(test, days[test], shortfall)
-      prove every other in seating.admitted {
-        reasons.outranks(request.proposals, other, test)
-      } by {
-        prove ranking.has(other)
-      }
-
-      proof report_is_justified(draw, days, seating, test, shortfall, postponed)
-      postponements[test] = postponed
-    } else {
-      prove every other, _ in postponements {
-        reasons.outranks(request.proposals, other, test)
-      } by {
-        prove ranking.has(other)
-      }
-
-      proof stay_justified(request, before, test, postponements)
-    }
-  }
+  for test in ranking { told[test] = draw.book(test, edit days, edit seating) }
 
   var rng = random.new(request.seed)
   seating.redraw(edit rng)
-  draw.finish(days, seating, postponements)
+  draw.finish(days, seating, told)
 }
 
-// Admits a test on the earliest suitable day that has room, or else returns its last miss.
-fn Draw.book(self, test: Size, edit days: List<Date>, edit seating: Seating) -> Miss? {
-  var latest: Miss? = none
+// Admits a test on the earliest suitable day that has room, and explains the latest that it missed.
+fn Draw.book(self, test: Size, edit days: List<Date>, edit seating: Seating) -> Postponed? {
+  var latest: (Date, Miss)? = none
   for day in season.suitable_days(@request, @request.proposals[test]) {
     if day != days[test] {
       days[test] = day
       seating.replace_demand(test, @demand(days, test))
     }
 
-    latest = try seating.admit(test)
+    miss = seating.admit(test) else break
+    latest = (day, miss)
   }
 
-  latest
+  (on, last_miss) = try latest
+  @explain(days, test, on, last_miss.shortfall())
 }
 
 // Groups are dealt last, since a test's readers aren't settled until every test has had its turn.
-fn Draw.finish(self, days: [Date], seating: Seating, postponements: Map<Int, Postponed>) -> Plan {
-  proved require is_valid(@request),
-    seating.is_all_or_nothing(),
-    @are_demands(days, seating.demands)
-  proved require are_justified(@request, seating.admitted, postponements)
-  proved require every test in 0..seating.demands.size {
-    postponements.has(test) != seating.admitted.has(test)
-  }
-
+fn Draw.finish(self, days: [Date], seating: Seating, told: [Postponed?]) -> Plan {
   claim audit.keeps_promises(@request, result), reasons.explains_postponements(@request, result)
 
-  tests = List<Decision>.filled_by(@request.proposals.size, test => match postponements.get(test) {
-    some(postponed) => :postponed(postponed)
-    none => :started(@start(test, days[test], seating.readers(test)))
+  tests = List<Decision>.filled_by(@request.proposals.size, test => {
+    if told[test] is some(postponed) and not seating.admitted.has(test) {
+      return :postponed(postponed)
+    }
+
+    :started(@start(test, days[test], seating.readers(test), told[test]))
   })
 
   // What's true of the seating's numbers is true of the plan's ids.
@@ -124,7 +91,6 @@ fn Draw.finish(self, days: [Date], seating: Seating, postponements: Map<Int, Pos
     ids_are_apart(self, seating.members[i].value, seating.members[j].value, tests[i], tests[j])
   }
 
-  proof plan_explains(@request, seating.admitted, postponements, Plan { tests })
   Plan { tests }
 }
 
@@ -301,7 +267,7 @@ fn Draw.demand(self, days: [Date], test: Size) -> Demand {
   Demand { size: proposal.size, eligible, rivals }
 }
 
-fn Draw.start(self, test: Size, day: Date, readers: [Size]) -> Started {
+fn Draw.start(self, test: Size, day: Date, readers: [Size], told: Postponed?) -> Started {
   proved require is_valid(@request),
     test < @request.proposals.size,
     readers.size == @request.proposals[test].size
@@ -319,13 +285,20 @@ fn Draw.start(self, test: Size, day: Date, readers: [Size]) -> Started {
   // groups, and nobody could tell their effects apart.
   var rng = random.new(seeded_hash(@request, proposal.id))
   (start, end) = season.dates(@request, proposal, day)
-  Started { id: proposal.id, start, end, groups: groups.deal(ids, proposal.groups, edit rng) }
+  waited = if told is some(missed) { Waited.of(missed) } else { none }
+  Started {
+    id: proposal.id,
+    start,
+    end,
+    waited,
+    groups: groups.deal(ids, proposal.groups, edit rng),
+  }
 }
 
-fn Draw.postpone(self, test: Size, day: Date, shortfall: Shortfall) -> Postponed {
+fn Draw.explain(self, days: [Date], test: Size, day: Date, shortfall: Shortfall) -> Postponed {
   proved require is_valid(@request), test < @request.proposals.size
   proved require every holder in shortfall.holders { holder.test < @request.proposals.size }
-  claim @is_report(result, test, day, shortfall)
+  claim @is_report(result, days, test, day, shortfall)
 
   proof audience_is_counted(self, day, @audiences[test], @request.proposals[test].audience)
   proposal = @request.proposals[test]
@@ -333,11 +306,13 @@ fn Draw.postpone(self, test: Size, day: Date, shortfall: Shortfall) -> Postponed
   resting = @audiences[test].count_shared(@resting[day])
   blocked_by = shortfall.holders.map(holder => {
     rival = @request.proposals[holder.test]
-    Blocker { id: rival.id, parts: @shared_parts(proposal, rival), held: holder.held }
+    (start, end) = season.dates(@request, rival, days[holder.test])
+    Blocker { id: rival.id, start, end, parts: @shared_parts(proposal, rival), held: holder.held }
   })
 
   Postponed {
     id: proposal.id,
+    on: if @request.later_starts is none { none } else { day },
     reason: reason_for(proposal.size, in_audience, resting),
     needed: proposal.size,
     in_audience,

@@ -1,27 +1,55 @@
-// What a postponement has to say, in terms of the request and the finished plan. Only claims use
-// it.
+// What a test has to be told if it misses a day, in terms of the request and the finished plan.
+// Only claims use it.
+import time { Date }
 import ./audience { belongs }
 import ./plan { Blocker, Decision, Plan, Postponed }
 import ./request { Proposal, Request }
 import ./rest { is_resting }
+import ./season
 
 pub spec fn explains_postponements(request: Request, plan: Plan) -> Bool {
   plan.tests.size == request.proposals.size and every test, decision in plan.tests {
-    if decision is :postponed(postponed) {
-      is_justified(request, test, postponed, rivals_ahead(request, plan.tests, test))
-    }
+    is_explained(
+      request,
+      test,
+      start_of(request, decision),
+      decision.explanation(),
+      starts_ahead(request, plan.tests, test),
+    )
   }
 }
 
-// The started tests that outrank this one and conflict with it.
-pub spec fn rivals_ahead(request: Request, tests: [Decision], test: Int) -> [Int] {
-  range_list(0, request.proposals.size).filter(other => {
-    tests.get(other) is some(:started(_)) and is_rival_ahead(request.proposals, other, test)
+pub spec fn start_of(request: Request, decision: Decision) -> Date? {
+  if decision is :started(started) { started.start else request.start } else { none }
+}
+
+// The first day of each started test that outranks this one, and none for all the others.
+pub spec fn starts_ahead(request: Request, tests: [Decision], test: Int) -> [Date?] {
+  range_list(0, request.proposals.size).map(other => {
+    if outranks(request.proposals, other, test) and tests.get(other) is some(decision) {
+      start_of(request, decision)
+    } else {
+      none
+    }
   })
 }
 
-pub spec fn is_rival_ahead(proposals: [Proposal], rival: Int, test: Int) -> Bool {
-  outranks(proposals, rival, test) and proposals[test].conflicts_with(proposals[rival])
+// Those of the tests ahead that couldn't share readers with a proposal that started on this day.
+pub spec fn rivals_on(request: Request, proposal: Proposal, day: Date, ahead: [Date?]) -> [Int] {
+  range_list(0, request.proposals.size)
+    .filter(other => is_rival_on(request, proposal, day, ahead, other))
+}
+
+pub spec fn is_rival_on(
+  request: Request,
+  proposal: Proposal,
+  day: Date,
+  ahead: [Date?],
+  other: Int,
+) -> Bool {
+  0 <= other < min(request.proposals.size, ahead.size)
+    and ahead[other] is some(start)
+    and season.are_rivals(request, proposal, day, request.proposals[other], start)
 }
 
 pub spec fn outranks(proposals: [Proposal], a: Int, b: Int) -> Bool {
@@ -31,24 +59,85 @@ pub spec fn outranks(proposals: [Proposal], a: Int, b: Int) -> Bool {
       or (proposals[a].priority == proposals[b].priority and a < b))
 }
 
-pub spec fn is_justified(request: Request, test: Int, postponed: Postponed, rivals: [Int]) -> Bool {
+// A test only misses days that the tests ahead of it crowd, and is told about the latest of those.
+pub spec fn is_explained(
+  request: Request,
+  test: Int,
+  start: Date?,
+  told: Postponed?,
+  ahead: [Date?],
+) -> Bool {
   opaque
 
-  0 <= test < request.proposals.size
-    and has_true_counts(request, request.proposals[test], postponed)
-    and has_true_reason(postponed)
-    and lacks_readers(request, postponed, rivals)
-    and has_true_blockers(request, request.proposals[test], postponed, rivals)
+  proposal = request.proposals.get(test) else return false
+  (every day: Date {
+    if has_missed(request, proposal, start, day) {
+      is_crowded(request, proposal, day, ahead)
+        and told is some(postponed)
+        and day <= (postponed.on else request.start)
+    }
+  })
+    and if told is some(postponed) {
+      (postponed.on is none) == (request.later_starts is none)
+        and has_missed(request, proposal, start, postponed.on else request.start)
+        and is_justified(request, proposal, postponed.on else request.start, postponed, ahead)
+    }
 }
 
-pub spec fn has_true_counts(request: Request, proposal: Proposal, postponed: Postponed) -> Bool {
+pub spec fn has_missed(request: Request, proposal: Proposal, start: Date?, day: Date) -> Bool {
+  season.suits(request, proposal, day) and if start is some(first) { day < first }
+}
+
+// The proposal would be short on this day, once its rivals had all taken their readers from its
+// audience. So a less important test can't take the room that they leave.
+pub spec fn is_crowded(request: Request, proposal: Proposal, day: Date, ahead: [Date?]) -> Bool {
+  opaque
+
+  audience_size(request, proposal)
+      - resting_size(request, proposal, day)
+      - taken_by(request, rivals_on(request, proposal, day, ahead))
+    < proposal.size
+}
+
+pub spec fn audience_size(request: Request, proposal: Proposal) -> Int {
+  request.subscribers.count(reader => belongs(reader, proposal.audience))
+}
+
+pub spec fn resting_size(request: Request, proposal: Proposal, day: Date) -> Int {
+  request.subscribers.count(
+    reader => belongs(reader, proposal.audience) and is_resting(request, reader.id, day)
+  )
+}
+
+pub spec fn taken_by(request: Request, rivals: [Int]) -> Int {
+  rivals.sum(rival => request.proposals.get(rival)?.size else 0)
+}
+
+pub spec fn is_justified(
+  request: Request,
+  proposal: Proposal,
+  day: Date,
+  postponed: Postponed,
+  ahead: [Date?],
+) -> Bool {
+  opaque
+
+  has_true_counts(request, proposal, day, postponed)
+    and has_true_reason(postponed)
+    and lacks_readers(request, postponed, rivals_on(request, proposal, day, ahead))
+    and has_true_blockers(request, proposal, day, postponed, ahead)
+}
+
+pub spec fn has_true_counts(
+  request: Request,
+  proposal: Proposal,
+  day: Date,
+  postponed: Postponed,
+) -> Bool {
   postponed.id == proposal.id
     and postponed.needed == proposal.size
-    and postponed.in_audience
-      == request.subscribers.count(reader => belongs(reader, proposal.audience))
-    and postponed.resting == request.subscribers.count(
-      reader => belongs(reader, proposal.audience) and is_resting(request, reader.id, request.start)
-    )
+    and postponed.in_audience == audience_size(request, proposal)
+    and postponed.resting == resting_size(request, proposal, day)
 }
 
 spec fn rested(postponed: Postponed) -> Int { postponed.in_audience - postponed.resting }
@@ -61,35 +150,38 @@ pub spec fn has_true_reason(postponed: Postponed) -> Bool {
   }
 }
 
-// A test waits only if it would be short once these rivals had all taken their readers from its
-// audience. So a less important test can't take the room that they leave.
+// What's available isn't enough, but is at least what these rivals would have to leave.
 pub spec fn lacks_readers(request: Request, postponed: Postponed, rivals: [Int]) -> Bool {
-  taken = rivals.sum(rival => request.proposals.get(rival)?.size else 0)
-  max(rested(postponed) - taken, 0) <= postponed.available <= rested(postponed)
+  max(rested(postponed) - taken_by(request, rivals), 0) <= postponed.available <= rested(postponed)
     and postponed.available < postponed.needed
 }
 
 pub spec fn has_true_blockers(
   request: Request,
   proposal: Proposal,
+  day: Date,
   postponed: Postponed,
-  rivals: [Int],
+  ahead: [Date?],
 ) -> Bool {
   blockers = postponed.blocked_by
   (blockers.size > 0) == (postponed.reason is :competition)
     and blockers.all_distinct(blocker => blocker.id)
     and (every i in 1..blockers.size { blockers[i - 1].held >= blockers[i].held })
     and every blocker in blockers {
-      blocker.held <= rested(postponed) - postponed.available and any rival in rivals {
-        0 <= rival < request.proposals.size
-          and names(blocker, request.proposals[rival], proposal)
+      blocker.held <= rested(postponed) - postponed.available and any rival in 0..ahead.size {
+        is_rival_on(request, proposal, day, ahead, rival)
+          and ahead[rival] is some(start)
+          and names(blocker, request.proposals[rival], start, proposal)
           and 0 <= blocker.held <= request.proposals[rival].size
       }
     }
 }
 
-pub spec fn names(blocker: Blocker, rival: Proposal, proposal: Proposal) -> Bool {
-  blocker.id == rival.id and blocker.parts.all_distinct(part => part) and every part: Text {
-    blocker.parts.has(part) == (rival.changes.has(part) and proposal.changes.has(part))
-  }
+pub spec fn names(blocker: Blocker, rival: Proposal, start: Date, proposal: Proposal) -> Bool {
+  blocker.id == rival.id
+    and season.are_dates(rival, start, blocker.start, blocker.end)
+    and blocker.parts.all_distinct(part => part)
+    and every part: Text {
+      blocker.parts.has(part) == (rival.changes.has(part) and proposal.changes.has(part))
+    }
 }

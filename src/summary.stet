@@ -6,10 +6,12 @@ import ./plan { Blocker, Decision, Plan, Postponed, Started }
 pub fn summarize(plan: Plan) -> Text {
   var summary = ""
   for decision in plan.tests {
-    line = match decision {
+    var line = match decision {
       :started(started) => describe_start(started)
-      :postponed(postponed) => describe_postponement(postponed)
+      :postponed(postponed) => "{postponed.id} is postponed."
     }
+
+    if decision.explanation() is some(told) { line.add(" {describe_miss(told)}") }
 
     // Editors choose the names, so one could hold a line break or a terminal's escape code.
     summary.add("{printf.replace_control_chars(line)}\n")
@@ -25,22 +27,29 @@ fn describe_start(started: Started) -> Text {
   "{started.id} starts with {readers(total)} ({groups}){dates}."
 }
 
-fn describe_postponement(postponed: Postponed) -> Text {
+fn describe_miss(postponed: Postponed) -> Text {
   why = match postponed.reason {
     :small_audience => "its audience has only {postponed.in_audience}"
     :resting => "its audience has {postponed.in_audience}, with {postponed.resting} resting"
     :competition => {
-      blockers = postponed.blocked_by.map(describe_blocker).join(", and ")
+      blockers =
+        postponed.blocked_by.map(rival => describe_blocker(rival, postponed.on)).join(", and ")
       "could get {postponed.available}, because {blockers}"
     }
   }
 
-  "{postponed.id} is postponed. It needs {readers(postponed.needed)}, but {why}."
+  subject = if postponed.on is some(day) { "On {day} it" } else { "It" }
+  "{subject} needs {readers(postponed.needed)}, but {why}."
 }
 
-fn describe_blocker(blocker: Blocker) -> Text {
-  parts = blocker.parts.join(" and ")
-  "{blocker.id} also changes {parts} and holds {blocker.held} of its audience"
+fn describe_blocker(blocker: Blocker, on: Date?) -> Text {
+  clash = if blocker.start != on and from_to(blocker.start, blocker.end) is some(run) {
+    "runs {run}"
+  } else {
+    "also changes {blocker.parts.join(" and ")}"
+  }
+
+  "{blocker.id} {clash} and holds {blocker.held} of its audience"
 }
 
 fn from_to(start: Date?, end: Date?) -> Text? { "from {try start} to {try end}" }
