@@ -4,7 +4,9 @@ import ./audience { Condition }
 import ./plan { Decision }
 import ./planner { make_plan }
 import ./request { Proposal, Request }
-import ./samples { living_in, proposal, readers_in, request_by_country, request_for }
+import ./samples {
+  lasting, living_in, proposal, readers_in, request_by_country, request_for, weekly,
+}
 
 fn large_list(take proposals: List<Proposal>, seed: Int) -> Request {
   request_by_country([("US", 3000), ("GB", 3000), ("DE", 3000)], proposals, seed)
@@ -109,4 +111,83 @@ test "harmless tests still overlap when one of them has a narrow rival" {
   ]
   plan = make_plan(large_list(proposals, seed: each(0..5)))
   expect Set.of(plan.tests.flat_map(decision => readers_in(decision))).size == 900
+}
+
+// The test runs for a week, from this Monday of March 2027.
+fn from_march(day: Int, take proposed: Proposal) -> Proposal {
+  lasting(7, proposed, not_before: "2027-03-{day.zero_pad(2)}")
+}
+
+fn count_shared(a: Decision, b: Decision) -> Int {
+  Set.of(readers_in(a)).intersection(Set.of(readers_in(b))).size
+}
+
+test "tests of different days have only as many readers in common as chance gives" {
+  proposals = [1, 15, 29].map(day => from_march(day, proposal("{day}", "subject", 900)))
+  tests = make_plan(weekly(5, large_list(proposals, seed: each(0..5)))).tests
+  for (a, b) in [(0, 1), (0, 2), (1, 2)] { expect 55 <= count_shared(tests[a], tests[b]) <= 125 }
+}
+
+test "each day's draw is fresh, even where hardly any two readers are in the same audiences" {
+  var request = weekly(5, roomy_round(each(0..3), List.filled_by(16, n => "topic-{n}")))
+  for edit proposed in request.proposals { proposed.days = 7 }
+  for day in [1, 15, 29] {
+    request.proposals.push(from_march(day, proposal("on-{day}", "", 1000)))
+  }
+
+  tests = make_plan(request).tests.reversed()
+  for (a, b) in [(0, 1), (0, 2), (1, 2)] { expect 60 <= count_shared(tests[a], tests[b]) <= 140 }
+}
+
+test "on a later day, each reader is as likely to be drawn as any other" {
+  proposals = [1, 8, 22].map(day => from_march(day, proposal("{day}", "subject", 2)))
+  test = each(1, 2)
+  var times_drawn = Map<Text, Int>()
+  for seed in 0..1000 {
+    plan = make_plan(weekly(5, request_for(8, proposals, seed)))
+    for reader in readers_in(plan.tests[test]) { times_drawn.increment(reader) }
+  }
+
+  expect times_drawn.size == 8
+  for _, times in times_drawn { expect 200 <= times <= 300 }
+}
+
+test "on a later day, a lesser test of one country doesn't skew a test of everyone" {
+  proposals: List<Proposal> = [
+    from_march(15, proposal("everyone", "subject", 900)),
+    from_march(each(8, 15, 22), living_in("DE", proposal("german", "subject", 2400))),
+  ]
+  plan = make_plan(weekly(5, large_list(proposals, seed: each(0..5))))
+  expect 250 <= count_germans(plan.tests[0]) <= 350
+  expect count_germans(plan.tests[1]) == 2400
+}
+
+test "on a later day, a small test of one country doesn't keep that country out of its rival" {
+  proposals: List<Proposal> = [
+    from_march(each(8, 15), living_in("DE", proposal("german", "subject", 100))),
+    from_march(15, proposal("everyone", "subject", 210)),
+  ]
+  plan = make_plan(weekly(5, large_list(proposals, seed: each(0..5))))
+  expect 45 <= count_germans(plan.tests[1]) <= 95
+}
+
+test "harmless tests of a later day still overlap" {
+  proposals: List<Proposal> = [
+    from_march(each(1, 8), proposal("earlier", "subject", 900)),
+    from_march(15, proposal("emoji", "subject", 210)),
+    from_march(15, proposal("wide", "layout", 900)),
+  ]
+  tests = make_plan(weekly(5, large_list(proposals, seed: each(0..5)))).tests
+  expect count_shared(tests[1], tests[2]) == 210
+}
+
+test "the seed decides a season, and the order of the subscribers doesn't" {
+  proposals = [8, 15].map(day => from_march(day, proposal("{day}", "subject", 10)))
+  request = weekly(5, request_for(50, proposals))
+  expect make_plan(Request { ..request, subscribers: request.subscribers.reversed() })
+    == make_plan(request)
+  expect count_shared(
+    make_plan(Request { ..request, seed: 2 }).tests[0],
+    make_plan(request).tests[0],
+  ) < 10
 }

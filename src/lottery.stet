@@ -1,10 +1,15 @@
-// Draws a fair sample of readers, which still has the lowest numbers that it can.
+// Draws a fair sample of readers, which still comes as early in their order as it can.
 import random
+import xxh
 import ./reader_set { ReaderSet }
 
 // Two readers are of one kind if they're in just the same audiences. Nothing but their numbers
 // tells them apart, and those are random, so either can stand in for the other in a sample.
 pub type Kind = u64
+
+// A season's first day takes readers by their numbers, and each later day has a seed to shuffle
+// them.
+pub type Order = by_number | shuffled(seed: u64)
 
 // Returns each reader's kind, which is the XOR of a random tag for each of their audiences.
 pub fn kinds_of(audiences: [ReaderSet], edit rng: random.Rng) -> List<Kind> {
@@ -26,8 +31,26 @@ pub fn kinds_of(audiences: [ReaderSet], edit rng: random.Rng) -> List<Kind> {
   kinds
 }
 
-// Chance decides how many of each kind are drawn, and then the lowest of that kind are taken.
-pub fn draw(pool: ReaderSet, count: Int, kinds: [Kind], edit rng: random.Rng) -> ReaderSet {
+fn line_up(pool: ReaderSet, order: Order) -> List<Size> {
+  claim result.size == pool.size(), result.all_distinct(reader => reader)
+  claim every reader in result { pool.has(reader) }
+
+  var readers = pool.list()
+  if order is :shuffled(seed) {
+    readers.sort_by_int(reader => Int(xxh.xxh64(u64(reader).le_bytes(), seed) >> 1))
+  }
+
+  readers
+}
+
+// Chance decides how many of each kind are drawn, and then the first of that kind are taken.
+pub fn draw(
+  pool: ReaderSet,
+  count: Int,
+  kinds: [Kind],
+  order: Order,
+  edit rng: random.Rng,
+) -> ReaderSet {
   proved require 0 <= count <= pool.size(),
     every reader: Int {
       if pool.has(reader) { reader < kinds.size }
@@ -35,7 +58,7 @@ pub fn draw(pool: ReaderSet, count: Int, kinds: [Kind], edit rng: random.Rng) ->
 
   claim result.is_within(pool), result.size() == count
 
-  readers = pool.list()
+  readers = line_up(pool, order)
   prove count <= readers.size
   prove every reader in readers { reader < kinds.size }
   in_order = readers.map(reader => kinds[reader])

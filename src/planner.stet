@@ -5,6 +5,7 @@ import xxh
 import ./audience { Audience, Condition, Subscriber, belongs }
 import ./audit
 import ./groups
+import ./lottery
 import ./plan { Blocker, Decision, Plan, Postponed, Reason, Started, Waited }
 import ./reader_set { ReaderSet, counts_below, size_of_difference }
 import ./reasons
@@ -44,7 +45,7 @@ fn search(request: Request) -> Plan {
   for test in ranking { told[test] = draw.book(test, edit days, edit seating) }
 
   var rng = random.new(request.seed)
-  seating.redraw(edit rng)
+  seating.redraw(days.map(day => order_on(request, day)), edit rng)
   draw.finish(days, seating, told)
 }
 
@@ -208,6 +209,11 @@ fn resting_on(request: Request, order: [Size], day: Date) -> ReaderSet {
 }
 
 fn seeded_hash(request: Request, id: Str) -> u64 { xxh.xxh64(id, u64.wrap(request.seed)) }
+
+// Each day has its own order, so that the same readers aren't picked every time.
+fn order_on(request: Request, day: Date) -> lottery.Order {
+  if day == request.start { :by_number } else { :shuffled(seeded_hash(request, "{day}")) }
+}
 
 // What each test asks for, if they start on these days.
 fn Draw.demands(self, days: [Date]) -> List<Demand> {

@@ -178,29 +178,86 @@ pub fn Miss.shortfall(self) -> Shortfall {
 
 // Draws the admitted tests' readers again, from all those whom their rivals have left. The search
 // takes the lowest that are free, and those are no fair sample once a rival has picked them over.
-pub fn Seating.redraw(edit self, edit rng: random.Rng) {
-  proved require @is_all_or_nothing()
+pub fn Seating.redraw(edit self, orders: [lottery.Order], edit rng: random.Rng) {
+  proved require @is_all_or_nothing(), orders.size == @demands.size
   claim @is_all_or_nothing()
 
   prove every test in @admitted { test < @demands.size }
   kinds = lottery.kinds_of(@admitted.map(test => @demands[test].eligible), edit rng)
   var ahead = BitSet.new()
-  for test in @admitted {
-    demand = @demands[test]
-    had_first_pick = not demand.rivals.any(rival => ahead.has(rival))
+  for test in copy @admitted {
+    rivals_ahead = @demands[test].rivals.filter(rival => ahead.has(rival))
     ahead.add(test)
-
-    // A test that had the first pick, and has kept it, has a fair sample already.
-    if had_first_pick
-        and demand.eligible.lowest(demand.size).count_shared(@members[test].value) == demand.size {
-      continue
+    if orders[test] is :by_number {
+      // A test that had the first pick, and has kept it, has a fair sample already.
+      if rivals_ahead.is_empty() and @has_lowest(test) { continue }
+    } else {
+      // Nobody has picked in this order yet. So the test picks before its lesser rivals, or what
+      // they happen to hold would skew its sample.
+      drawn = @draw_beside(rivals_ahead, test, kinds, orders[test], edit rng)
+      if @reseat(test, drawn, ahead) { continue }
     }
 
-    pool = @without(demand.eligible, demand.rivals)
-    prove @members[test].is_within(pool)
-    prove pool.shared(@members[test].value) == demand.size
-    @members[test] = Frozen.of(lottery.draw(pool, demand.size, kinds, edit rng))
+    drawn = @draw_beside(@demands[test].rivals, test, kinds, orders[test], edit rng)
+    @members[test] = Frozen.of(drawn)
   }
+}
+
+fn Seating.has_lowest(self, test: Size) -> Bool {
+  proved require test < @demands.size
+
+  demand = @demands[test]
+  demand.eligible.lowest(demand.size).count_shared(@members[test].value) == demand.size
+}
+
+// Draws a test's readers from all those whom these of its rivals have left.
+fn Seating.draw_beside(
+  self,
+  rivals: [Size],
+  test: Size,
+  kinds: [lottery.Kind],
+  order: lottery.Order,
+  edit rng: random.Rng,
+) -> ReaderSet {
+  proved require @is_full(test), are_among(rivals, @demands[test].rivals)
+  proved require every reader: Int {
+    if @demands[test].eligible.has(reader) { reader < kinds.size }
+  }
+
+  claim result.size() == @demands[test].size, result.is_within(@demands[test].eligible)
+  claim every rival in rivals { result.is_apart_from(@members[rival].value) }
+
+  size = @demands[test].size
+  pool = @without(@demands[test].eligible, rivals)
+  prove @members[test].is_within(pool)
+  prove pool.shared(@members[test].value) == size
+
+  // If nobody has picked the pool over, its first readers are a fair sample, whatever their kinds.
+  if rivals.is_empty() {
+    return lottery.draw(pool, size, List<lottery.Kind>.filled(kinds.size, 0), order, edit rng)
+  }
+
+  lottery.draw(pool, size, kinds, order, edit rng)
+}
+
+// Gives a test these readers in place of its own, if its rivals can replace those that they lose
+// while the `fixed` tests keep theirs. Otherwise it returns false, and changes nothing.
+fn Seating.reseat(edit self, test: Size, readers: ReaderSet, fixed: BitSet) -> Bool {
+  proved require test < @demands.size, @is_settled()
+  proved require readers.is_within(@demands[test].eligible), readers.size() == @quotas[test]
+  proved require every rival in @demands[test].rivals {
+    if fixed.has(rival) { readers.is_apart_from(@members[rival].value) }
+  }
+
+  claim @is_settled()
+
+  before = @members
+  @members[test] = Frozen.of(ReaderSet.new())
+  losers = @seat(test, readers)
+  var pinned = Pinned { moved: fixed }
+  if @fill_each(losers, edit pinned) { return true }
+  @members = before
+  false
 }
 
 // Moves a test's rivals out of its audience, as far as there are free readers for them elsewhere.
