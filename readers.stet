@@ -10,8 +10,6 @@ import ./src/reasons
 import ./src/request
 import ./src/summary
 
-pub type Waited = plan.Waited
-
 pub type Request = request.Request
 pub type Days = request.Days
 pub type Subscriber = audience.Subscriber
@@ -26,12 +24,13 @@ pub type Invalid = request.Invalid
 pub type Plan = plan.Plan
 pub type Decision = plan.Decision
 pub type Started = plan.Started
+pub type Waited = plan.Waited
 pub type Group = groups.Group
 pub type Postponed = plan.Postponed
 pub type Reason = plan.Reason
 pub type Blocker = plan.Blocker
 
-// Decides which proposals start, and with which readers. It reads and writes nothing.
+// Decides which proposals start, when, and with which readers. It reads and writes nothing.
 pub fn make_plan(round: Request) -> Plan fails Invalid uses nothing {
   claim succeeds == request.is_valid(round)
   claim if succeeds { audit.keeps_promises(round, result) }

@@ -49,6 +49,15 @@ fn show_mismatch() {
   }
 }
 
+fn show_season() {
+  var season = request(2)
+  season.later_starts = [time.Date { year: 2027, month: 4, day: 5 }]
+  for edit proposal in season.proposals { proposal.days = 7 }
+  :started(test) = readers.make_plan(season).tests[1] else return
+  waited: readers.Waited = test.waited else return
+  Console.print("{test.start else return} {waited.on} {waited.blocked_by[0].end else return}")
+}
+
 fn main() {
   plan: readers.Plan = readers.make_plan(json.decode_strict<readers.Request>(json.encode(request(2))))
   decisions: [readers.Decision] = plan.tests
@@ -61,6 +70,7 @@ fn main() {
 
   Console.print(readers.summarize(plan).lines()[0])
   show_mismatch()
+  show_season()
   _ = readers.make_plan(request(1)) catch readers.Invalid(mistake) { return Console.print("{mistake}") }
 }
 END
@@ -71,5 +81,6 @@ ada ben
 true emoji
 emoji starts with 2 readers (A: 1, B: 1).
 question ada paid true
+2027-04-05 2027-03-15 2027-03-21
 "emoji" needs a size of at least one reader for each group
 END

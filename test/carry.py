@@ -1,0 +1,41 @@
+#!/usr/bin/env python3
+"""Runs the built program, $PROGRAM, on README.md's season, and carries it into the next request."""
+import json
+import os
+import pathlib
+import subprocess
+
+
+def run(request, *options):
+    command = [os.environ["PROGRAM"], *options]
+    return subprocess.check_output(command, input=json.dumps(request), text=True)
+
+
+request = json.loads((pathlib.Path(__file__).parent / "../examples/season.json").read_text())
+assert run(request, "--summary").splitlines() == [
+    "short starts with 4 readers (A: 2, B: 2), from 2027-03-01 to 2027-03-07.",
+    "emoji starts with 4 readers (A: 2, B: 2), from 2027-03-15 to 2027-03-21. On 2027-03-08 it needs"
+    " 4 readers, but could get 2, because short runs from 2027-03-01 to 2027-03-07 and holds 4 of"
+    " its audience.",
+    "easter starts with 2 readers (A: 1, B: 1), from 2027-03-22 to 2027-03-26.",
+    "win-back is postponed. On 2027-03-29 it needs 9 readers, but its audience has only 6.",
+]
+
+plan = json.loads(run(request))
+request["history"] = request.get("history", []) + [
+    {
+        "id": test["id"],
+        "ended": test["end"],
+        "readers": [reader for group in test["groups"] for reader in group["readers"]],
+    }
+    for test in plan["tests"]
+    if test["status"] == "started"
+]
+
+# Easter's two readers rest until the end of April 2.
+request["start"], request["later_starts"] = "2027-04-02", ["2027-04-03"]
+request["proposals"] = [{"id": "all", "changes": [], "size": 6, "days": 1}]
+assert run(request, "--summary") == (
+    "all starts with 6 readers (A: 3, B: 3), from 2027-04-03 to 2027-04-03. On 2027-04-02 it needs"
+    " 6 readers, but its audience has 6, with 2 resting.\n"
+)
