@@ -12,7 +12,7 @@ import ./reasons
 import ./request { Invalid, Proposal, Request, is_valid }
 import ./rest
 import ./season
-import ./seating { Demand, Miss, Seating, Shortfall, are_consistent }
+import ./seating { Demand, Miss, Seating, Shortfall, are_consistent, replaces, total_size }
 
 part proofs/planner
 
@@ -42,7 +42,34 @@ fn search(request: Request) -> Plan {
   var seating = Seating.new(draw.demands(days))
   var told = List<Postponed?>.filled(request.proposals.size, none)
   ranking = by_priority(request)
-  for test in ranking { told[test] = draw.book(test, edit days, edit seating) }
+  for turn, test in ranking {
+    invariant draw.is_booking(days, seating), told.size == request.proposals.size
+    invariant every other in seating.admitted { ranking[..turn].has(other) }
+    invariant every other in ranking[..turn] {
+      is_told(request, days, seating.admitted, other, told[other])
+    }
+
+    spec days_before = days
+    spec admitted_before = seating.admitted
+    prove every other in ranking[..turn] { reasons.outranks(request.proposals, other, test) }
+    explanation = draw.book(test, edit days, edit seating)
+    prove every other in ranking[..turn] {
+      is_told(request, days, seating.admitted, other, told[other])
+    } by {
+      stays_told(
+        request,
+        days_before,
+        admitted_before,
+        days,
+        seating.admitted,
+        test,
+        other,
+        told[other],
+      )
+    }
+
+    told[test] = explanation
+  }
 
   var rng = random.new(request.seed)
   seating.redraw(days.map(day => order_on(request, day)), edit rng)
@@ -51,23 +78,104 @@ fn search(request: Request) -> Plan {
 
 // Admits a test on the earliest suitable day that has room, and explains the latest that it missed.
 fn Draw.book(self, test: Size, edit days: List<Date>, edit seating: Seating) -> Postponed? {
+  proved require is_valid(@request), @is_booking(days, seating), test < days.size
+  proved require every other in seating.admitted {
+    reasons.outranks(@request.proposals, other, test)
+  }
+
+  claim @is_booking(days, seating), is_told(@request, days, seating.admitted, test, result)
+  claim only_books(test, old days, (old seating).admitted, days, seating.admitted)
+
+  proposal = @request.proposals[test]
+  suitable = season.suitable_days(@request, proposal)
+  spec ahead = days_ahead(@request, days, seating.admitted, test)
   var latest: (Date, Miss)? = none
-  for day in season.suitable_days(@request, @request.proposals[test]) {
-    if day != days[test] {
-      days[test] = day
-      seating.replace_demand(test, @demand(days, test))
+  for at, day in suitable {
+    invariant @is_booking(days, seating), seating.admitted == (old seating).admitted
+    invariant only_books(test, old days, (old seating).admitted, days, seating.admitted)
+    invariant every missed in suitable[..at] {
+      reasons.is_crowded(@request, proposal, missed, ahead)
     }
 
+    invariant if latest is some((on, miss)) {
+      at > 0 and on == suitable[at - 1] and @is_miss(miss, test, on, ahead)
+    } else {
+      at == 0
+    }
+
+    prove suitable.has(day)
+    @move(test, day, edit days, edit seating)
+    proof ahead_is_unchanged(
+      @request,
+      old days,
+      (old seating).admitted,
+      days,
+      seating.admitted,
+      test,
+      test,
+    )
     miss = seating.admit(test) else break
+    proof miss_is_on(self, days, seating, miss)
+    proof miss_is_crowded(self, miss, test, day, ahead)
     latest = (day, miss)
   }
 
+  proof ahead_is_unchanged(
+    @request,
+    old days,
+    (old seating).admitted,
+    days,
+    seating.admitted,
+    test,
+    test,
+  )
+  spec start = booked_day(days, seating.admitted, test)
+  prove every day: Date {
+    if reasons.has_missed(@request, proposal, start, day) {
+      reasons.is_crowded(@request, proposal, day, ahead) and latest is some((on, _)) and day <= on
+    }
+  }
+
   (on, last_miss) = try latest
-  @explain(days, test, on, last_miss.shortfall())
+  prove reasons.has_missed(@request, proposal, start, on)
+  shortfall = last_miss.shortfall()
+  proof holders_are_ahead(self, last_miss, test, on, ahead, shortfall)
+  told = @explain(days, test, on, shortfall)
+  proof report_is_justified(self, days, last_miss, test, on, ahead, shortfall, told)
+  told
+}
+
+// Has a test that isn't booked ask for this day's readers, beside this day's rivals.
+fn Draw.move(self, test: Size, day: Date, edit days: List<Date>, edit seating: Seating) {
+  proved require @is_booking(days, seating), test < days.size, not seating.admitted.has(test)
+  proved require is_valid(@request), season.is_start(@request, day)
+  claim @is_booking(days, seating), seating.admitted == (old seating).admitted
+  claim days == (old days).with_item_at(test, day)
+
+  if day == days[test] { return }
+  spec before = seating.demands.value
+  days[test] = day
+  demand = @demand(days, test)
+  seating.replace_demand(test, demand)
+  proof demands_are_moved(self, old days, days, before, seating.demands.value, test)
+}
+
+// The tests ask for seats on these days, and each that's admitted is on a day that suits it.
+spec fn Draw.is_booking(self, days: [Date], seating: Seating) -> Bool {
+  seating.is_all_or_nothing()
+    and @are_demands(days, seating.demands)
+    and every test in seating.admitted {
+      season.suits(@request, @request.proposals[test], days[test])
+    }
 }
 
 // Groups are dealt last, since a test's readers aren't settled until every test has had its turn.
 fn Draw.finish(self, days: [Date], seating: Seating, told: [Postponed?]) -> Plan {
+  proved require is_valid(@request), @is_booking(days, seating), told.size == days.size
+  proved require every test in 0..told.size {
+    is_told(@request, days, seating.admitted, test, told[test])
+  }
+
   claim audit.keeps_promises(@request, result), reasons.explains_postponements(@request, result)
 
   tests = List<Decision>.filled_by(@request.proposals.size, test => {
@@ -78,20 +186,41 @@ fn Draw.finish(self, days: [Date], seating: Seating, told: [Postponed?]) -> Plan
     :started(@start(test, days[test], seating.readers(test), told[test]))
   })
 
+  prove every test, decision in tests {
+    reasons.start_of(@request, decision) == booked_day(days, seating.admitted, test)
+      and decision.explanation() == told[test]
+      and audit.is_as_proposed(@request, @request.proposals[test], decision)
+  }
+
   // What's true of the seating's numbers is true of the plan's ids.
   prove every test, decision in tests {
     @is_drawn_from(seating.members[test].value, audit.members(decision))
   }
 
   prove every i in 0..tests.size {
-    every j in 0..i {
+    every j in 0..tests.size {
       if @are_rivals(days, i, j) { audit.are_apart(tests[i], tests[j]) }
     }
   } by {
-    prove seating.demands[i].rivals.has(j)
+    prove if @are_rivals(days, i, j) { seating.demands[i].rivals.has(j) }
     ids_are_apart(self, seating.members[i].value, seating.members[j].value, tests[i], tests[j])
   }
 
+  prove every test, decision in tests {
+    every id in audit.members(decision) { not rest.is_resting(@request, id, days[test]) }
+  } by {
+    ids_are_rested(
+      self,
+      test,
+      days[test],
+      seating.demands[test].eligible,
+      seating.members[test].value,
+      decision,
+    )
+  }
+
+  proof plan_keeps_apart(self, days, tests)
+  proof plan_explains(@request, days, seating.admitted, told, Plan { tests })
   Plan { tests }
 }
 
@@ -134,6 +263,8 @@ type Draw {
   }
 
 spec fn are_resting(request: Request, order: [Size], day: Date, readers: ReaderSet) -> Bool {
+  opaque
+
   every reader: Int {
     readers.has(reader)
       == (0 <= reader < order.size
@@ -187,9 +318,28 @@ fn Draw.new(request: Request) -> Draw {
     }
   }
 
+  Draw { request, resting: resting_by_day(request, order), order, audiences }
+}
+
+fn resting_by_day(request: Request, order: [Size]) -> Map<Date, ReaderSet> {
+  proved require every index in order { index < request.subscribers.size }
+  claim every day: Date {
+    if season.is_start(request, day) {
+      result.get(day) is some(readers) and are_resting(request, order, day, readers)
+    }
+  }
+
+  starts = season.start_days(request)
   var resting = Map<Date, ReaderSet>()
-  for day in season.start_days(request) { resting[day] = resting_on(request, order, day) }
-  Draw { request, order, audiences, resting }
+  for at, start in starts {
+    invariant every day in starts[..at] {
+      resting.get(day) is some(readers) and are_resting(request, order, day, readers)
+    }
+
+    resting[start] = resting_on(request, order, start)
+  }
+
+  resting
 }
 
 fn resting_on(request: Request, order: [Size], day: Date) -> ReaderSet {
@@ -200,7 +350,9 @@ fn resting_on(request: Request, order: [Size], day: Date) -> ReaderSet {
   var resting = ReaderSet.new()
   if ids.is_empty() { return resting }
   for reader, index in order {
-    invariant are_resting(request, order[..reader], day, resting)
+    invariant every n: Int {
+      resting.has(n) == (0 <= n < reader and ids.has(request.subscribers[order[n]].id))
+    }
 
     if ids.has(request.subscribers[index].id) { resting.add(reader) }
   }
@@ -265,6 +417,9 @@ fn Draw.demand(self, days: [Date], test: Size) -> Demand {
   var eligible = copy @audiences[test], rivals = List<Size>()
   eligible.remove_all(@resting[days[test]])
   for rival, other in @request.proposals {
+    invariant rivals.all_distinct(n => n)
+    invariant every n: Size { rivals.has(n) == (n < rival and @are_rivals(days, test, n)) }
+
     if rival != test and season.clash(@request, proposal, days[test], other, days[rival]) {
       rivals.push(rival)
     }
@@ -279,7 +434,10 @@ fn Draw.start(self, test: Size, day: Date, readers: [Size], told: Postponed?) ->
     readers.size == @request.proposals[test].size
   proved require readers.all_distinct(reader => reader),
     every reader in readers { @audiences[test].has(reader) }
+  proved require season.suits(@request, @request.proposals[test], day)
   claim audit.is_as_proposed(@request, @request.proposals[test], :started(result))
+  claim (result.start else @request.start) == day
+  claim result.waited == if told is some(missed) { Waited.of(missed) } else { none }
   claim every id in groups.readers_of(result.groups) {
     any reader in readers { @request.subscribers[@order[reader]].id == id }
   }
@@ -303,7 +461,12 @@ fn Draw.start(self, test: Size, day: Date, readers: [Size], told: Postponed?) ->
 
 fn Draw.explain(self, days: [Date], test: Size, day: Date, shortfall: Shortfall) -> Postponed {
   proved require is_valid(@request), test < @request.proposals.size
-  proved require every holder in shortfall.holders { holder.test < @request.proposals.size }
+  proved require @are_starts(days), season.is_start(@request, day)
+  proved require every holder in shortfall.holders {
+    holder.test < days.size
+      and season.suits(@request, @request.proposals[holder.test], days[holder.test])
+  }
+
   claim @is_report(result, days, test, day, shortfall)
 
   proof audience_is_counted(self, day, @audiences[test], @request.proposals[test].audience)

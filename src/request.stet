@@ -92,6 +92,8 @@ pub spec fn is_valid(request: Request) -> Bool {
 }
 
 pub spec fn has_valid_dates(request: Request, proposal: Proposal) -> Bool {
+  opaque
+
   if request.later_starts is none {
     proposal.days is none and proposal.not_before is none and proposal.end_by is none
   } else {
@@ -126,7 +128,11 @@ pub fn Request.validate(self) fails Invalid {
   }
 
   if not season.check_starts(self) { fail :unordered_starts }
-  for proposal in @proposals { @check_dates(proposal) }
+  for at, proposal in @proposals {
+    invariant every earlier in @proposals[..at] { has_valid_dates(self, earlier) }
+
+    @check_dates(proposal)
+  }
 
   // This comes last, so that any other mistake is named first.
   @check_exclusions()

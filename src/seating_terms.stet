@@ -52,10 +52,13 @@ pub spec fn Seating.is_all_or_nothing(self) -> Bool {
 pub spec fn Seating.admitted_rivals(self, test: Size) -> [Int] {
   require test < @demands.size
 
-  range_list(0, @demands.size).filter(
-    other => @demands[test].rivals.any(rival => rival == other)
-      and @admitted.any(admitted => admitted == other)
-  )
+  range_list(0, @demands.size).filter(other => @is_admitted_rival(other, test))
+}
+
+pub spec fn Seating.is_admitted_rival(self, other: Int, test: Size) -> Bool {
+  test < @demands.size
+    and @demands[test].rivals.any(rival => rival == other)
+    and @admitted.any(admitted => admitted == other)
 }
 
 // A test lacks readers, though it has found all those whom its rivals can't be holding.

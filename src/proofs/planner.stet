@@ -8,6 +8,73 @@ proof fn ids_are_apart(draw: Draw, ours: ReaderSet, theirs: ReaderSet, a: Decisi
   claim audit.are_apart(a, b)
 }
 
+// A test's readers are eligible, so the history doesn't rule out their ids.
+proof fn ids_are_rested(
+  draw: Draw,
+  test: Size,
+  day: Date,
+  eligible: ReaderSet,
+  readers: ReaderSet,
+  decision: Decision,
+) {
+  require season.is_start(draw.request, day), draw.is_eligible(test, day, eligible)
+  require readers.is_within(eligible), draw.is_drawn_from(readers, audit.members(decision))
+  claim every id in audit.members(decision) { not rest.is_resting(draw.request, id, day) }
+}
+
+// Keeping rivals apart keeps the promises that are worded by a plan's own dates.
+proof fn plan_keeps_apart(draw: Draw, days: [Date], tests: [Decision]) {
+  require days.size == tests.size, tests.size == draw.request.proposals.size
+  require every test, decision in tests {
+    if decision is :started(started) {
+      (started.start else draw.request.start) == days[test]
+        and season.are_dates(draw.request.proposals[test], days[test], started.start, started.end)
+    }
+  }
+
+  require every i in 0..tests.size {
+    every j in 0..tests.size {
+      if draw.are_rivals(days, i, j) { audit.are_apart(tests[i], tests[j]) }
+    }
+  }
+
+  require every test, decision in tests {
+    every id in audit.members(decision) { not rest.is_resting(draw.request, id, days[test]) }
+  }
+
+  claim audit.keeps_conflicts_apart(draw.request, tests), audit.respects_rest(draw.request, tests)
+
+  prove every i in 0..tests.size {
+    every j in 0..tests.size {
+      if tests[i] is :started(_) and audit.keeps_readers_on(draw.request, tests[j], days[i]) {
+        draw.are_rivals(days, i, j)
+      }
+    }
+  }
+}
+
+// Moving one test changes no other's demand, except in whether the two are rivals.
+proof fn demands_are_moved(
+  draw: Draw,
+  old_days: [Date],
+  days: [Date],
+  before: [Demand],
+  after: [Demand],
+  test: Size,
+) {
+  require draw.are_demands(old_days, before), draw.are_starts(days), test < after.size
+  require every other in 0..days.size { other == test or days[other] == old_days[other] }
+  require draw.is_demand(days, test, after[test]), are_consistent(after)
+  require replaces(before, after, test, after[test])
+  claim draw.are_demands(days, after)
+
+  prove every other in 0..after.size { draw.is_demand(days, other, after[other]) } by {
+    prove draw.is_demand(old_days, other, before[other])
+    prove draw.are_rivals(days, other, test) == draw.are_rivals(days, test, other)
+    prove after[other].rivals.has(test) == after[test].rivals.has(other)
+  }
+}
+
 // A postponement passes on a shortfall's counts unchanged, with the rivals' names.
 spec fn Draw.is_report(
   self,
@@ -20,13 +87,10 @@ spec fn Draw.is_report(
   proposals = @request.proposals
   test < proposals.size
     and days.size == proposals.size
-    and @resting.has(day)
     and reasons.has_true_counts(@request, proposals[test], day, postponed)
     and (postponed.on else @request.start) == day
     and (postponed.on is none) == (@request.later_starts is none)
     and reasons.has_true_reason(postponed)
-    and postponed.in_audience - postponed.resting
-      == @audiences[test].size() - @audiences[test].shared(@resting[day])
     and postponed.available == shortfall.available
     and postponed.blocked_by.size == shortfall.holders.size
     and every i, holder in shortfall.holders {
@@ -48,16 +112,19 @@ proof fn audience_is_counted(draw: Draw, day: Date, readers: ReaderSet, audience
       == (0 <= n < draw.order.size and belongs(draw.request.subscribers[draw.order[n]], audience))
   }
 
+  require season.is_start(draw.request, day)
   claim readers.size() == draw.request.subscribers.count(reader => belongs(reader, audience))
   claim readers.shared(draw.resting[day]) == draw.request.subscribers.count(
     reader => belongs(reader, audience) and rest.is_resting(draw.request, reader.id, day)
   )
 
-  counts_below(readers, draw.resting[day], draw.order.size)
+  resting = draw.resting[day]
+  prove are_resting(draw.request, draw.order, day, resting)
+  counts_below(readers, resting, draw.order.size)
   count_in_order(draw, n => readers.has(n), reader => belongs(reader, audience))
   count_in_order(
     draw,
-    n => readers.has(n) and draw.resting[day].has(n),
+    n => readers.has(n) and resting.has(n),
     reader => belongs(reader, audience) and rest.is_resting(draw.request, reader.id, day),
   )
 }
@@ -79,5 +146,235 @@ proof fn count_in_order(
   prove every k in 0..order.size + 1 {
     range_list(0, k).count(has_number)
       == order[..k].count(i => 0 <= i < subscribers.size and has_subscriber(subscribers[i]))
+  }
+}
+
+spec fn booked_day(days: [Date], admitted: [Size], test: Int) -> Date? {
+  if admitted.any(other => other == test) { days.get(test) } else { none }
+}
+
+// The day of each admitted test that outranks this one, and none for all the others.
+spec fn days_ahead(request: Request, days: [Date], admitted: [Size], test: Int) -> [Date?] {
+  range_list(0, request.proposals.size).map(other => {
+    if reasons.outranks(request.proposals, other, test) {
+      booked_day(days, admitted, other)
+    } else {
+      none
+    }
+  })
+}
+
+// A test has had its turn, and this is what it's told.
+spec fn is_told(
+  request: Request,
+  days: [Date],
+  admitted: [Size],
+  test: Size,
+  told: Postponed?,
+) -> Bool {
+  start = booked_day(days, admitted, test)
+  test < request.proposals.size
+    and reasons.is_explained(request, test, start, told, days_ahead(request, days, admitted, test))
+    and if told is some(postponed) {
+      postponed.id == request.proposals[test].id and (start is none or postponed.on is not none)
+    } else {
+      start is not none
+    }
+}
+
+// Every other test is booked as it was, or still isn't.
+spec fn only_books(
+  test: Size,
+  old_days: [Date],
+  was_admitted: [Size],
+  days: [Date],
+  admitted: [Size],
+) -> Bool {
+  (admitted == was_admitted or admitted == was_admitted + [test])
+    and days.size == old_days.size
+    and every other in 0..days.size { other == test or days[other] == old_days[other] }
+}
+
+proof fn ahead_is_unchanged(
+  request: Request,
+  old_days: [Date],
+  was_admitted: [Size],
+  days: [Date],
+  admitted: [Size],
+  newcomer: Size,
+  test: Size,
+) {
+  require only_books(newcomer, old_days, was_admitted, days, admitted)
+  require not reasons.outranks(request.proposals, newcomer, test)
+  claim identical(
+    days_ahead(request, days, admitted, test),
+    days_ahead(request, old_days, was_admitted, test),
+  )
+}
+
+// Booking a less important test changes nothing about what the others are told.
+proof fn stays_told(
+  request: Request,
+  old_days: [Date],
+  was_admitted: [Size],
+  days: [Date],
+  admitted: [Size],
+  newcomer: Size,
+  test: Size,
+  told: Postponed?,
+) {
+  require only_books(newcomer, old_days, was_admitted, days, admitted)
+  require reasons.outranks(request.proposals, test, newcomer)
+  require is_told(request, old_days, was_admitted, test, told)
+  claim is_told(request, days, admitted, test, told)
+
+  ahead_is_unchanged(request, old_days, was_admitted, days, admitted, newcomer, test)
+  prove booked_day(days, admitted, test) == booked_day(old_days, was_admitted, test)
+}
+
+// The test missed on this day, with just these tests ahead of it.
+spec fn Draw.is_miss(self, miss: Miss, test: Size, day: Date, ahead: [Date?]) -> Bool {
+  proposals = @request.proposals
+  demands = miss.closest.demands
+  miss.test == test
+    and season.is_start(@request, day)
+    and demands.size == proposals.size
+    and test < demands.size
+    and (every other in 0..demands.size { demands[other].size == proposals[other].size })
+    and @is_eligible(test, day, demands[test].eligible)
+    and identical(
+      miss.closest.admitted_rivals(test),
+      reasons.rivals_on(@request, proposals[test], day, ahead),
+    )
+}
+
+proof fn miss_is_on(draw: Draw, days: [Date], seating: Seating, miss: Miss) {
+  require draw.are_demands(days, seating.demands), miss.closest.is_attempt(miss.test, seating)
+  require every other in seating.admitted {
+    reasons.outranks(draw.request.proposals, other, miss.test)
+  }
+
+  claim draw.is_miss(
+    miss,
+    miss.test,
+    days[miss.test],
+    days_ahead(draw.request, days, seating.admitted, miss.test),
+  )
+
+  test = miss.test
+  day = days[test]
+  proposal = draw.request.proposals[test]
+  ahead = days_ahead(draw.request, days, seating.admitted, test)
+  prove draw.is_demand(days, test, seating.demands[test])
+  prove every other in 0..seating.demands.size {
+    reasons.is_rival_on(draw.request, proposal, day, ahead, other)
+      == miss.closest.is_admitted_rival(other, test)
+  }
+
+  filter_same(
+    range_list(0, seating.demands.size),
+    other => miss.closest.is_admitted_rival(other, test),
+    other => reasons.is_rival_on(draw.request, proposal, day, ahead, other),
+  )
+}
+
+// The seating's counts are those of the request.
+proof fn miss_is_counted(draw: Draw, miss: Miss, test: Size, day: Date, ahead: [Date?]) {
+  require draw.is_miss(miss, test, day, ahead)
+
+  spec proposal = draw.request.proposals[test]
+
+  claim miss.closest.demands[test].eligible.size()
+    == reasons.audience_size(draw.request, proposal)
+      - reasons.resting_size(draw.request, proposal, day)
+  claim total_size(miss.closest.demands, miss.closest.admitted_rivals(test))
+    == reasons.taken_by(draw.request, reasons.rivals_on(draw.request, proposal, day, ahead))
+
+  audience_is_counted(draw, day, draw.audiences[test], proposal.audience)
+  size_of_difference(draw.audiences[test], draw.resting[day], miss.closest.demands[test].eligible)
+  sizes_agree(draw.request, miss.closest.demands, miss.closest.admitted_rivals(test))
+}
+
+proof fn sizes_agree(request: Request, demands: [Demand], tests: [Int]) {
+  require demands.size == request.proposals.size
+  require every test in 0..demands.size { demands[test].size == request.proposals[test].size }
+  claim total_size(demands, tests) == reasons.taken_by(request, tests)
+}
+
+proof fn miss_is_crowded(draw: Draw, miss: Miss, test: Size, day: Date, ahead: [Date?]) {
+  require draw.is_miss(miss, test, day, ahead)
+  claim reasons.is_crowded(draw.request, draw.request.proposals[test], day, ahead)
+
+  miss_is_counted(draw, miss, test, day, ahead)
+}
+
+proof fn holders_are_ahead(
+  draw: Draw,
+  miss: Miss,
+  test: Size,
+  day: Date,
+  ahead: [Date?],
+  shortfall: Shortfall,
+) {
+  require draw.is_miss(miss, test, day, ahead), miss.closest.are_rivals(shortfall.holders, test)
+  claim every holder in shortfall.holders {
+    reasons.is_rival_on(draw.request, draw.request.proposals[test], day, ahead, holder.test)
+  }
+
+  prove every holder in shortfall.holders {
+    miss.closest.admitted_rivals(test).has(holder.test)
+  } by {
+    prove range_list(0, miss.closest.demands.size)[holder.test] == holder.test
+  }
+}
+
+proof fn report_is_justified(
+  draw: Draw,
+  days: [Date],
+  miss: Miss,
+  test: Size,
+  day: Date,
+  ahead: [Date?],
+  shortfall: Shortfall,
+  postponed: Postponed,
+) {
+  require is_valid(draw.request), draw.is_miss(miss, test, day, ahead)
+  require miss.closest.is_shortfall(test, shortfall)
+  require draw.is_report(postponed, days, test, day, shortfall)
+  require every other, start in ahead { start is none or start == days.get(other) }
+  claim reasons.is_justified(draw.request, draw.request.proposals[test], day, postponed, ahead)
+
+  proposal = draw.request.proposals[test]
+  miss_is_counted(draw, miss, test, day, ahead)
+  prove reasons.lacks_readers(
+    draw.request,
+    postponed,
+    reasons.rivals_on(draw.request, proposal, day, ahead),
+  )
+  holders_are_ahead(draw, miss, test, day, ahead, shortfall)
+  prove reasons.has_true_blockers(draw.request, proposal, day, postponed, ahead)
+}
+
+proof fn plan_explains(
+  request: Request,
+  days: [Date],
+  admitted: [Size],
+  told: [Postponed?],
+  plan: Plan,
+) {
+  require plan.tests.size == request.proposals.size, told.size == plan.tests.size
+  require every test, decision in plan.tests {
+    is_told(request, days, admitted, test, told[test])
+      and reasons.start_of(request, decision) == booked_day(days, admitted, test)
+      and decision.explanation() == told[test]
+  }
+
+  claim reasons.explains_postponements(request, plan)
+
+  prove every test in 0..plan.tests.size {
+    identical(
+      reasons.starts_ahead(request, plan.tests, test),
+      days_ahead(request, days, admitted, test),
+    )
   }
 }
