@@ -187,7 +187,6 @@ fn check_apart(tests: [Decision], is_picked: [Bool]) -> Bool {
 
   var taken = Set<Text>()
   for i, decision in tests {
-    invariant share_nobody(tests[..i], is_picked)
     invariant every j in 0..i {
       if is_picked[j] {
         every reader in members(tests[j]) { taken.has(reader) }

@@ -44,6 +44,8 @@ fn search(request: Request) -> Plan {
   ranking = by_priority(request)
   for turn, test in ranking {
     invariant draw.is_booking(days, seating), told.size == request.proposals.size
+
+    // Only tests that outrank this one are booked so far.
     invariant every other in seating.admitted { ranking[..turn].has(other) }
     invariant every other in ranking[..turn] {
       is_told(request, days, seating.admitted, other, told[other])
@@ -51,7 +53,6 @@ fn search(request: Request) -> Plan {
 
     spec days_before = days
     spec admitted_before = seating.admitted
-    prove every other in ranking[..turn] { reasons.outranks(request.proposals, other, test) }
     explanation = draw.book(test, edit days, edit seating)
     prove every other in ranking[..turn] {
       is_told(request, days, seating.admitted, other, told[other])
@@ -350,10 +351,6 @@ fn resting_on(request: Request, order: [Size], day: Date) -> ReaderSet {
   var resting = ReaderSet.new()
   if ids.is_empty() { return resting }
   for reader, index in order {
-    invariant every n: Int {
-      resting.has(n) == (0 <= n < reader and ids.has(request.subscribers[order[n]].id))
-    }
-
     if ids.has(request.subscribers[index].id) { resting.add(reader) }
   }
 
@@ -417,7 +414,6 @@ fn Draw.demand(self, days: [Date], test: Size) -> Demand {
   var eligible = copy @audiences[test], rivals = List<Size>()
   eligible.remove_all(@resting[days[test]])
   for rival, other in @request.proposals {
-    invariant rivals.all_distinct(n => n)
     invariant every n: Size { rivals.has(n) == (n < rival and @are_rivals(days, test, n)) }
 
     if rival != test and season.clash(@request, proposal, days[test], other, days[rival]) {

@@ -230,7 +230,6 @@ fn Seating.draw_beside(
   size = @demands[test].size
   pool = @without(@demands[test].eligible, rivals)
   prove @members[test].is_within(pool)
-  prove pool.shared(@members[test].value) == size
 
   // If nobody has picked the pool over, its first readers are a fair sample, whatever their kinds.
   if rivals.is_empty() {

@@ -43,14 +43,6 @@ proof fn plan_keeps_apart(draw: Draw, days: [Date], tests: [Decision]) {
   }
 
   claim audit.keeps_conflicts_apart(draw.request, tests), audit.respects_rest(draw.request, tests)
-
-  prove every i in 0..tests.size {
-    every j in 0..tests.size {
-      if tests[i] is :started(_) and audit.keeps_readers_on(draw.request, tests[j], days[i]) {
-        draw.are_rivals(days, i, j)
-      }
-    }
-  }
 }
 
 // Moving one test changes no other's demand, except in whether the two are rivals.
@@ -71,7 +63,6 @@ proof fn demands_are_moved(
   prove every other in 0..after.size { draw.is_demand(days, other, after[other]) } by {
     prove draw.is_demand(old_days, other, before[other])
     prove draw.are_rivals(days, other, test) == draw.are_rivals(days, test, other)
-    prove after[other].rivals.has(test) == after[test].rivals.has(other)
   }
 }
 
@@ -119,7 +110,6 @@ proof fn audience_is_counted(draw: Draw, day: Date, readers: ReaderSet, audience
   )
 
   resting = draw.resting[day]
-  prove are_resting(draw.request, draw.order, day, resting)
   counts_below(readers, resting, draw.order.size)
   count_in_order(draw, n => readers.has(n), reader => belongs(reader, audience))
   count_in_order(
@@ -229,7 +219,6 @@ proof fn stays_told(
   claim is_told(request, days, admitted, test, told)
 
   ahead_is_unchanged(request, old_days, was_admitted, days, admitted, newcomer, test)
-  prove booked_day(days, admitted, test) == booked_day(old_days, was_admitted, test)
 }
 
 // The test missed on this day, with just these tests ahead of it.
@@ -270,12 +259,6 @@ proof fn miss_is_on(draw: Draw, days: [Date], seating: Seating, miss: Miss) {
     reasons.is_rival_on(draw.request, proposal, day, ahead, other)
       == miss.closest.is_admitted_rival(other, test)
   }
-
-  filter_same(
-    range_list(0, seating.demands.size),
-    other => miss.closest.is_admitted_rival(other, test),
-    other => reasons.is_rival_on(draw.request, proposal, day, ahead, other),
-  )
 }
 
 // The seating's counts are those of the request.
@@ -292,13 +275,6 @@ proof fn miss_is_counted(draw: Draw, miss: Miss, test: Size, day: Date, ahead: [
 
   audience_is_counted(draw, day, draw.audiences[test], proposal.audience)
   size_of_difference(draw.audiences[test], draw.resting[day], miss.closest.demands[test].eligible)
-  sizes_agree(draw.request, miss.closest.demands, miss.closest.admitted_rivals(test))
-}
-
-proof fn sizes_agree(request: Request, demands: [Demand], tests: [Int]) {
-  require demands.size == request.proposals.size
-  require every test in 0..demands.size { demands[test].size == request.proposals[test].size }
-  claim total_size(demands, tests) == reasons.taken_by(request, tests)
 }
 
 proof fn miss_is_crowded(draw: Draw, miss: Miss, test: Size, day: Date, ahead: [Date?]) {
@@ -346,11 +322,6 @@ proof fn report_is_justified(
 
   proposal = draw.request.proposals[test]
   miss_is_counted(draw, miss, test, day, ahead)
-  prove reasons.lacks_readers(
-    draw.request,
-    postponed,
-    reasons.rivals_on(draw.request, proposal, day, ahead),
-  )
   holders_are_ahead(draw, miss, test, day, ahead, shortfall)
   prove reasons.has_true_blockers(draw.request, proposal, day, postponed, ahead)
 }
