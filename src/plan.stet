@@ -56,8 +56,8 @@ pub fn Decision.explanation(self) -> Postponed? {
   }
 }
 
-// A started test that outranks the postponed one. Withdrawing all its blockers would make room,
-// and the planner finds none if any of them stays.
+// A started test that outranks the one that missed a day. Withdrawing all its blockers would make
+// room on that day, and the planner finds none if any of them stays.
 pub data Blocker {
   id: Text,
   start: Date? = none,

@@ -89,11 +89,12 @@ fn Draw.book(self, test: Size, edit days: List<Date>, edit seating: Seating) -> 
 
   proposal = @request.proposals[test]
   suitable = season.suitable_days(@request, proposal)
-  spec ahead = days_ahead(@request, days, seating.admitted, test)
+  spec booked = seating.admitted
+  spec ahead = days_ahead(@request, days, booked, test)
   var latest: (Date, Miss)? = none
   for at, day in suitable {
-    invariant @is_booking(days, seating), seating.admitted == (old seating).admitted
-    invariant only_books(test, old days, (old seating).admitted, days, seating.admitted)
+    invariant @is_booking(days, seating), seating.admitted == booked
+    invariant only_books(test, old days, booked, days, seating.admitted)
     invariant every missed in suitable[..at] {
       reasons.is_crowded(@request, proposal, missed, ahead)
     }
@@ -106,30 +107,14 @@ fn Draw.book(self, test: Size, edit days: List<Date>, edit seating: Seating) -> 
 
     prove suitable.has(day)
     @move(test, day, edit days, edit seating)
-    proof ahead_is_unchanged(
-      @request,
-      old days,
-      (old seating).admitted,
-      days,
-      seating.admitted,
-      test,
-      test,
-    )
+    proof ahead_is_unchanged(@request, old days, booked, days, seating.admitted, test, test)
     miss = seating.admit(test) else break
     proof miss_is_on(self, days, seating, miss)
     proof miss_is_crowded(self, miss, test, day, ahead)
     latest = (day, miss)
   }
 
-  proof ahead_is_unchanged(
-    @request,
-    old days,
-    (old seating).admitted,
-    days,
-    seating.admitted,
-    test,
-    test,
-  )
+  proof ahead_is_unchanged(@request, old days, booked, days, seating.admitted, test, test)
   spec start = booked_day(days, seating.admitted, test)
   prove every day: Date {
     if reasons.has_missed(@request, proposal, start, day) {

@@ -11,7 +11,7 @@ part seating_terms, proofs/seating
 pub data Demand {
   size: Int,
   eligible: ReaderSet,  // the readers in its audience who aren't resting
-  rivals: List<Size>,   // the other tests that it conflicts with
+  rivals: List<Size>,   // the other tests that it can't share readers with
 }
 
 // `available` is the most readers that were found for a test that didn't fit.
