@@ -2,7 +2,8 @@
 
 Shares a newsletter's readers among competing tests. Tests that change the same part of the email
 get different readers, and harmless ones overlap. A broad test gives up its rare readers to a narrow
-one, if it can have others. A test that can't get its full size is postponed, and told why.
+one, if it can have others. A test that can't get its full size is postponed, and told why. Given
+further days on which tests may start, it books [a whole season](#a-season) at once.
 
 ## The command
 
@@ -37,6 +38,7 @@ from JSON, use `json.decode_strict`, since `json.decode` would skip a misspelled
 | Field | Meaning |
 |-|-|
 | `start` | The day that the tests would start. |
+| `later_starts` | Optional. Further days on which they may start, which makes it [a season](#a-season). |
 | `seed` | A whole number that decides who is drawn, and their groups. Use a new one for each round, or the same readers will be drawn first. |
 | `rest_days` | How many whole days off a reader gets between two tests. |
 | `parts` | The parts of the email that a test may change. |
@@ -95,30 +97,104 @@ they're like that audience. In a crowded round they may not be: a narrow rival m
 one part, the test may have to share readers with a harmless one, and rivals that fill most of an
 audience between them may split it unevenly.
 
+## A season
+
+A request with `later_starts` books each test on one of those days or on `start`. They have to be
+strictly rising and after `start`, and the list may be empty. Its proposals have more fields, which are
+refused in any other request.
+
+| Field | Meaning |
+|-|-|
+| `days` | How long it runs, counting its first and last days. It's required, and at least 1. |
+| `not_before` | Optional. The test can't start before this date. |
+| `end_by` | Optional. The test has to end on or before this date, which is 9999-12-31 if it's left out. |
+
+A start *suits* a proposal if it meets both, and a proposal that no day suits is refused.
+[examples/season.json](examples/season.json) has five weekly starts, six readers and a week's rest.
+
+    tmp/main --summary examples/season.json
+
+prints
+
+    short starts with 4 readers (A: 2, B: 2), from 2027-03-01 to 2027-03-07.
+    emoji starts with 4 readers (A: 2, B: 2), from 2027-03-15 to 2027-03-21. On 2027-03-08 it needs 4 readers, but could get 2, because short runs from 2027-03-01 to 2027-03-07 and holds 4 of its audience.
+    easter starts with 2 readers (A: 1, B: 1), from 2027-03-22 to 2027-03-26.
+    win-back is postponed. On 2027-03-29 it needs 9 readers, but its audience has only 6.
+
+In order of priority, each test gets the earliest suitable day with room for its full size beside the
+tests already booked. Those may swap readers, but keep their days and sizes. With no such day, it's
+postponed.
+- The history's rest is judged on each test's own first day.
+- Tests that start on the same day share readers unless they change the same part.
+- Tests that start on different days may share a reader if at least `rest_days` whole days lie between
+  them, even if they change the same part. Otherwise they share nobody, even if they're harmless. A
+  lesser test may run before an important one.
+- With room to spare, each day gets a fresh draw from the seed.
+
+### A season's plan
+
+A started test has `start` and `end`, its first and last days. A test that missed any suitable day is
+explained for the latest one that it missed, which is given as `on`. A postponed test has that beside
+its other fields. A started one has `waited`, with `on`, `reason`, the four counts and `blocked_by`.
+In the library, `decision.explanation()` gives either as a `Postponed`.
+
+`resting` counts only the readers whom the history rules out on that day, and `held` leaves those out.
+Any booked test that outranks the one that missed, and couldn't share readers with it, can be blamed,
+even a harmless or a later one. So a blocker has its `start` and `end`, and its `parts` may be empty.
+
+Blame supposes that the other tests keep their days. If you withdraw the blamed tests and book the
+season again, a more important test may move up and take that room first.
+
+### Carrying a season into the next request
+
+Add each started test to `history`, with its `end` as `ended`, and the readers of all its groups. Keep
+the older history, since its readers may still be resting. In Python:
+
+    request["history"] = request.get("history", []) + [
+        {
+            "id": test["id"],
+            "ended": test["end"],
+            "readers": [reader for group in test["groups"] for reader in group["readers"]],
+        }
+        for test in plan["tests"]
+        if test["status"] == "started"
+    ]
+
+Then give the request its new starts, seed and proposals, along with any postponed ones that are still
+wanted. Include the tests that are still running or haven't begun. The history doesn't say when a test
+starts, so their readers are kept out of every new test until they've ended and rested, even one that
+could have run first.
+
 ## How sure it is
 
-**Proved of `make_plan`,** for every request:
+**Proved of `make_plan`,** for every request. Without `later_starts`, `start` is the one suitable day.
+A test's *rivals* on a day are those that it then couldn't share readers with.
 - It refuses just the requests that repeat a subscriber's or a proposal's id or a test's group name,
-  change a part that isn't in `parts`, have a test with fewer readers than groups, or have someone in
-  an audience past a `none_of` that lists values, but none of their type. For any other it comes to an
-  end and returns a plan.
+  change a part that isn't in `parts`, have a test with fewer readers than groups, break a season's
+  rules for starts, days and dates, or have someone in an audience past a `none_of` that lists values,
+  but none of their type. For any other it comes to an end and returns a plan.
 - Nobody gets into a test past a `none_of` that lists values, but none of the type that theirs has.
-- No reader is in two tests that change the same part.
-- No reader is in a test during their rest period. The resting readers are exactly those of the tests
-  that ended fewer than `rest_days` whole days before the start, or haven't ended.
+- No reader is in two tests that start on the same day and change the same part.
+- Nobody is booked into a test while they're in, or resting from, one that started earlier, in the
+  history or in this plan. The history rules out exactly the readers of the tests that ended fewer than
+  `rest_days` whole days before a test's first day, or haven't ended by then.
 - A started test has exactly its required size, with no reader twice, and each of them meets every
   limit of every condition in its audience.
 - Its groups are the ones that it named, and differ in size by at most one reader.
-- A test starts whenever its audience has enough rested readers for it and for all the started rivals
-  that outrank it. A less important test can't take that room.
-- A postponement's `reason`, `needed`, `in_audience` and `resting` are right. `available` is less than
-  it needed, no more than its rested audience, and at least what those rivals would have to leave.
+- In a season, it starts on a day that suits it and runs for just its `days`. Otherwise the plan has no
+  dates.
+- A test never misses a suitable day on which its audience has enough rested readers for it and for all
+  the started rivals that outrank it. A less important test can't take that room.
+- A test is given an explanation just if it missed a suitable day, and it's for the latest such day.
+- Its `reason`, `needed`, `in_audience` and `resting` are right. `available` is less than it needed, no
+  more than its rested audience, and at least what those rivals would have to leave.
 - `blocked_by` has entries just if the reason is competition. Each is a different started rival that
-  outranks the test, with just the parts that both change, and the largest holder is first.
+  outranks the test, with its true dates and just the parts that both change, and the largest holder is
+  first.
 
 **Proved of the search,** in src/seating.stet, where tests and readers are numbers. `make_plan` passes
 these results on, but its own claims don't repeat them.
-- There's a seating of the started tests that outrank a postponed one in which it has `available`
+- There's a seating of the started tests that outrank one that missed a day, in which it has `available`
   readers, each blocker has exactly `held` of its audience, and no blocker could give up one of those
   for a free reader outside it.
 - If it waits for competition, there's a seating without the blamed tests in which it and the rest
@@ -135,29 +211,31 @@ finds all the room that there is.
 **Checked by the compiler.** Planning can't read a clock, a file or a random number, so a plan depends
 on the request and its seed alone.
 
-**Checked on every call.** A finished plan is still audited for conflicts, rest, sizes, audiences and
-groups, and one that failed would be a panic. It's proved that none does.
+**Checked on every call.** A finished plan is still audited for conflicts, rest, dates, sizes, audiences
+and groups, and one that failed would be a panic. It's proved that none does.
 
 **Only tested.**
 - Reading and writing the JSON, the summary, the exit codes, and which mistake a refusal names,
   including the proposal, subscriber, attribute and type for a `none_of`.
-- That the seed's draw is fair where there's room, that harmless tests overlap, and that the order of
-  the subscribers makes no difference.
-- That less important tests make no difference at all to whether a test starts, or to why it waits.
+- That the seed's draw is fair where there's room, and fresh for each day, that harmless tests overlap,
+  and that the order of the subscribers makes no difference.
+- That less important tests make no difference at all to whether or when a test starts, or to why it
+  waits.
 - That withdrawing tests and planning the round again turns out as the blame said, and that a rival
-  who is blamed alone couldn't have stayed.
+  who is blamed alone couldn't have stayed. A season's blame is tested against an exhaustive search.
 
 It's also only tested that a test starts when there's room for it beside the started tests that
 outrank it. In a round of three proposals it always does, on a list of any size, and `available` is
-the most that it could have. That's tested with resting readers and mixed priorities too. Nor is a
-test postponed needlessly if each test changes one part.
+the most that it could have. That's tested with resting readers and mixed priorities too, and on
+small seasons. Outside a season, no test is postponed needlessly if each test changes one part.
 
 Otherwise the problem is NP-hard. The planner can miss room that's there, and `available` can be too
 low. These are the drawn, crowded rounds in which it did, from longer runs of the tests:
 
-| List | Proposals | Rounds with a needless postponement | Judged by |
+| List | Proposals | Rounds with a needless wait | Judged by |
 |-|-|-|-|
 | 8 readers | 3 to 6 | 6 of 60,000 | an exhaustive search |
+| 6 readers, in seasons of up to 5 starts | 4 to 7 | 38 of 60,000 | an exhaustive search |
 | 1,200 to 6,000 readers, with audiences by country | 4 to 10 | at most 37 of 20,000 | a count of seats, which can overstate the room |
 
 **Speed.** With more demand than the list can meet, 100,000 readers and 40 proposals take 1 to 4
@@ -165,3 +243,10 @@ seconds, and a million readers and 100 proposals take 20 to 60 seconds. The time
 the number of postponements, since finding whom to blame plans the round again for each suspect. On
 20,000 readers, 500 proposals take about 30 seconds, and a thousand take minutes. That varies widely
 with the round: one of 200 proposals, with mixed sizes, took 50 to 80 seconds.
+
+A season searches again for each day that a test misses. With 100,000 readers, 40 proposals and 13
+weekly starts, a roomy one takes under a second. Half of the crowded ones that were drawn took under 5
+seconds, about one in six took over 10, and the slowest took 38. The slow ones have many overlapping
+audiences that nearly fill the list, where the search may gain just a reader or two at a time. That
+grows faster than the list does: such a season took over 5 minutes for a million readers, and about 5
+for 100,000 readers with 100 proposals and 52 starts.
