@@ -246,7 +246,7 @@ with the round: one of 200 proposals, with mixed sizes, took 50 to 80 seconds.
 
 A season searches again for each day that a test misses. With 100,000 readers, 40 proposals and 13
 weekly starts, a roomy one takes under a second. Half of the crowded ones that were drawn took under 5
-seconds, about one in six took over 10, and the slowest took 38. The slow ones have many overlapping
-audiences that nearly fill the list, where the search may gain just a reader or two at a time. That
-grows faster than the list does: such a season took over 5 minutes for a million readers, and about 5
-for 100,000 readers with 100 proposals and 52 starts.
+seconds, about one in seven took 12 or more, and the slowest took 38. The slow ones have many
+overlapping audiences that nearly fill the list, where the search may gain just a reader or two at a
+time. That grows faster than the list does: such a season took over 5 minutes for a million readers,
+and about 5 for 100,000 readers with 100 proposals and 52 starts.
