@@ -1,12 +1,17 @@
 # Notes
 
 ## Open questions
-None.
+**Do readers need their rest before a test in the history?** The ticket for `started` lets a new test
+use an entry's readers if it's "over before" the entry starts. Taken to the letter, a test that ends on
+March 7 could use readers who are booked from March 8, whatever `rest_days` is. That breaks rule 2 and
+SPEC.md, where nobody joins any test during their rest period. So the rule is kept: the new test has to
+end at least `rest_days` whole days before `started`. The ticket's cases come out the same either way.
 
 ## Rules that must always hold
 1. No reader joins two tests that start on the same day and change the same part of the email.
 2. Nobody is booked into a test while they're in, or resting from, one that started earlier, in the
-   history or in this plan.
+   history or in this plan. So a new test leaves its readers a whole rest before any test in the
+   history that they're booked for.
 3. A test gets its full required size, all different readers from its own audience, or doesn't start.
 4. A test's groups differ in size by at most one reader.
 5. A less important test never makes mine start later, or not at all.
@@ -21,6 +26,7 @@ None.
 12. My request is refused for that only if some subscriber would otherwise be in an audience in that way.
 13. My test only starts on a day that suits it, and runs for just its `days`.
 14. With room to spare, each day gets a fresh draw, so the same readers aren't picked every time.
+15. If the history costs my test a day, I'm told truly how many of its audience the history rules out.
 
 ## Other rules
 - Everyone has the same rest period, counted from the end of their own tests.
@@ -51,7 +57,9 @@ None.
   limit that depends on such a comparison, unless it's `none_of` and the two are plainly far apart.
 - Readers in the history who aren't subscribers are ignored.
 - A test that changes no parts conflicts with nothing that starts on the same day.
-- A `later_starts`, `days`, `not_before` or `end_by` that's null counts as left out.
+- A `later_starts`, `days`, `not_before`, `end_by` or `started` that's null counts as left out.
+- A history entry whose `started` is after its `ended` is named after any other mistake, except for a
+  `none_of` that can't match. It's refused even if it's long past or has no readers.
 - A request is refused if it has an unknown field, repeats a subscriber's or a proposal's id or a
   test's group name, changes a part that isn't in `parts`, or has a test with no groups, or with fewer
   readers than groups.
