@@ -52,6 +52,15 @@ fn expect_refusal(replaced: Str, replacement: Str, message: Str) {
     == CommandResult { exit_code: 1, stderr: "readers: {message}\n" }
 }
 
+test "started may be null, and makes no difference without later_starts" with scenarios {
+  undated = request_json.replace("2027-03-10", "2027-06-13")
+  input = undated.replace(`"ended"`, "\"started\": {each("null", `"2027-06-07"`)}, \"ended\"")
+  with_tool(() => {
+    expect run_command("", input: input) == run_command("", input: undated)
+    expect run_command("", input: input).stdout.contains(`"resting": 1`)
+  })
+}
+
 test "a mistake in the request is named, and no plan is printed" with scenarios {
   with_tool(() => {
     expect_refusal(
@@ -61,6 +70,11 @@ test "a mistake in the request is named, and no plan is printed" with scenarios 
     )
     expect_refusal(`"rest_days": 7`, `"rest_days": -1`, `"rest_days": must be at least 0`)
     expect_refusal("03-10", "02-30", `"history[0].ended": must be a date, such as 2026-01-02`)
+    expect_refusal(
+      `"ended"`,
+      `"started": "2027-03-11", "ended"`,
+      `"old" in the history starts after it ends`,
+    )
     expect_refusal(`["all"]`, "[]", `"proposals[0].groups": has to name at least one group`)
     expect_refusal("pair", "solo", `two proposals have the id "solo"`)
     expect_refusal(

@@ -19,7 +19,13 @@ pub data Request {
   proposals: List<Proposal>,
 }
 
-pub data PastTest { id: Text, ended: time.Date, readers: List<Text> }
+// A test that's already booked. It may still be running, or not have begun.
+pub data PastTest {
+  id: Text,
+  started: time.Date? = none,  // its first day
+  ended: time.Date,            // its last day
+  readers: List<Text>,
+}
 
 pub data Proposal {
   id: Text,
@@ -55,6 +61,7 @@ pub type Invalid =
   | missing_days(proposal: Text)
   | no_suitable_day(proposal: Text)
   | dates_without_season(proposal: Text)
+  | started_after_ended(past_test: Text)
   | mismatched_none_of(proposal: Text, subscriber: Text, attribute: Text, value_type: ValueType)
 
 pub Invalid is Shown {
@@ -71,6 +78,7 @@ pub Invalid is Shown {
         "no day suits {json.quote(id)}, since it would start too early or end too late"
       :dates_without_season(id) =>
         "{json.quote(id)} has days, not_before or end_by, which need later_starts"
+      :started_after_ended(id) => "{json.quote(id)} in the history starts after it ends"
       :mismatched_none_of(id, subscriber, attribute, value_type) =>
         "{json.quote(id)} has a none_of that can't match {json.quote(subscriber)}, "
           + "whose {json.quote(attribute)} is {value_type.description}"
@@ -88,6 +96,9 @@ pub spec fn is_valid(request: Request) -> Bool {
     })
     and season.has_rising_starts(request)
     and (every proposal in request.proposals { has_valid_dates(request, proposal) })
+    and (every past in request.history {
+      if past.started is some(day) { day <= past.ended }
+    })
     and every proposal in request.proposals { can_exclude(proposal.audience, request.subscribers) }
 }
 
@@ -132,6 +143,10 @@ pub fn Request.validate(self) fails Invalid {
     invariant every earlier in @proposals[..at] { has_valid_dates(self, earlier) }
 
     @check_dates(proposal)
+  }
+
+  for past in @history {
+    if past.started is some(day) and day > past.ended { fail :started_after_ended(past.id) }
   }
 
   // This comes last, so that any other mistake is named first.

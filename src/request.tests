@@ -1,4 +1,4 @@
-import ./samples { date, lasting, proposal, request_for, weekly }
+import ./samples { booked, date, lasting, proposal, request_for, weekly }
 
 test "tests conflict when they share a part" {
   both = proposal("both", "subject layout", 2)
@@ -73,4 +73,30 @@ test "a proposal can't have days or dates without later starts" {
     Proposal { ..a, end_by: date("9999-12-31") },
   )
   expect request_for(4, [dated]).validate() fails :dates_without_season("a")
+}
+
+test "the first history entry that starts after it ends is refused, in a season or not" {
+  var request = each(season_of([]), request_for(4, []))
+  request.history = [
+    booked("one-day", "2027-05-03", "2027-05-03", [0]),
+    booked("undated", none, "2027-05-03", [0]),
+  ]
+  request.validate()
+
+  request.history.push(booked("old", "2020-06-14", "2020-06-13", []))
+  request.history.push(booked("autumn", "2027-10-04", "2027-09-01", [2]))
+  expect request.validate() fails :started_after_ended("old")
+}
+
+test "a history entry's dates are named after a proposal's, and before a none_of" {
+  var request = season_of([proposal("coupon", "offer", 2)])
+  request.proposals[0].audience = [Condition { attribute: "n", none_of: [:text("1")] }]
+  request.history = [booked("sale", "2027-06-14", "2027-06-13", [0])]
+  expect request.validate() fails :missing_days("coupon")
+
+  request.proposals[0].days = 7
+  expect request.validate() fails :started_after_ended("sale")
+
+  request.history = []
+  expect request.validate() fails :mismatched_none_of("coupon", "r0", "n", :number)
 }

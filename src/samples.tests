@@ -4,7 +4,7 @@ import time
 import ./audience { Condition, Subscriber, Value }
 import ./plan { Decision }
 import ./reader_set { ReaderSet }
-import ./request { Proposal, Request }
+import ./request { PastTest, Proposal, Request }
 
 pub fn date(text: Str) -> time.Date { time.Date.read(text) else panic("that isn't a date") }
 
@@ -83,6 +83,16 @@ pub fn lasting(
     days,
     not_before: not_before.map(text => date(text)),
     end_by: end_by.map(text => date(text)),
+  }
+}
+
+// A history entry for the readers with these numbers.
+pub fn booked(id: Str, started: Str?, ended: Str, readers: [Int]) -> PastTest {
+  PastTest {
+    id,
+    started: started.map(text => date(text)),
+    ended: date(ended),
+    readers: readers.map(reader_id),
   }
 }
 
