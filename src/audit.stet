@@ -21,6 +21,12 @@ pub fn first_day(request: Request, decision: Decision) -> Date {
   if decision is :started(started) and started.start is some(day) { day } else { request.start }
 }
 
+// How long a test runs, going by its dates.
+pub fn days_of(decision: Decision) -> Int? {
+  :started(Started { start: some(start), end: some(end), .. }) = decision else return none
+  time.days_between(start, end) + 1
+}
+
 pub spec fn keeps_conflicts_apart(request: Request, tests: [Decision]) -> Bool {
   tests.size == request.proposals.size and every i in 0..tests.size {
     every j in 0..i {
@@ -40,7 +46,9 @@ pub spec fn respects_rest(request: Request, tests: [Decision]) -> Bool {
 
 pub spec fn is_rested(request: Request, tests: [Decision], decision: Decision) -> Bool {
   day = first_day(request, decision)
-  (every reader in members(decision) { not rest.is_resting(request, reader, day) })
+  (every reader in members(decision) {
+    not rest.is_resting(request, reader, day, days_of(decision))
+  })
     and every earlier in tests {
       if keeps_readers_on(request, earlier, day) { are_apart(decision, earlier) }
     }
@@ -134,21 +142,24 @@ fn check_rest(request: Request, tests: [Decision], day: Date) -> Bool {
     if first_day(request, decision) == day { is_rested(request, tests, decision) }
   }
 
-  var resting = rest.resting_readers(request, day)
+  var resting = Set<Text>()
   for at, decision in tests {
     invariant every reader: Text {
-      resting.has(reader)
-        == (rest.is_resting(request, reader, day) or any earlier in tests[..at] {
-          keeps_readers_on(request, earlier, day) and members(earlier).has(reader)
-        })
+      resting.has(reader) == any earlier in tests[..at] {
+        keeps_readers_on(request, earlier, day) and members(earlier).has(reader)
+      }
     }
 
     if keeps_readers_on(request, decision, day) { resting.extend(list_members(decision)) }
   }
 
+  holds = rest.holds_on(request, day)
   tests.all(decision => {
-    first_day(request, decision) != day
-      or list_members(decision).all(reader => not resting.has(reader))
+    days = days_of(decision)
+    first_day(request, decision) != day or list_members(decision).all(reader => {
+      not resting.has(reader)
+        and (holds.get(reader) is not some(from) or rest.is_clear_by(request, day, days, from))
+    })
   })
 }
 

@@ -1,6 +1,6 @@
 import ./plan { Started }
 import ./request { PastTest }
-import ./samples { among, date, lasting, proposal, request_for, weekly }
+import ./samples { among, booked, date, lasting, proposal, request_for, weekly }
 
 // r7 is resting, and r6 is outside b's audience.
 fn sample_request() -> Request {
@@ -74,4 +74,12 @@ test "each kind of broken season is caught" {
   )
   expect not passes_in_season(changes, running(start, end, started("b", reader, "r3")))
   expect not passes_in_season("layout", started("b", "r2", "r3"))  // no dates
+}
+
+test "a test that leaves its readers no whole rest before one in the history is caught" {
+  (next, is_sound) = each(("2027-03-15", true), ("2027-03-14", false), ("2027-03-07", false))
+  var request = weekly(1, request_for(2, [lasting(7, proposal("a", "subject", 2))]))
+  request.history = [booked("sale", next, "2027-03-21", [1])]
+  plan = Plan { tests: [running("2027-03-01", "2027-03-07", started("a", "r0", "r1"))] }
+  expect passes(request, plan) == is_sound
 }

@@ -193,7 +193,9 @@ fn Draw.finish(self, days: [Date], seating: Seating, told: [Postponed?]) -> Plan
   }
 
   prove every test, decision in tests {
-    every id in audit.members(decision) { not rest.is_resting(@request, id, days[test]) }
+    every id in audit.members(decision) {
+      not rest.is_resting(@request, id, days[test], @request.proposals[test].days)
+    }
   } by {
     ids_are_rested(
       self,
@@ -227,9 +229,9 @@ fn by_priority(request: Request) -> List<Size> {
 // The subscribers in the order that the seed draws them. A reader's number is their place in it.
 type Draw {
   request: read Request,
-  order: List<Size>,              // each reader's index among the request's subscribers
-  audiences: List<ReaderSet>,     // the readers who match each proposal
-  resting: Map<Date, ReaderSet>,  // the readers whom the history rules out on each start
+  order: List<Size>,           // each reader's index among the request's subscribers
+  audiences: List<ReaderSet>,  // the readers who match each proposal
+  holds: Map<Date, Holds>,     // the readers whom the history may rule out on each start
 }
   claim @order.size == @request.subscribers.size, @order.all_distinct(index => index)
   claim every index in @order { index < @request.subscribers.size }
@@ -244,19 +246,29 @@ type Draw {
   }
   claim every day: Date {
     if season.is_start(@request, day) {
-      @resting.get(day) is some(readers) and are_resting(@request, @order, day, readers)
+      @holds.get(day) is some(holds) and are_holds(@request, @order, day, holds)
     }
   }
 
-spec fn are_resting(request: Request, order: [Size], day: Date, readers: ReaderSet) -> Bool {
+// Readers, by the date from which the history holds them. Tests of every length share these sets.
+type Holds = Map<Date, ReaderSet>
+
+spec fn are_holds(request: Request, order: [Size], day: Date, holds: Holds) -> Bool {
   opaque
 
   every reader: Int {
-    readers.has(reader)
-      == (0 <= reader < order.size
-        and order[reader] < request.subscribers.size
-        and rest.is_resting(request, request.subscribers[order[reader]].id, day))
+    every days: Int? {
+      is_resting(request, order, reader, day, days) == any from, readers in holds {
+        readers.has(reader) and not rest.is_clear_by(request, day, days, from)
+      }
+    }
   }
+}
+
+spec fn is_resting(request: Request, order: [Size], reader: Int, day: Date, days: Int?) -> Bool {
+  0 <= reader < order.size
+    and order[reader] < request.subscribers.size
+    and rest.is_resting(request, request.subscribers[order[reader]].id, day, days)
 }
 
 // Each of these ids is that of a reader in the set.
@@ -304,39 +316,56 @@ fn Draw.new(request: Request) -> Draw {
     }
   }
 
-  Draw { request, resting: resting_by_day(request, order), order, audiences }
+  Draw { request, holds: holds_by_day(request, order), order, audiences }
 }
 
-fn resting_by_day(request: Request, order: [Size]) -> Map<Date, ReaderSet> {
+fn holds_by_day(request: Request, order: [Size]) -> Map<Date, Holds> {
   proved require every index in order { index < request.subscribers.size }
   claim every day: Date {
     if season.is_start(request, day) {
-      result.get(day) is some(readers) and are_resting(request, order, day, readers)
+      result.get(day) is some(holds) and are_holds(request, order, day, holds)
     }
   }
 
   starts = season.start_days(request)
-  var resting = Map<Date, ReaderSet>()
+  var by_day = Map<Date, Holds>()
   for at, start in starts {
     invariant every day in starts[..at] {
-      resting.get(day) is some(readers) and are_resting(request, order, day, readers)
+      by_day.get(day) is some(holds) and are_holds(request, order, day, holds)
     }
 
-    resting[start] = resting_on(request, order, start)
+    by_day[start] = holds_on(request, order, start)
   }
 
-  resting
+  by_day
 }
 
-fn resting_on(request: Request, order: [Size], day: Date) -> ReaderSet {
+fn holds_on(request: Request, order: [Size], day: Date) -> Holds {
   proved require every index in order { index < request.subscribers.size }
-  claim are_resting(request, order, day, result)
+  claim are_holds(request, order, day, result)
 
-  ids = rest.resting_readers(request, day)
-  var resting = ReaderSet.new()
-  if ids.is_empty() { return resting }
+  by_id = rest.holds_on(request, day)
+  var holds = Map<Date, ReaderSet>()
+  if by_id.is_empty() { return holds }
   for reader, index in order {
-    if ids.has(request.subscribers[index].id) { resting.add(reader) }
+    from = by_id.get(request.subscribers[index].id) else continue
+    holds.get_or_insert(from, ReaderSet.new()).add(reader)
+  }
+
+  holds
+}
+
+// The readers whom the history rules out for this test, if it starts on this day.
+fn Draw.resting(self, test: Size, day: Date) -> ReaderSet {
+  proved require test < @request.proposals.size, season.is_start(@request, day)
+  claim every reader: Int {
+    result.has(reader) == is_resting(@request, @order, reader, day, @request.proposals[test].days)
+  }
+
+  days = @request.proposals[test].days
+  var resting = ReaderSet.new()
+  for from, readers in @holds[day] {
+    if not rest.is_clear_by(@request, day, days, from) { resting.add_all(readers) }
   }
 
   resting
@@ -377,8 +406,8 @@ spec fn Draw.is_demand(self, days: [Date], test: Size, demand: Demand) -> Bool {
 }
 
 spec fn Draw.is_eligible(self, test: Size, day: Date, eligible: ReaderSet) -> Bool {
-  test < @audiences.size and @resting.get(day) is some(resting) and every reader: Int {
-    eligible.has(reader) == (@audiences[test].has(reader) and not resting.has(reader))
+  test < @audiences.size and season.is_start(@request, day) and every reader: Int {
+    eligible.has(reader) == (@audiences[test].has(reader) and not @resting(test, day).has(reader))
   }
 }
 
@@ -397,7 +426,7 @@ fn Draw.demand(self, days: [Date], test: Size) -> Demand {
 
   proposal = @request.proposals[test]
   var eligible = copy @audiences[test], rivals = List<Size>()
-  eligible.remove_all(@resting[days[test]])
+  eligible.remove_all(@resting(test, days[test]))
   for rival, other in @request.proposals {
     invariant every n: Size { rivals.has(n) == (n < rival and @are_rivals(days, test, n)) }
 
@@ -450,10 +479,10 @@ fn Draw.explain(self, days: [Date], test: Size, day: Date, shortfall: Shortfall)
 
   claim @is_report(result, days, test, day, shortfall)
 
-  proof audience_is_counted(self, day, @audiences[test], @request.proposals[test].audience)
+  proof audience_is_counted(self, test, day)
   proposal = @request.proposals[test]
   in_audience = @audiences[test].count()
-  resting = @audiences[test].count_shared(@resting[day])
+  resting = @audiences[test].count_shared(@resting(test, day))
   blocked_by = shortfall.holders.map(holder => {
     rival = @request.proposals[holder.test]
     (start, end) = season.dates(@request, rival, days[holder.test])

@@ -105,7 +105,8 @@ pub spec fn audience_size(request: Request, proposal: Proposal) -> Int {
 
 pub spec fn resting_size(request: Request, proposal: Proposal, day: Date) -> Int {
   request.subscribers.count(
-    reader => belongs(reader, proposal.audience) and is_resting(request, reader.id, day)
+    reader => belongs(reader, proposal.audience)
+      and is_resting(request, reader.id, day, proposal.days)
   )
 }
 

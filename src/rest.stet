@@ -12,20 +12,46 @@ pub fn is_resting_after(request: Request, ended: Date, day: Date) -> Bool {
   time.days_between(ended, day) <= request.rest_days
 }
 
-// The history keeps this reader out of a test that starts on this day.
-pub spec fn is_resting(request: Request, reader: Text, day: Date) -> Bool {
+// A test that starts on `day` and runs for `days` is over, and its readers have rested, before
+// `next`. Outside a season a test has no `days`, and so no last day.
+pub fn is_clear_by(request: Request, day: Date, days: Int?, next: Date) -> Bool {
+  claim result
+    == (days is some(length)
+      and day < next
+      and next.day_number() - (day.day_number() + length - 1) - 1 >= request.rest_days)
+
+  length = days else return false
+  day < next and time.days_between(day, next) >= i128(length) + request.rest_days
+}
+
+// The history keeps this reader out of a test that starts on `day` and runs for `days`.
+pub spec fn is_resting(request: Request, reader: Text, day: Date, days: Int?) -> Bool {
   any past in request.history {
-    is_resting_after(request, past.ended, day) and past.readers.has(reader)
+    is_resting_after(request, past.ended, day)
+      and not (past.started is some(next) and is_clear_by(request, day, days, next))
+      and past.readers.has(reader)
   }
 }
 
-pub fn resting_readers(request: Request, day: Date) -> Set<Text> {
-  claim every reader: Text { result.has(reader) == is_resting(request, reader, day) }
-
-  var resting = Set<Text>()
-  for past in request.history {
-    if is_resting_after(request, past.ended, day) { resting.extend(past.readers) }
+// Returns the readers whom the history may keep out of a test that starts on this day, each with
+// the date from which it holds them. An entry that doesn't say when it starts holds them already.
+pub fn holds_on(request: Request, day: Date) -> Map<Text, Date> {
+  claim every reader: Text {
+    every days: Int? {
+      is_resting(request, reader, day, days)
+        == (result.get(reader) is some(from) and not is_clear_by(request, day, days, from))
+    }
   }
 
-  resting
+  var holds = Map<Text, Date>()
+  for past in request.history {
+    if not is_resting_after(request, past.ended, day) { continue }
+    from = max(past.started else day, day)
+    for reader in past.readers {
+      edit earliest = holds.get_or_insert(reader, from)
+      earliest = min(earliest, from)
+    }
+  }
+
+  holds
 }

@@ -1,5 +1,5 @@
 import ./request { PastTest }
-import ./samples { date, request_for }
+import ./samples { booked, date, request_for }
 
 // The new tests start on 2027-03-15.
 fn resting(rest_days: Int, history: [(Str, Str)]) -> List<Text> {
@@ -9,7 +9,7 @@ fn resting(rest_days: Int, history: [(Str, Str)]) -> List<Text> {
     request.history.push(PastTest { id: "past", ended: date(ended), readers: [reader] })
   }
 
-  resting_readers(request, request.start).keys()
+  holds_on(request, request.start).keys()
 }
 
 test "a reader gets the whole rest period, and no more" {
@@ -31,4 +31,19 @@ test "the latest test counts, wherever it is in the history" {
 
 test "the rest period can be as long as you like" {
   expect resting(Int.max_value(), [("ann", "0001-01-01")]) == ["ann"]
+}
+
+test "a reader is held from their earliest test that still matters, wherever it is in the history" {
+  var request = request_for(0, [])
+  request.history = [
+    booked("rested", "2027-03-01", "2027-03-07", [0]),
+    booked("june", "2027-06-07", "2027-06-13", [0, 1, 2, 3]),
+    booked("april", "2027-04-05", "2027-09-01", [1]),
+    booked("running", "2027-03-10", "2027-03-20", [2]),
+    booked("undated", none, "2027-12-01", [3]),
+  ]
+  if each(true, false) { request.history.reverse() }
+  holds = holds_on(request, request.start)
+  expect ["r0", "r1", "r2", "r3"].map(reader => "{holds[reader]}")
+    == ["2027-06-07", "2027-04-05", "2027-03-15", "2027-03-15"]
 }

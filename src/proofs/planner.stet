@@ -19,7 +19,9 @@ proof fn ids_are_rested(
 ) {
   require season.is_start(draw.request, day), draw.is_eligible(test, day, eligible)
   require readers.is_within(eligible), draw.is_drawn_from(readers, audit.members(decision))
-  claim every id in audit.members(decision) { not rest.is_resting(draw.request, id, day) }
+  claim every id in audit.members(decision) {
+    not rest.is_resting(draw.request, id, day, draw.request.proposals[test].days)
+  }
 }
 
 // Keeping rivals apart keeps the promises that are worded by a plan's own dates.
@@ -39,7 +41,9 @@ proof fn plan_keeps_apart(draw: Draw, days: [Date], tests: [Decision]) {
   }
 
   require every test, decision in tests {
-    every id in audit.members(decision) { not rest.is_resting(draw.request, id, days[test]) }
+    every id in audit.members(decision) {
+      not rest.is_resting(draw.request, id, days[test], draw.request.proposals[test].days)
+    }
   }
 
   claim audit.keeps_conflicts_apart(draw.request, tests), audit.respects_rest(draw.request, tests)
@@ -97,25 +101,23 @@ spec fn Draw.is_report(
 }
 
 // The draw has each subscriber once, so counting readers counts subscribers.
-proof fn audience_is_counted(draw: Draw, day: Date, readers: ReaderSet, audience: [Condition]) {
-  require every n: Int {
-    readers.has(n)
-      == (0 <= n < draw.order.size and belongs(draw.request.subscribers[draw.order[n]], audience))
-  }
+proof fn audience_is_counted(draw: Draw, test: Size, day: Date) {
+  require test < draw.request.proposals.size, season.is_start(draw.request, day)
 
-  require season.is_start(draw.request, day)
-  claim readers.size() == draw.request.subscribers.count(reader => belongs(reader, audience))
-  claim readers.shared(draw.resting[day]) == draw.request.subscribers.count(
-    reader => belongs(reader, audience) and rest.is_resting(draw.request, reader.id, day)
-  )
+  spec proposal = draw.request.proposals[test]
+  spec readers = draw.audiences[test]
 
-  resting = draw.resting[day]
+  claim readers.size() == reasons.audience_size(draw.request, proposal)
+  claim readers.shared(draw.resting(test, day)) == reasons.resting_size(draw.request, proposal, day)
+
+  resting = draw.resting(test, day)
   counts_below(readers, resting, draw.order.size)
-  count_in_order(draw, n => readers.has(n), reader => belongs(reader, audience))
+  count_in_order(draw, n => readers.has(n), reader => belongs(reader, proposal.audience))
   count_in_order(
     draw,
     n => readers.has(n) and resting.has(n),
-    reader => belongs(reader, audience) and rest.is_resting(draw.request, reader.id, day),
+    reader => belongs(reader, proposal.audience)
+      and rest.is_resting(draw.request, reader.id, day, proposal.days),
   )
 }
 
@@ -273,8 +275,12 @@ proof fn miss_is_counted(draw: Draw, miss: Miss, test: Size, day: Date, ahead: [
   claim total_size(miss.closest.demands, miss.closest.admitted_rivals(test))
     == reasons.taken_by(draw.request, reasons.rivals_on(draw.request, proposal, day, ahead))
 
-  audience_is_counted(draw, day, draw.audiences[test], proposal.audience)
-  size_of_difference(draw.audiences[test], draw.resting[day], miss.closest.demands[test].eligible)
+  audience_is_counted(draw, test, day)
+  size_of_difference(
+    draw.audiences[test],
+    draw.resting(test, day),
+    miss.closest.demands[test].eligible,
+  )
 }
 
 proof fn miss_is_crowded(draw: Draw, miss: Miss, test: Size, day: Date, ahead: [Date?]) {
