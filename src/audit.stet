@@ -157,8 +157,7 @@ fn check_rest(request: Request, tests: [Decision], day: Date) -> Bool {
   tests.all(decision => {
     days = days_of(decision)
     first_day(request, decision) != day or list_members(decision).all(reader => {
-      not resting.has(reader)
-        and (holds.get(reader) is not some(from) or rest.is_clear_by(request, day, days, from))
+      not resting.has(reader) and not holds.keep_out(request, reader, day, days)
     })
   })
 }

@@ -250,17 +250,18 @@ type Draw {
     }
   }
 
-// Readers, by the date from which the history holds them. Tests of every length share these sets.
-type Holds = Map<Date, ReaderSet>
+// A `rest.Holds` in readers' numbers, which the tests of every length share.
+data Holds { now: ReaderSet, later: Map<Date, ReaderSet> }
 
 spec fn are_holds(request: Request, order: [Size], day: Date, holds: Holds) -> Bool {
   opaque
 
   every reader: Int {
     every days: Int? {
-      is_resting(request, order, reader, day, days) == any from, readers in holds {
-        readers.has(reader) and not rest.is_clear_by(request, day, days, from)
-      }
+      is_resting(request, order, reader, day, days)
+        == (holds.now.has(reader) or any next, readers in holds.later {
+          readers.has(reader) and not rest.is_clear_by(request, day, days, next)
+        })
     }
   }
 }
@@ -344,12 +345,16 @@ fn holds_on(request: Request, order: [Size], day: Date) -> Holds {
   proved require every index in order { index < request.subscribers.size }
   claim are_holds(request, order, day, result)
 
-  by_id = rest.holds_on(request, day)
-  var holds = Map<Date, ReaderSet>()
-  if by_id.is_empty() { return holds }
+  ids = rest.holds_on(request, day)
+  var holds = Holds { now: ReaderSet.new(), later: Map() }
+  if ids.now.is_empty() and ids.later.is_empty() { return holds }
   for reader, index in order {
-    from = by_id.get(request.subscribers[index].id) else continue
-    holds.get_or_insert(from, ReaderSet.new()).add(reader)
+    id = request.subscribers[index].id
+    if ids.now.has(id) {
+      holds.now.add(reader)
+    } else if ids.later.get(id) is some(next) {
+      holds.later.get_or_insert(next, ReaderSet.new()).add(reader)
+    }
   }
 
   holds
@@ -363,9 +368,9 @@ fn Draw.resting(self, test: Size, day: Date) -> ReaderSet {
   }
 
   days = @request.proposals[test].days
-  var resting = ReaderSet.new()
-  for from, readers in @holds[day] {
-    if not rest.is_clear_by(@request, day, days, from) { resting.add_all(readers) }
+  var resting = copy @holds[day].now
+  for next, readers in @holds[day].later {
+    if not rest.is_clear_by(@request, day, days, next) { resting.add_all(readers) }
   }
 
   resting

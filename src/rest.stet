@@ -33,23 +33,35 @@ pub spec fn is_resting(request: Request, reader: Text, day: Date, days: Int?) ->
   }
 }
 
-// Returns the readers whom the history may keep out of a test that starts on this day, each with
-// the date from which it holds them. An entry that doesn't say when it starts holds them already.
-pub fn holds_on(request: Request, day: Date) -> Map<Text, Date> {
+// The readers whom the history may keep out of a test that starts on some day.
+pub data Holds {
+  now: Set<Text> = Set(),  // those who can't join it, however short it is
+  // those who are booked after that day, and the earliest such date
+  later: Map<Text, Date> = Map(),
+}
+
+pub fn Holds.keep_out(self, request: Request, reader: Text, day: Date, days: Int?) -> Bool {
+  @now.has(reader)
+    or (@later.get(reader) is some(next) and not is_clear_by(request, day, days, next))
+}
+
+pub fn holds_on(request: Request, day: Date) -> Holds {
   claim every reader: Text {
     every days: Int? {
-      is_resting(request, reader, day, days)
-        == (result.get(reader) is some(from) and not is_clear_by(request, day, days, from))
+      result.keep_out(request, reader, day, days) == is_resting(request, reader, day, days)
     }
   }
 
-  var holds = Map<Text, Date>()
+  var holds = Holds {}
   for past in request.history {
     if not is_resting_after(request, past.ended, day) { continue }
-    from = max(past.started else day, day)
-    for reader in past.readers {
-      edit earliest = holds.get_or_insert(reader, from)
-      earliest = min(earliest, from)
+    if past.started is some(next) and day < next {
+      for reader in past.readers {
+        edit earliest = holds.later.get_or_insert(reader, next)
+        earliest = min(earliest, next)
+      }
+    } else {
+      holds.now.extend(past.readers)
     }
   }
 

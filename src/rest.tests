@@ -1,5 +1,5 @@
 import ./request { PastTest }
-import ./samples { booked, date, request_for }
+import ./samples { booked, date, reader_id, request_for }
 
 // The new tests start on 2027-03-15.
 fn resting(rest_days: Int, history: [(Str, Str)]) -> List<Text> {
@@ -9,7 +9,7 @@ fn resting(rest_days: Int, history: [(Str, Str)]) -> List<Text> {
     request.history.push(PastTest { id: "past", ended: date(ended), readers: [reader] })
   }
 
-  holds_on(request, request.start).keys()
+  holds_on(request, request.start).now.keys()
 }
 
 test "a reader gets the whole rest period, and no more" {
@@ -44,6 +44,6 @@ test "a reader is held from their earliest test that still matters, wherever it 
   ]
   if each(true, false) { request.history.reverse() }
   holds = holds_on(request, request.start)
-  expect ["r0", "r1", "r2", "r3"].map(reader => "{holds[reader]}")
-    == ["2027-06-07", "2027-04-05", "2027-03-15", "2027-03-15"]
+  expect holds.now == Set.of([reader_id(2), reader_id(3)])
+  expect (holds.later["r0"], holds.later["r1"]) == (date("2027-06-07"), date("2027-04-05"))
 }
