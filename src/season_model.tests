@@ -12,7 +12,7 @@ const parts: List<Text> = ["", "subject", "subject", "layout", "subject layout",
 
 // A set of readers has a bit for each.
 data Wish { parts: Text, size: Int, priority: Int, audience: Int, days: Int, from: Int, until: Int }
-data Past { ended: Int, readers: Int }
+data Past { started: Int? = none, ended: Int, readers: Int }
 data Season { starts: List<Int>, rest_days: Int, history: List<Past>, wishes: List<Wish> }
 
 // A test on a day, with a size.
@@ -30,7 +30,8 @@ fn day_of(day: time.Date?) -> Int {
   time.days_between(date_of(0), day else panic("it's a season"))
 }
 
-fn random_season(seed: Int, test_count: Int) -> Season {
+// If it's `dated`, its history also has tests that say when they start, and most haven't begun.
+fn random_season(seed: Int, test_count: Int, dated: Bool) -> Season {
   var rng = random.new(seed), starts: List<Int> = [0]
   for _ in 0..rng.below(5) { starts.push(starts[starts.size - 1] + rng.between(1, 4)) }
   everyone = (1 << reader_count) - 1
@@ -48,12 +49,20 @@ fn random_season(seed: Int, test_count: Int) -> Season {
     }
   })
 
-  history = List.filled_by(rng.below(3), _ => Past {
+  var history = List.filled_by(rng.below(3), _ => Past {
     ended: rng.between(-4, 6),
     readers: rng.between(0, everyone) & rng.between(0, everyone),
   })
 
-  Season { starts, rest_days: rng.below(4), history, wishes }
+  rest_days = rng.below(4)
+  for _ in 0..if dated { rng.between(1, 3) } else { 0 } {
+    started = rng.between(-3, 18)
+    readers = rng.between(0, everyone)
+    past = Past { started, ended: started + rng.below(4), readers }
+    history.insert(rng.below(history.size + 1), past)
+  }
+
+  Season { starts, rest_days, history, wishes }
 }
 
 fn Season.request(self, seed: Int) -> Request {
@@ -75,6 +84,7 @@ fn Season.request(self, seed: Int) -> Request {
     rest_days: @rest_days,
     history: @history.map(past => PastTest {
       id: "old",
+      started: past.started.map(date_of),
       ended: date_of(past.ended),
       readers: numbers_in(past.readers).map(reader_id),
     }),
@@ -104,7 +114,8 @@ fn Season.can_share(self, a: Slot, b: Slot) -> Bool {
 fn Season.rested(self, slot: Slot) -> Int {
   var readers = @wishes[slot.test].audience
   for past in @history {
-    if not @has_rested(past.ended, slot.day) { readers &= ~past.readers }
+    runs_first = past.started is some(day) and @has_rested(@last_day(slot), day)
+    if not runs_first and not @has_rested(past.ended, slot.day) { readers &= ~past.readers }
   }
 
   readers
@@ -151,8 +162,8 @@ fn Season.missed_days(self, test: Int, plan: Plan) -> List<Int> {
   @suitable_days(test).filter(day => start is not some(first) or day < first)
 }
 
-fn has_needless_wait(seed: Int, test_count: Int) -> Bool {
-  season = random_season(seed, test_count)
+fn has_needless_wait(seed: Int, test_count: Int, dated: Bool) -> Bool {
+  season = random_season(seed, test_count, dated)
   plan = make_plan(season.request(seed))
   for test in 0..test_count {
     ahead = season.ahead_of(test, plan)
@@ -166,20 +177,23 @@ fn has_needless_wait(seed: Int, test_count: Int) -> Bool {
 
 test "of three proposals, each gets the earliest suitable day that has room" {
   set_time_limit(120s)
-  for seed in 0..10_000 { expect not has_needless_wait(seed, 3) }
+  dated = each(false, true)
+  for seed in 0..10_000 { expect not has_needless_wait(seed, 3, dated) }
 }
 
 test "of four to seven proposals, under 1 in 500 tight seasons has a needless wait" {
   set_time_limit(120s)
+  dated = each(false, true)
   var misses = 0
-  for seed in 0..6000 { misses += Int(has_needless_wait(seed, 4 + seed % 4)) }
+  for seed in 0..6000 { misses += Int(has_needless_wait(seed, 4 + seed % 4, dated)) }
   expect misses < 12
 }
 
 test "each test runs on suitable days, with rested readers whom no rival has" {
   set_time_limit(120s)
+  dated = each(false, true)
   for seed in 0..3000 {
-    season = random_season(seed, 6)
+    season = random_season(seed, 6, dated)
     var seated = List<(Slot, Int)>()
     for test, decision in make_plan(season.request(seed)).tests {
       :started(started) = decision else continue
@@ -224,8 +238,9 @@ fn Season.expect_true_story(self, slot: Slot, ahead: [Slot], told: Postponed) {
 
 test "a test that missed a day is told the truth about the latest" {
   set_time_limit(120s)
+  dated = each(false, true)
   for seed in 0..4000 {
-    season = random_season(seed, 3 + seed % 4)
+    season = random_season(seed, 3 + seed % 4, dated)
     plan = make_plan(season.request(seed))
     for test, decision in plan.tests {
       expect decision.explanation().map(told => day_of(told.on))
@@ -242,8 +257,9 @@ test "a test that missed a day is told the truth about the latest" {
 
 test "withdrawing the less important proposals never changes a test's day, or why it waited" {
   set_time_limit(120s)
+  dated = each(false, true)
   for seed in 0..1500 {
-    season = random_season(seed, 7)
+    season = random_season(seed, 7, dated)
     request = season.request(seed)
     plan = make_plan(request)
     for test, proposed in request.proposals {
@@ -256,5 +272,19 @@ test "withdrawing the less important proposals never changes a test's day, or wh
       expect first_day(alone) == first_day(plan.tests[test])
       expect alone.explanation() == plan.tests[test].explanation()
     }
+  }
+}
+
+test "without later starts, the plan is the same whether or not the history says when tests start" {
+  for seed in 0..500 {
+    var request = random_season(seed, 4, true).request(seed)
+    request.later_starts = none
+    for edit proposed in request.proposals {
+      (proposed.days, proposed.not_before, proposed.end_by) = (none, none, none)
+    }
+
+    plan = make_plan(request)
+    for edit past in request.history { past.started = none }
+    expect make_plan(request) == plan
   }
 }
