@@ -43,7 +43,7 @@ from JSON, use `json.decode_strict`, since `json.decode` would skip a misspelled
 | `rest_days` | How many whole days off a reader gets between two tests. |
 | `parts` | The parts of the email that a test may change. |
 | `subscribers` | Each has an `id`, and may have `attributes`, whose values are text, numbers or booleans. |
-| `history` | Optional. Each earlier test has an `id`, its last day as `ended`, and its `readers`. |
+| `history` | Optional. Each earlier test has an `id`, its last day as `ended`, and its `readers`. It may have its first day as `started`, which [may be in the future](#carrying-a-season-into-the-next-request), but not after `ended`. |
 | `proposals` | Each has an `id`, the parts that it `changes`, and its `size`, which counts all its groups. It may have a `priority` (0, and the highest goes first), `groups` (`["A", "B"]`) and an `audience` (everyone). |
 
 An audience is a list of conditions, which all have to hold. Each names an `attribute`, and any of
@@ -124,7 +124,9 @@ prints
 In order of priority, each test gets the earliest suitable day with room for its full size beside the
 tests already booked. Those may swap readers, but keep their days and sizes. With no such day, it's
 postponed.
-- The history's rest is judged on each test's own first day.
+- The history's rest is judged on each test's own first day. A test may also use the readers of an entry
+  that hasn't begun, if at least `rest_days` whole days lie between its last day and the entry's
+  `started`. Each entry is judged by itself, so another may still rule the same reader out.
 - Tests that start on the same day share readers unless they change the same part.
 - Tests that start on different days may share a reader if at least `rest_days` whole days lie between
   them, even if they change the same part. Otherwise they share nobody, even if they're harmless. A
@@ -138,7 +140,8 @@ explained for the latest one that it missed, which is given as `on`. A postponed
 its other fields. A started one has `waited`, with `on`, `reason`, the four counts and `blocked_by`.
 In the library, `decision.explanation()` gives either as a `Postponed`.
 
-`resting` counts only the readers whom the history rules out on that day, and `held` leaves those out.
+`resting` counts only the readers whom the history rules out for that test on that day, so it may differ
+between a short test and a long one. `held` leaves those out, and a test in the history is never blamed.
 Any booked test that outranks the one that missed, and couldn't share readers with it, can be blamed,
 even a harmless or a later one. So a blocker has its `start` and `end`, and its `parts` may be empty.
 
@@ -147,12 +150,13 @@ season again, a more important test may move up and take that room first.
 
 ### Carrying a season into the next request
 
-Add each started test to `history`, with its `end` as `ended`, and the readers of all its groups. Keep
-the older history, since its readers may still be resting. In Python:
+Add each started test to `history`, with its `start` as `started`, its `end` as `ended`, and the readers
+of all its groups. Keep the older history, since its readers may still be resting. In Python:
 
     request["history"] = request.get("history", []) + [
         {
             "id": test["id"],
+            "started": test["start"],
             "ended": test["end"],
             "readers": [reader for group in test["groups"] for reader in group["readers"]],
         }
@@ -161,9 +165,12 @@ the older history, since its readers may still be resting. In Python:
     ]
 
 Then give the request its new starts, seed and proposals, along with any postponed ones that are still
-wanted. Include the tests that are still running or haven't begun. The history doesn't say when a test
-starts, so their readers are kept out of every new test until they've ended and rested, even one that
-could have run first.
+wanted. Include the tests that are still running or haven't begun. They keep their days and readers, and
+a new test can use those readers first if it leaves them their whole rest. So with a week's rest, readers
+who are booked from March 15 can join a test that ends by March 7.
+
+An entry without `started` keeps its readers out of every new test until it has ended and they've
+rested. So does any entry in a request without `later_starts`, where a new test has no last day.
 
 ## How sure it is
 

@@ -3,9 +3,9 @@ import random
 import ./audience { Condition }
 import ./plan { Decision }
 import ./planner { make_plan }
-import ./request { Proposal, Request }
+import ./request { PastTest, Proposal, Request }
 import ./samples {
-  lasting, living_in, proposal, readers_in, request_by_country, request_for, weekly,
+  date, lasting, living_in, proposal, readers_in, request_by_country, request_for, weekly,
 }
 
 fn large_list(take proposals: List<Proposal>, seed: Int) -> Request {
@@ -169,6 +169,22 @@ test "on a later day, a small test of one country doesn't keep that country out 
   ]
   plan = make_plan(weekly(5, large_list(proposals, seed: each(0..5))))
   expect 45 <= count_germans(plan.tests[1]) <= 95
+}
+
+test "a short test has its share of readers who are booked for June, even behind a long rival" {
+  day = each(1, 8)
+  proposals: List<Proposal> = [
+    Proposal { ..from_march(day, proposal("long", "subject", 100)), days: 120 },
+    from_march(day, proposal("short", "subject", 900)),
+  ]
+  var request = weekly(5, large_list(proposals, seed: each(0..5)))
+  readers = List.filled_by(3000, n => "de{n + 1}")
+  request.history = [
+    PastTest { id: "june", started: date("2027-06-07"), ended: date("2027-06-13"), readers },
+  ]
+  plan = make_plan(request)
+  expect count_germans(plan.tests[0]) == 0
+  expect 250 <= count_germans(plan.tests[1]) <= 350
 }
 
 test "harmless tests of a later day still overlap" {

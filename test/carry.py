@@ -25,6 +25,7 @@ plan = json.loads(run(request))
 request["history"] = request.get("history", []) + [
     {
         "id": test["id"],
+        "started": test["start"],
         "ended": test["end"],
         "readers": [reader for group in test["groups"] for reader in group["readers"]],
     }
@@ -39,3 +40,17 @@ assert run(request, "--summary") == (
     "all starts with 6 readers (A: 3, B: 3), from 2027-04-03 to 2027-04-03. On 2027-04-02 it needs"
     " 6 readers, but its audience has 6, with 2 resting.\n"
 )
+
+# Emoji hasn't begun, and has four readers from March 15. Carrying them forward doesn't keep them
+# from a test that leaves them their week's rest first.
+request["history"] = [past for past in request["history"] if past["id"] != "short"]
+request["start"], request["later_starts"] = "2027-03-05", []
+request["proposals"] = [
+    {"id": "three-days", "changes": [], "size": 6, "days": 3},
+    {"id": "four-days", "changes": [], "size": 6, "days": 4},
+]
+assert run(request, "--summary").splitlines() == [
+    "three-days starts with 6 readers (A: 3, B: 3), from 2027-03-05 to 2027-03-07.",
+    "four-days is postponed. On 2027-03-05 it needs 6 readers, but its audience has 6, with 4"
+    " resting.",
+]

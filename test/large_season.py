@@ -45,6 +45,16 @@ def has_rested(ended, start):
     return (date.fromisoformat(start) - date.fromisoformat(ended)).days - 1 >= REST_DAYS
 
 
+def ruled_out(start, days):
+    end = str(date.fromisoformat(start) + timedelta(days - 1))
+    return set().union(*(
+        past["readers"]
+        for past in history
+        if not has_rested(past["ended"], start)
+        and not ("started" in past and has_rested(end, past["started"]))
+    ))
+
+
 def readers_in(test):
     return [reader for group in test["groups"] for reader in group["readers"]]
 
@@ -73,6 +83,10 @@ def book(share):
     started = []
     for proposal, test in zip(proposals, json.loads(output)["tests"], strict=True):
         suitable = [str(day) for day in starts if str(day) >= proposal["not_before"]]
+        told = test.get("waited", test)
+        if "on" in told:
+            resting = audiences[test["id"]] & ruled_out(told["on"], proposal["days"])
+            assert told["resting"] == len(resting)
         if test["status"] == "postponed":
             assert test["on"] == suitable[-1]
             continue
@@ -82,8 +96,7 @@ def book(share):
         assert length.days + 1 == proposal["days"]
         readers = set(readers_in(test))
         assert len(readers) == proposal["size"] and readers <= audiences[test["id"]]
-        for past in history:
-            assert has_rested(past["ended"], test["start"]) or readers.isdisjoint(past["readers"])
+        assert readers.isdisjoint(ruled_out(test["start"], proposal["days"]))
         started.append({**test, "readers": readers, "changes": set(proposal["changes"])})
 
     for a, b in itertools.combinations(sorted(started, key=lambda test: test["start"]), 2):
@@ -100,3 +113,20 @@ assert len(roomy) == proposal_count and not any("waited" in test for test in roo
 
 crowded = book(share=0.8)
 assert len(crowded) < proposal_count and any("waited" in test for test in crowded)
+
+# The same proposals are made again, around the crowded season's tests.
+history += [
+    {
+        "id": test["id"],
+        "started": test["start"],
+        "ended": test["end"],
+        "readers": sorted(test["readers"]),
+    }
+    for test in crowded
+]
+carried = book(share=0.1)
+assert any(
+    past["started"] > test["end"] and not test["readers"].isdisjoint(past["readers"])
+    for test in carried
+    for past in history[2:]
+)

@@ -58,6 +58,15 @@ fn show_season() {
   Console.print("{test.start else return} {waited.on} {waited.blocked_by[0].end else return}")
 }
 
+fn show_booked() {
+  var season = request(3)
+  season.later_starts = []
+  for edit proposal in season.proposals { proposal.days = 7 }
+  season.history[0].started = time.Date { year: 2027, month: 6, day: 7 }
+  season.history[0].ended = time.Date { year: 2027, month: 6, day: 13 }
+  if readers.make_plan(season).tests[0] is :started(test) { show_start(test) }
+}
+
 fn main() {
   plan: readers.Plan = readers.make_plan(json.decode_strict<readers.Request>(json.encode(request(2))))
   decisions: [readers.Decision] = plan.tests
@@ -71,6 +80,7 @@ fn main() {
   Console.print(readers.summarize(plan).lines()[0])
   show_mismatch()
   show_season()
+  show_booked()
   _ = readers.make_plan(request(1)) catch readers.Invalid(mistake) { return Console.print("{mistake}") }
 }
 END
@@ -82,5 +92,6 @@ true emoji
 emoji starts with 2 readers (A: 1, B: 1).
 question ada paid true
 2027-04-05 2027-03-15 2027-03-21
+ada ben cem
 "emoji" needs a size of at least one reader for each group
 END
