@@ -34,6 +34,7 @@ pub type Blocker = plan.Blocker
 pub fn make_plan(round: Request) -> Plan fails Invalid uses nothing {
   claim succeeds == request.is_valid(round)
   claim if succeeds { audit.keeps_promises(round, result) }
+  claim if succeeds { audit.rests_around_history(round, result) }
   claim if succeeds { audit.heeds_exclusions(round, result) }
   claim if succeeds { reasons.explains_postponements(round, result) }
   claim never panics except ["deep recursion"]

@@ -103,6 +103,28 @@ pub spec fn keeps_promises(request: Request, plan: Plan) -> Bool {
     and every i, decision in plan.tests { is_as_proposed(request, request.proposals[i], decision) }
 }
 
+// Whoever is in both a new test and one in the history has a whole rest between them, whichever
+// comes first. This goes by their dates, and calls nothing in rest.stet.
+pub spec fn rests_around_history(request: Request, plan: Plan) -> Bool {
+  every decision in plan.tests {
+    every past in request.history {
+      every reader in members(decision) {
+        if past.readers.has(reader) {
+          has_rest_between(request, past.ended, first_day(request, decision))
+            or (decision is :started(started)
+              and started.end is some(end)
+              and past.started is some(next)
+              and has_rest_between(request, end, next))
+        }
+      }
+    }
+  }
+}
+
+spec fn has_rest_between(request: Request, last: Date, first: Date) -> Bool {
+  first.day_number() - last.day_number() - 1 >= request.rest_days
+}
+
 // Whoever is in a test was compared with a value of their own type in each of its exclusion lists.
 pub spec fn heeds_exclusions(request: Request, plan: Plan) -> Bool {
   plan.tests.size == request.proposals.size and every i, decision in plan.tests {

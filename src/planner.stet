@@ -7,7 +7,7 @@ import ./audit
 import ./groups
 import ./lottery
 import ./plan { Blocker, Decision, Plan, Postponed, Reason, Started, Waited }
-import ./reader_set { ReaderSet, counts_below, size_of_difference }
+import ./reader_set { ReaderSet, counts_below }
 import ./reasons
 import ./request { Invalid, Proposal, Request, is_valid }
 import ./rest
@@ -20,6 +20,7 @@ part proofs/planner
 pub fn make_plan(request: Request) -> Plan fails Invalid uses nothing {
   claim succeeds == is_valid(request)
   claim if succeeds { audit.keeps_promises(request, result) }
+  claim if succeeds { audit.rests_around_history(request, result) }
   claim if succeeds { audit.heeds_exclusions(request, result) }
   claim if succeeds { reasons.explains_postponements(request, result) }
   claim never panics except ["deep recursion"]
@@ -368,8 +369,18 @@ fn Draw.resting(self, test: Size, day: Date) -> ReaderSet {
   }
 
   days = @request.proposals[test].days
-  var resting = copy @holds[day].now
-  for next, readers in @holds[day].later {
+  holds = @holds[day]
+  var resting = copy holds.now
+  for next, readers in holds.later {
+    invariant every reader: Int {
+      resting.has(reader)
+        == (holds.now.has(reader) or any date, booked in holds.later {
+          not _rest.has(date)
+            and booked.has(reader)
+            and not rest.is_clear_by(@request, day, days, date)
+        })
+    }
+
     if not rest.is_clear_by(@request, day, days, next) { resting.add_all(readers) }
   }
 
@@ -411,8 +422,10 @@ spec fn Draw.is_demand(self, days: [Date], test: Size, demand: Demand) -> Bool {
 }
 
 spec fn Draw.is_eligible(self, test: Size, day: Date, eligible: ReaderSet) -> Bool {
-  test < @audiences.size and season.is_start(@request, day) and every reader: Int {
-    eligible.has(reader) == (@audiences[test].has(reader) and not @resting(test, day).has(reader))
+  test < @request.proposals.size and every reader: Int {
+    eligible.has(reader)
+      == (@audiences[test].has(reader)
+        and not is_resting(@request, @order, reader, day, @request.proposals[test].days))
   }
 }
 
@@ -484,10 +497,11 @@ fn Draw.explain(self, days: [Date], test: Size, day: Date, shortfall: Shortfall)
 
   claim @is_report(result, days, test, day, shortfall)
 
-  proof audience_is_counted(self, test, day)
   proposal = @request.proposals[test]
   in_audience = @audiences[test].count()
-  resting = @audiences[test].count_shared(@resting(test, day))
+  ruled_out = @resting(test, day)
+  resting = @audiences[test].count_shared(ruled_out)
+  proof audience_is_counted(self, proposal, day, @audiences[test], ruled_out)
   blocked_by = shortfall.holders.map(holder => {
     rival = @request.proposals[holder.test]
     (start, end) = season.dates(@request, rival, days[holder.test])

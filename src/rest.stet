@@ -1,6 +1,6 @@
 // The rest period that follows a test.
 import time { Date }
-import ./request { Request }
+import ./request { PastTest, Request }
 
 // Readers get `rest_days` whole days off between a test's last day and the next one's first.
 pub fn is_resting_after(request: Request, ended: Date, day: Date) -> Bool {
@@ -27,10 +27,13 @@ pub fn is_clear_by(request: Request, day: Date, days: Int?, next: Date) -> Bool 
 // The history keeps this reader out of a test that starts on `day` and runs for `days`.
 pub spec fn is_resting(request: Request, reader: Text, day: Date, days: Int?) -> Bool {
   any past in request.history {
-    is_resting_after(request, past.ended, day)
-      and not (past.started is some(next) and is_clear_by(request, day, days, next))
-      and past.readers.has(reader)
+    rules_out(request, past, day, days) and past.readers.has(reader)
   }
+}
+
+spec fn rules_out(request: Request, past: PastTest, day: Date, days: Int?) -> Bool {
+  is_resting_after(request, past.ended, day)
+    and not (past.started is some(next) and is_clear_by(request, day, days, next))
 }
 
 // The readers whom the history may keep out of a test that starts on some day.
@@ -53,10 +56,29 @@ pub fn holds_on(request: Request, day: Date) -> Holds {
   }
 
   var holds = Holds {}
-  for past in request.history {
+  for at, past in request.history {
+    invariant every reader: Text {
+      every days: Int? {
+        holds.keep_out(request, reader, day, days) == any earlier in request.history[..at] {
+          rules_out(request, earlier, day, days) and earlier.readers.has(reader)
+        }
+      }
+    }
+
     if not is_resting_after(request, past.ended, day) { continue }
     if past.started is some(next) and day < next {
-      for reader in past.readers {
+      spec before = holds
+      for done, reader in past.readers {
+        invariant identical(holds.now, before.now)
+        invariant every other: Text {
+          holds.later.get(other)
+            == if past.readers[..done].has(other) {
+              min(before.later.get(other) else next, next)
+            } else {
+              before.later.get(other)
+            }
+        }
+
         edit earliest = holds.later.get_or_insert(reader, next)
         earliest = min(earliest, next)
       }

@@ -1,4 +1,3 @@
-import ./request { PastTest }
 import ./samples { booked, date, reader_id, request_for }
 
 // The new tests start on 2027-03-15.

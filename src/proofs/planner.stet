@@ -101,16 +101,26 @@ spec fn Draw.is_report(
 }
 
 // The draw has each subscriber once, so counting readers counts subscribers.
-proof fn audience_is_counted(draw: Draw, test: Size, day: Date) {
-  require test < draw.request.proposals.size, season.is_start(draw.request, day)
+proof fn audience_is_counted(
+  draw: Draw,
+  proposal: Proposal,
+  day: Date,
+  readers: ReaderSet,
+  resting: ReaderSet,
+) {
+  require every n: Int {
+    readers.has(n)
+      == (0 <= n < draw.order.size
+        and belongs(draw.request.subscribers[draw.order[n]], proposal.audience))
+  }
 
-  spec proposal = draw.request.proposals[test]
-  spec readers = draw.audiences[test]
+  require every n: Int {
+    resting.has(n) == is_resting(draw.request, draw.order, n, day, proposal.days)
+  }
 
   claim readers.size() == reasons.audience_size(draw.request, proposal)
-  claim readers.shared(draw.resting(test, day)) == reasons.resting_size(draw.request, proposal, day)
+  claim readers.shared(resting) == reasons.resting_size(draw.request, proposal, day)
 
-  resting = draw.resting(test, day)
   counts_below(readers, resting, draw.order.size)
   count_in_order(draw, n => readers.has(n), reader => belongs(reader, proposal.audience))
   count_in_order(
@@ -118,6 +128,22 @@ proof fn audience_is_counted(draw: Draw, test: Size, day: Date) {
     n => readers.has(n) and resting.has(n),
     reader => belongs(reader, proposal.audience)
       and rest.is_resting(draw.request, reader.id, day, proposal.days),
+  )
+}
+
+proof fn eligible_is_counted(draw: Draw, test: Size, day: Date, eligible: ReaderSet) {
+  require draw.is_eligible(test, day, eligible)
+  claim eligible.size()
+    == reasons.audience_size(draw.request, draw.request.proposals[test])
+      - reasons.resting_size(draw.request, draw.request.proposals[test], day)
+
+  proposal = draw.request.proposals[test]
+  counts_below(eligible, eligible, draw.order.size)
+  count_in_order(
+    draw,
+    n => eligible.has(n),
+    reader => belongs(reader, proposal.audience)
+      and not rest.is_resting(draw.request, reader.id, day, proposal.days),
   )
 }
 
@@ -275,12 +301,7 @@ proof fn miss_is_counted(draw: Draw, miss: Miss, test: Size, day: Date, ahead: [
   claim total_size(miss.closest.demands, miss.closest.admitted_rivals(test))
     == reasons.taken_by(draw.request, reasons.rivals_on(draw.request, proposal, day, ahead))
 
-  audience_is_counted(draw, test, day)
-  size_of_difference(
-    draw.audiences[test],
-    draw.resting(test, day),
-    miss.closest.demands[test].eligible,
-  )
+  eligible_is_counted(draw, test, day, miss.closest.demands[test].eligible)
 }
 
 proof fn miss_is_crowded(draw: Draw, miss: Miss, test: Size, day: Date, ahead: [Date?]) {

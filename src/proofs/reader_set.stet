@@ -77,8 +77,3 @@ pub proof fn counts_below(set: ReaderSet, other: ReaderSet, end: Size) {
   count_below(end, n => set.has(n))
   count_below(end, n => set.has(n) and other.has(n))
 }
-
-pub proof fn size_of_difference(whole: ReaderSet, removed: ReaderSet, rest: ReaderSet) {
-  require every n: Int { rest.has(n) == (whole.has(n) and not removed.has(n)) }
-  claim rest.size() == whole.size() - whole.shared(removed)
-}
