@@ -106,7 +106,6 @@ fn Draw.book(self, test: Size, edit days: List<Date>, edit seating: Seating) -> 
       at == 0
     }
 
-    prove suitable.has(day)
     @move(test, day, edit days, edit seating)
     proof ahead_is_unchanged(@request, old days, booked, days, seating.admitted, test, test)
     miss = seating.admit(test) else break
@@ -124,7 +123,6 @@ fn Draw.book(self, test: Size, edit days: List<Date>, edit seating: Seating) -> 
   }
 
   (on, last_miss) = try latest
-  prove reasons.has_missed(@request, proposal, start, on)
   shortfall = last_miss.shortfall()
   proof holders_are_ahead(self, last_miss, test, on, ahead, shortfall)
   told = @explain(days, test, on, shortfall)

@@ -65,7 +65,6 @@ proof fn demands_are_moved(
   claim draw.are_demands(days, after)
 
   prove every other in 0..after.size { draw.is_demand(days, other, after[other]) } by {
-    prove draw.is_demand(old_days, other, before[other])
     prove draw.are_rivals(days, other, test) == draw.are_rivals(days, test, other)
   }
 }
@@ -282,7 +281,6 @@ proof fn miss_is_on(draw: Draw, days: [Date], seating: Seating, miss: Miss) {
   day = days[test]
   proposal = draw.request.proposals[test]
   ahead = days_ahead(draw.request, days, seating.admitted, test)
-  prove draw.is_demand(days, test, seating.demands[test])
   prove every other in 0..seating.demands.size {
     reasons.is_rival_on(draw.request, proposal, day, ahead, other)
       == miss.closest.is_admitted_rival(other, test)
