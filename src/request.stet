@@ -96,9 +96,7 @@ pub spec fn is_valid(request: Request) -> Bool {
     })
     and season.has_rising_starts(request)
     and (every proposal in request.proposals { has_valid_dates(request, proposal) })
-    and (every past in request.history {
-      if past.started is some(day) { day <= past.ended }
-    })
+    and has_valid_history(request)
     and every proposal in request.proposals { can_exclude(proposal.audience, request.subscribers) }
 }
 
@@ -111,6 +109,14 @@ pub spec fn has_valid_dates(request: Request, proposal: Proposal) -> Bool {
     proposal.days is some(days)
       and days >= 1
       and any day: time.Date { season.suits(request, proposal, day) }
+  }
+}
+
+spec fn has_valid_history(request: Request) -> Bool {
+  opaque
+
+  every past in request.history {
+    if past.started is some(day) { day <= past.ended }
   }
 }
 
@@ -145,9 +151,7 @@ pub fn Request.validate(self) fails Invalid {
     @check_dates(proposal)
   }
 
-  for past in @history {
-    if past.started is some(day) and day > past.ended { fail :started_after_ended(past.id) }
-  }
+  @check_history()
 
   // This comes last, so that any other mistake is named first.
   @check_exclusions()
@@ -163,6 +167,14 @@ fn Request.check_dates(self, proposal: Proposal) fails Invalid {
 
   if not (proposal.days is some(days) and days >= 1) { fail :missing_days(proposal.id) }
   if season.suitable_days(self, proposal).is_empty() { fail :no_suitable_day(proposal.id) }
+}
+
+fn Request.check_history(self) fails Invalid {
+  claim succeeds == has_valid_history(self)
+
+  for past in @history {
+    if past.started is some(day) and day > past.ended { fail :started_after_ended(past.id) }
+  }
 }
 
 // A `none_of` of the wrong type would let in the very readers that it was meant to keep out.
