@@ -142,7 +142,7 @@ In the library, `decision.explanation()` gives either as a `Postponed`.
 
 `resting` counts only the readers whom the history rules out for that test on that day, so it may differ
 between a short test and a long one. `held` leaves those out, and a test in the history is never blamed.
-Any booked test that outranks the one that missed, and couldn't share readers with it, can be blamed,
+Any test of this plan that outranks the one that missed, and couldn't share readers with it, can be blamed,
 even a harmless or a later one. So a blocker has its `start` and `end`, and its `parts` may be empty.
 
 Blame supposes that the other tests keep their days. If you withdraw the blamed tests and book the
@@ -178,13 +178,16 @@ rested. So does any entry in a request without `later_starts`, where a new test 
 A test's *rivals* on a day are those that it then couldn't share readers with.
 - It refuses just the requests that repeat a subscriber's or a proposal's id or a test's group name,
   change a part that isn't in `parts`, have a test with fewer readers than groups, break a season's
-  rules for starts, days and dates, or have someone in an audience past a `none_of` that lists values,
-  but none of their type. For any other it comes to an end and returns a plan.
+  rules for starts, days and dates, have a history entry that starts after it ends, or have someone in
+  an audience past a `none_of` that lists values, but none of their type. For any other it comes to an
+  end and returns a plan.
 - Nobody gets into a test past a `none_of` that lists values, but none of the type that theirs has.
 - No reader is in two tests that start on the same day and change the same part.
 - Nobody is booked into a test while they're in, or resting from, one that started earlier, in the
-  history or in this plan. The history rules out exactly the readers of the tests that ended fewer than
-  `rest_days` whole days before a test's first day, or haven't ended by then.
+  history or in this plan.
+- Whoever is in both a new test and one in the history has at least `rest_days` whole days between
+  them, whichever comes first. The history rules out exactly those who wouldn't. A new test only counts
+  as coming first in a season, and if the entry has `started`.
 - A started test has exactly its required size, with no reader twice, and each of them meets every
   limit of every condition in its audience.
 - Its groups are the ones that it named, and differ in size by at most one reader.
@@ -226,6 +229,7 @@ and groups, and one that failed would be a panic. It's proved that none does.
   including the proposal, subscriber, attribute and type for a `none_of`.
 - That the seed's draw is fair where there's room, and fresh for each day, that harmless tests overlap,
   and that the order of the subscribers makes no difference.
+- That `started` makes no difference at all to a plan without `later_starts`.
 - That less important tests make no difference at all to whether or when a test starts, or to why it
   waits.
 - That withdrawing tests and planning the round again turns out as the blame said, and that a rival
@@ -243,6 +247,7 @@ low. These are the drawn, crowded rounds in which it did, from longer runs of th
 |-|-|-|-|
 | 8 readers | 3 to 6 | 6 of 60,000 | an exhaustive search |
 | 6 readers, in seasons of up to 5 starts | 4 to 7 | 38 of 60,000 | an exhaustive search |
+| The same, with history entries that have `started` | 4 to 7 | 15 of 60,000 | an exhaustive search |
 | 1,200 to 6,000 readers, with audiences by country | 4 to 10 | at most 37 of 20,000 | a count of seats, which can overstate the room |
 
 **Speed.** With more demand than the list can meet, 100,000 readers and 40 proposals take 1 to 4

@@ -38,9 +38,8 @@ spec fn rules_out(request: Request, past: PastTest, day: Date, days: Int?) -> Bo
 
 // The readers whom the history may keep out of a test that starts on some day.
 pub data Holds {
-  now: Set<Text> = Set(),  // those who can't join it, however short it is
-  // those who are booked after that day, and the earliest such date
-  later: Map<Text, Date> = Map(),
+  now: Set<Text> = Set(),          // those who can't join it, however short it is
+  later: Map<Text, Date> = Map(),  // the first day of each reader's next test after that
 }
 
 pub fn Holds.keep_out(self, request: Request, reader: Text, day: Date, days: Int?) -> Bool {
