@@ -175,42 +175,48 @@ rested. So does any entry in a request without `later_starts`, where a new test 
 ## How sure it is
 
 **Proved of `make_plan`,** for every request. Without `later_starts`, `start` is the one suitable day.
-A test's *rivals* on a day are those that it then couldn't share readers with.
-- It refuses just the requests that repeat a subscriber's or a proposal's id or a test's group name,
-  change a part that isn't in `parts`, have a test with fewer readers than groups, break a season's
-  rules for starts, days and dates, have a history entry that starts after it ends, or have someone in
-  an audience past a `none_of` that lists values, but none of their type. For any other it comes to an
-  end and returns a plan.
-- Nobody gets into a test past a `none_of` that lists values, but none of the type that theirs has.
+A test's *rivals* on a day are those that it then couldn't share readers with. One test *outranks*
+another if its priority is higher, or is the same and it's listed first. A reader is *rested* if the
+history doesn't rule them out for that test on that day.
+- It refuses a request for just these mistakes, and otherwise returns a plan. The request:
+  - repeats a subscriber's or a proposal's id, or a test's group name
+  - changes a part that isn't in `parts`
+  - has a test with fewer readers than groups
+  - breaks a season's rules for starts, days and dates
+  - has a history entry that starts after it ends
+  - has [a `none_of` of the wrong type](#types-in-a-condition) for someone in that audience.
+- Nobody gets into a test past a `none_of` that lists only values of other types than theirs. A mixed
+  list can still miss someone.
 - No reader is in two tests that start on the same day and change the same part.
 - Nobody is booked into a test while they're in, or resting from, one that started earlier, in the
   history or in this plan.
 - Whoever is in both a new test and one in the history has at least `rest_days` whole days between
-  them, whichever comes first. The history rules out exactly those who wouldn't. A new test only counts
-  as coming first in a season, and if the entry has `started`.
+  them, whichever comes first. The history rules out just the readers who wouldn't get those days. A new
+  test can come before an entry only if the request is a season and the entry has `started`.
 - A started test has exactly its required size, with no reader twice, and each of them meets every
   limit of every condition in its audience.
 - Its groups are the ones that it named, and differ in size by at most one reader.
 - In a season, it starts on a day that suits it and runs for just its `days`. Otherwise the plan has no
   dates.
-- A test never misses a suitable day on which its audience has enough rested readers for it and for all
-  the started rivals that outrank it. A less important test can't take that room.
-- A test is given an explanation just if it missed a suitable day, and it's for the latest such day.
-- Its `reason`, `needed`, `in_audience` and `resting` are right. `available` is less than it needed, no
-  more than its rested audience, and at least what those rivals would have to leave.
-- `blocked_by` has entries just if the reason is competition. Each is a different started rival that
-  outranks the test, with its true dates and just the parts that both change, and the largest holder is
-  first.
+- A test never misses a suitable day if its audience has enough rested readers for its own size plus the
+  full sizes of all the started rivals that outrank it. A less important test can't take that room.
+- A test that missed a suitable day is given an explanation, for the latest such day. No other test is.
+- In it, `reason`, `needed`, `in_audience` and `resting` are right. `available` is less than `needed`, no
+  more than the rested audience, and at least that audience less those rivals' sizes.
+- `blocked_by` has entries if the reason is competition, and otherwise none. Each is a different started
+  rival that outranks the test, with its true dates and just the parts that both change. The largest
+  `held` is first.
 
-**Proved of the search,** in src/seating.stet, where tests and readers are numbers. `make_plan` passes
-these results on, but its own claims don't repeat them.
-- There's a seating of the started tests that outrank one that missed a day, in which it has `available`
-  readers, each blocker has exactly `held` of its audience, and no blocker could give up one of those
-  for a free reader outside it.
-- If it waits for competition, there's a seating without the blamed tests in which it and the rest
-  have their full sizes, apart from any that the search couldn't seat with every rival withdrawn.
-- If several are blamed, the search was tried with each of them staying, and each time it couldn't
-  seat some test that it otherwise could.
+**Proved of the search,** in src/seating.stet. That `make_plan` reports these results is only tested.
+- `available` and `held` are true counts for one way of sharing out the readers, in which the started
+  tests that outrank the one that missed all have their full sizes. There, no blocker could swap a reader
+  of that test's audience for a free one outside it. It needn't be the way that the plan ends up with.
+- The planner picks whom to blame by trials, in which it withdraws some rivals and seats the other tests
+  again. If a trial finds room, that room is really there. Where several rivals are blamed, a trial with
+  any one of them staying reported no room for a test that otherwise had it.
+
+**It isn't proved that the right rivals are blamed.** A trial could wrongly report no room. So it's only
+tested that withdrawing the blamed tests makes room, and that none of them could have stayed.
 
 **Where the proofs stop.** They begin at a `Request` and end at a `Plan`. They suppose that memory and
 the stack don't run out, and the search goes a level deeper for each test in a chain of moves. They
@@ -232,8 +238,8 @@ and groups, and one that failed would be a panic. It's proved that none does.
 - That `started` makes no difference at all to a plan without `later_starts`.
 - That less important tests make no difference at all to whether or when a test starts, or to why it
   waits.
-- That withdrawing tests and planning the round again turns out as the blame said, and that a rival
-  who is blamed alone couldn't have stayed. A season's blame is tested against an exhaustive search.
+- Who is blamed. A round is planned again with those tests withdrawn, and a season is compared with an
+  exhaustive search.
 
 It's also only tested that a test starts when there's room for it beside the started tests that
 outrank it. In a round of three proposals it always does, on a list of any size, and `available` is
