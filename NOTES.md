@@ -1,12 +1,5 @@
 # Notes
 
-## Open questions
-**Do readers need their rest before a test in the history?** The ticket for `started` lets a new test
-use an entry's readers if it's "over before" the entry starts. Taken to the letter, a test that ends on
-March 7 could use readers who are booked from March 8, whatever `rest_days` is. That breaks rule 2 and
-SPEC.md, where nobody joins any test during their rest period. So the rule is kept: the new test has to
-end at least `rest_days` whole days before `started`. The ticket's cases come out the same either way.
-
 ## Rules that must always hold
 1. No reader joins two tests that start on the same day and change the same part of the email.
 2. Nobody is booked into a test while they're in, or resting from, one that started earlier, in the
