@@ -138,3 +138,14 @@ test "a damaged request is planned or refused, and never panics" (position: u16,
   plan = planner.make_plan(request) catch _ { return }
   expect plan.tests.size == request.proposals.size
 }
+
+test "a null one_of is refused, just as a null none_of is" with scenarios {
+  list = each("one_of", "none_of")
+  with_tool(() => {
+    expect_refusal(
+      `"size": 2`,
+      "\"size\": 2, \"audience\": [\{\"attribute\": \"customer\", \"{list}\": null}]",
+      "\"proposals[1].audience[0].{list}\": is null",
+    )
+  })
+}
