@@ -50,7 +50,6 @@
   limit that depends on such a comparison, unless it's `none_of` and the two are plainly far apart.
 - Readers in the history who aren't subscribers are ignored.
 - A test that changes no parts conflicts with nothing that starts on the same day.
-- A `later_starts`, `days`, `not_before`, `end_by` or `started` that's null counts as left out.
 - A history entry whose `started` is after its `ended` is named after any other mistake, except for a
   `none_of` that can't match. It's refused even if it's long past or has no readers.
 - A request is refused if it has an unknown field, repeats a subscriber's or a proposal's id or a

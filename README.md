@@ -47,7 +47,11 @@ from JSON, use `json.decode_strict`, since `json.decode` would skip a misspelled
 | `proposals` | Each has an `id`, the parts that it `changes`, and its `size`, which counts all its groups. It may have a `priority` (0, and the highest goes first), `groups` (`["A", "B"]`) and an `audience` (everyone). |
 
 An audience is a list of conditions, which all have to hold. Each names an `attribute`, and any of
-`one_of`, `none_of`, `at_least` and `at_most`.
+`one_of`, `none_of`, `at_least` and `at_most`. A limit that's left out keeps nobody out, and an empty
+`one_of` lets nobody in.
+
+A null counts as left out in `at_least`, `at_most`, `later_starts`, `days`, `not_before`, `end_by` and
+`started`. Anywhere else it's refused, with its place, so write an empty `one_of` or `none_of` as `[]`.
 
 ### Types in a condition
 

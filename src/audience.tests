@@ -47,13 +47,13 @@ test "none_of compares numbers by value" {
 
 test "each of a condition's limits has to hold, whatever others it has" {
   // Ann meets the first choice of each, and not the second.
-  one_of = each("[6, 7.0]", "[6, 8]", "null")
+  one_of = each(`"one_of": [6, 7.0],`, `"one_of": [6, 8],`, "")
   none_of = each("[8]", "[8, 7.0]", "[]")
   at_least = each("7", "7.5", "null")
   at_most = each("7", "6.5", "null")
-  limits = "\"one_of\": {one_of}, \"none_of\": {none_of}, "
-    + "\"at_least\": {at_least}, \"at_most\": {at_most}"
-  is_kept_out = one_of == "[6, 8]" or none_of == "[8, 7.0]" or at_least == "7.5" or at_most == "6.5"
+  limits = "{one_of} \"none_of\": {none_of}, " + "\"at_least\": {at_least}, \"at_most\": {at_most}"
+  is_kept_out =
+    one_of.contains("8") or none_of == "[8, 7.0]" or at_least == "7.5" or at_most == "6.5"
   expect has_ann("[\{\"attribute\": \"opens\", {limits}}]") == not is_kept_out
 }
 

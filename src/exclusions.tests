@@ -163,9 +163,9 @@ fn random_world(edit rng: random.Rng) -> World {
 }
 
 fn Limits.json(self) -> Text {
-  one_of = if @one_of is some(values) { "[{values.join(", ")}]" } else { "null" }
+  one_of = if @one_of is some(values) { "\"one_of\": [{values.join(", ")}], " } else { "" }
   at_least = if @is_ranged { "2" } else { "null" }
-  "\{\"attribute\": \"{@attribute}\", \"one_of\": {one_of}, "
+  "\{\"attribute\": \"{@attribute}\", {one_of}"
     + "\"none_of\": [{@none_of.join(", ")}], \"at_least\": {at_least}}"
 }
 

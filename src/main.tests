@@ -149,3 +149,31 @@ test "a null one_of is refused, just as a null none_of is" with scenarios {
     )
   })
 }
+
+test "a null at_least or at_most counts as left out, and an empty one_of has nobody"
+    with scenarios {
+  input = `
+    {
+      "start": "2027-03-01", "seed": 1, "rest_days": 7, "parts": ["subject"],
+      "subscribers": [
+        {"id": "ada", "attributes": {"opens": 0}}, {"id": "ben", "attributes": {"opens": 2}},
+        {"id": "cem", "attributes": {"opens": 4}}, {"id": "dot", "attributes": {"opens": 6}}
+      ],
+      "proposals": [
+        {"id": "keen", "changes": ["subject"], "size": 4,
+         "audience": [{"attribute": "opens", "at_least": 2, "at_most": null}]},
+        {"id": "quiet", "changes": ["subject"], "size": 2,
+         "audience": [{"attribute": "opens", "at_least": null, "at_most": 2}]},
+        {"id": "invitees", "changes": ["subject"], "size": 2,
+         "audience": [{"attribute": "opens", "one_of": []}]}
+      ]
+    }
+    `
+  with_tool(() => {
+    expect run_command("--summary", input: input).stdout.lines() == [
+      "keen is postponed. It needs 4 readers, but its audience has only 3.",
+      "quiet starts with 2 readers (A: 1, B: 1).",
+      "invitees is postponed. It needs 2 readers, but its audience has only 0.",
+    ]
+  })
+}
