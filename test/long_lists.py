@@ -37,7 +37,14 @@ def readers_drawn(*arguments, **named):
     return sorted((reader for group in groups for reader in group["readers"]), key=int)
 
 
-for spell in (int, float, lambda n: n / 7, lambda n: f"customer-{n:012}"):
+SPELLINGS = [
+    int,
+    float,
+    lambda n: n / 7,
+    lambda n: f"customer-{n:012}",
+    lambda n: 89490200001234567890 + n,
+]
+for spell in SPELLINGS:
     customers = [spell(n) for n in range(READERS)]
     for limit, expected in (("none_of", IDS[1::2]), ("one_of", IDS[::2])):
         audience = [{"attribute": "customer", limit: customers[::2]}]
