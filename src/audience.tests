@@ -1,4 +1,5 @@
 import json
+import random
 
 const ann = `{"id": "ann", "attributes": {"country": "DE", "opens": 7, "paid": true, "zip": "10"}}`
 
@@ -100,4 +101,45 @@ test "a value is in a list just if it's there in some spelling" {
       expect not is_in(bob, "[\{\"attribute\": \"n\", \"none_of\": [{others}, {same}]}]")
     }
   }
+}
+
+// There are few enough values that many are equal or round alike, and each has many spellings.
+fn random_number(edit rng: random.Rng) -> json.Number {
+  sign = if rng.chance(0.2) { "-" } else { "" }
+  zeros = rng.below(3)
+  length = [1, 15, 18, 20, 25][rng.below(5)]
+  digits = "8" + "0".repeat(length - 1) + "{rng.below(2)}" + "0".repeat(zeros)
+  scale = [0, 0, 0, -20, 400, -400, 10.pow(15), -(10.pow(15))][rng.below(8)] - zeros
+  point = rng.below(digits.size)
+  source = match rng.below(4) {
+    0 => "{digits}E{scale}"
+    1 => "0.00{digits}e{scale + digits.size + 2}"
+    2 if point > 0 => "{digits[..point]}.{digits[point..]}e{scale + digits.size - point}"
+    else => if rng.chance(0.1) { "0" } else { digits[..digits.size - zeros] }
+  }
+
+  json.Number.of(sign + source) else panic("it's a number")
+}
+
+test "a list has a number just if comparing it with each listed one says so" {
+  var rng = random.new(1), matches = 0
+  for _ in 0..5000 {
+    number = random_number(edit rng)
+    listed = List.filled_by(rng.below(20), _ => random_number(edit rng))
+    is_listed = listed.any(other => number.compare(other) == 0)
+    is_doubtful = listed.any(other => {
+      number.compare(other) is none
+        and number.float().map(x => x.abs()) == other.float().map(x => x.abs())
+    })
+
+    bob = Subscriber { id: "bob", attributes: Map.of_pairs([("n", :number(number))]) }
+    values = listed.map(other => Value.number(other))
+    expect Audience([Condition { attribute: "n", one_of: values }]).has(bob) == is_listed
+    expect Audience([Condition { attribute: "n", none_of: values }]).has(bob)
+      == not (is_listed or is_doubtful)
+    matches += Int(is_listed)
+  }
+
+  // Both answers have to be common, or the test would show little.
+  expect 500 <= matches <= 4500
 }

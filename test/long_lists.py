@@ -2,6 +2,7 @@
 """Runs the built program, $PROGRAM, on requests whose lists are as long as the mailing list."""
 import json
 import os
+import re
 import subprocess
 
 READERS = 200_000
@@ -22,6 +23,7 @@ def run(customers=IDS, history=(), **proposal):
         "history": history,
         "proposals": [{"id": "offer", "changes": [], "size": READERS // 2, **proposal}],
     })
+    request = re.sub('"#([^"]*)"', r"\1", request)  # "#1e400" stands for that JSON number
 
     # This takes under a second, but far longer if each reader is compared with a whole list.
     return subprocess.run(
@@ -42,13 +44,25 @@ SPELLINGS = [
     float,
     lambda n: n / 7,
     lambda n: f"customer-{n:012}",
+    # Floats can't tell these apart, whether they differ in their digits or in their exponents.
     lambda n: 89490200001234567890 + n,
+    lambda n: -(10**24) - n,
+    lambda n: 10**60 + n * 10**20,
+    lambda n: f"#0.1{n:030}",
+    lambda n: f"#1.{n:025}e5",
+    lambda n: f"#1e{400 + n}",
+    lambda n: f"#1e-{400 + n}",
 ]
 for spell in SPELLINGS:
     customers = [spell(n) for n in range(READERS)]
     for limit, expected in (("none_of", IDS[1::2]), ("one_of", IDS[::2])):
         audience = [{"attribute": "customer", limit: customers[::2]}]
         assert readers_drawn(customers, audience=audience) == expected
+
+# Nor are numbers that are too large to compare tried one by one.
+huge = [f"#1e{10**15 + n}" if n % 2 else n for n in range(READERS)]
+for limit in ({"one_of": huge}, {"none_of": huge[1::2]}):
+    assert readers_drawn(huge, audience=[{"attribute": "customer", **limit}]) == IDS[::2]
 
 # Half of the customer numbers are text, and the list has only numbers.
 mixed = [str(n) if n % 2 else n for n in range(READERS)]
