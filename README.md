@@ -225,8 +225,8 @@ tested that withdrawing the blamed tests makes room, and that none of them could
 **Where the proofs stop.** They begin at a `Request` and end at a `Plan`. They suppose that memory and
 the stack don't run out, and the search goes a level deeper for each test in a chain of moves. They
 trust Stet's libraries, including how two JSON numbers compare and how days are counted. They also
-trust that equal numbers round to the same float, which is only tested. They don't say that the search
-finds all the room that there is.
+trust that equal numbers round to the same float, and that two numbers are equal just if the planner
+spells them alike, which are only tested. They don't say that the search finds all the room that there is.
 
 **Checked by the compiler.** Planning can't read a clock, a file or a random number, so a plan depends
 on the request and its seed alone.

@@ -1,6 +1,5 @@
 // Subscribers, and the conditions by which a proposal picks its audience from them.
 import json { Json }
-import xxh
 
 pub type Value = text(Text) | number(json.Number) | flag(Bool)
 
@@ -60,8 +59,8 @@ pub Condition is StandIn {
   }
 }
 
-// Who is in an audience. This calls none of the code that matches them, apart from `rounded`, so
-// that a slip there can't change it.
+// Who is in an audience. This calls none of the code that matches them, apart from `rounded` and
+// `exact`, so that a slip there can't change it.
 pub spec fn belongs(subscriber: Subscriber, audience: [Condition]) -> Bool {
   every condition in audience {
     subscriber.attributes.get(condition.attribute) is some(value) and satisfies(value, condition)
@@ -69,6 +68,8 @@ pub spec fn belongs(subscriber: Subscriber, audience: [Condition]) -> Bool {
 }
 
 spec fn satisfies(value: Value, condition: Condition) -> Bool {
+  opaque
+
   (if condition.one_of is some(allowed) {
     any other in allowed { is_same(value, other) }
   })
@@ -84,7 +85,7 @@ spec fn satisfies(value: Value, condition: Condition) -> Bool {
 // Equal numbers always round alike. That's spelled out since proofs don't know it.
 spec fn is_same(a: Value, b: Value) -> Bool {
   if a is :number(x) and b is :number(y) {
-    rounded(x) == rounded(y) and x.compare(y) == 0
+    rounded(x) == rounded(y) and exact(x) is not none and exact(x) == exact(y)
   } else {
     a == b
   }
@@ -94,7 +95,8 @@ spec fn is_same(a: Value, b: Value) -> Bool {
 // compare.
 spec fn is_different(a: Value, b: Value) -> Bool {
   if a is :number(x) and b is :number(y) {
-    rounded(x) != rounded(y) or (x.compare(y) is some(order) and order != 0)
+    rounded(x) != rounded(y)
+      or (exact(x) is some(ours) and exact(y) is some(theirs) and ours != theirs)
   } else {
     a != b
   }
@@ -118,27 +120,48 @@ pub spec fn is_same_type(a: Value, b: Value) -> Bool {
 // The bits of the nearest float, with no sign. It's infinite for a number that's too large.
 fn rounded(number: json.Number) -> u64 { (number.float() else F64.infinity()).abs().bits() }
 
+// One spelling for each value, since `==` would tell 7 from 7.0. It's none for a number whose
+// exponent is too long to compare.
+fn exact(number: json.Number) -> Text? {
+  if number.int() is some(whole) { return "{whole}" }  // This is just quicker.
+  if number.compare(number) is none { return none }
+  json.normalize(number.source) catch _ { none }
+}
+
 // An audience's conditions, ready to be tried on many subscribers.
 pub type Audience { pub readonly conditions: List<Condition>, lists: List<Lists> }
   claim @lists.size == @conditions.size
   claim every i, condition in @conditions { @lists[i].are_of(condition) }
 
 // A condition's `one_of` and `none_of`, which can be as long as the mailing list.
-type Lists { one_of: Buckets, none_of: Buckets }
+type Lists { one_of: Listed, none_of: Listed }
 
-type Buckets = Map<u64, List<Value>>
-
-spec fn Lists.are_of(self, condition: Condition) -> Bool {
-  holds_just(@none_of, condition.none_of)
-    and if condition.one_of is some(allowed) { holds_just(@one_of, allowed) }
+// A list's values, which take one lookup to search however many of them round alike.
+type Listed {
+  texts: Set<Text> = Set(),
+  flags: Set<Bool> = Set(),
+  floats: Set<u64> = Set(),            // each number, rounded
+  numbers: Set<(u64, Text?)> = Set(),  // each number, rounded and exact
 }
 
-spec fn holds_just(buckets: Buckets, values: [Value]) -> Bool {
-  (every value in values {
-    buckets.get(value.bucket()) is some(bucket) and bucket.has(value)
+spec fn Lists.are_of(self, condition: Condition) -> Bool {
+  @none_of.holds_just(condition.none_of)
+    and if condition.one_of is some(allowed) { @one_of.holds_just(allowed) }
+}
+
+spec fn Listed.holds_just(self, values: [Value]) -> Bool {
+  (every text: Text {
+    @texts.has(text) == any value in values { value is :text(t) and t == text }
   })
-    and every key, bucket in buckets {
-      every value in bucket { values.has(value) and value.bucket() == key }
+    and (every flag: Bool {
+      @flags.has(flag) == any value in values { value is :flag(f) and f == flag }
+    })
+    and (every float: u64 {
+      @floats.has(float) == any value in values { value is :number(n) and rounded(n) == float }
+    })
+    and every key: (u64, Text?) {
+      @numbers.has(key)
+        == any value in values { value is :number(n) and (rounded(n), exact(n)) == key }
     }
 }
 
@@ -146,17 +169,45 @@ pub fn Audience.new(conditions: [Condition]) -> Audience {
   claim identical(result.conditions, conditions)
 
   lists = conditions.map(condition => Lists {
-    one_of: in_buckets(condition.one_of else []),
-    none_of: in_buckets(condition.none_of),
+    one_of: Listed.new(condition.one_of else []),
+    none_of: Listed.new(condition.none_of),
   })
 
   Audience { conditions: copy conditions, lists }
 }
 
-fn in_buckets(values: [Value]) -> Buckets {
-  claim holds_just(result, values)
+fn Listed.new(values: [Value]) -> Listed {
+  claim result.holds_just(values)
 
-  values.group_by(value => value.bucket())
+  var listed = Listed {}
+  for at, value in values {
+    invariant listed.holds_just(values[..at])
+
+    match value {
+      :text(text) => listed.texts.add(text)
+      :flag(flag) => listed.flags.add(flag)
+      :number(number) => {
+        listed.floats.add(rounded(number))
+        listed.numbers.add((rounded(number), exact(number)))
+      }
+    }
+  }
+
+  listed
+}
+
+// Returns none if that depends on a number that can't be compared.
+fn Listed.has(self, value: Value) -> Bool? {
+  match value {
+    :text(text) => @texts.has(text)
+    :flag(flag) => @flags.has(flag)
+    :number(number) => {
+      float = rounded(number)
+      if not @floats.has(float) { return false }
+      if @numbers.has((float, some(try exact(number)))) { return true }
+      if @numbers.has((float, none)) { none } else { false }
+    }
+  }
 }
 
 // An audience with no conditions has every subscriber.
@@ -185,11 +236,7 @@ fn Condition.accepts(self, value: Value, lists: Lists) -> Bool {
   proved require lists.are_of(self)
   claim result == satisfies(value, self)
 
-  if @one_of is not none
-      and not value.near(lists.one_of).any(other => value.equals(other) == true) {
-    return false
-  }
-
+  if @one_of is not none and lists.one_of.has(value) != true { return false }
   if @at_least is some(low) and not (value.compare(low) is some(order) and order >= 0) {
     return false
   }
@@ -198,13 +245,7 @@ fn Condition.accepts(self, value: Value, lists: Lists) -> Bool {
     return false
   }
 
-  value.near(lists.none_of).all(other => value.equals(other) == false)
-}
-
-// Returns the few listed values that could be equal to this one.
-fn Value.near(self, buckets: Buckets) -> [Value] {
-  if buckets.is_empty() { return [] }
-  if buckets.get(@bucket()) is some(values) { values } else { [] }
+  lists.none_of.has(value) == false
 }
 
 pub fn Value.value_type(self) -> ValueType {
@@ -213,21 +254,6 @@ pub fn Value.value_type(self) -> ValueType {
     :number(_) => :number
     :flag(_) => :flag
   }
-}
-
-// Equal values have the same bucket.
-fn Value.bucket(self) -> u64 {
-  match self {
-    :text(text) => xxh.xxh64(text)
-    :number(number) => rounded(number)
-    :flag(flag) => u64(flag)
-  }
-}
-
-// Numbers are compared by value, since `==` would tell 7 from 7.0. Returns none for two numbers
-// that can't be compared.
-fn Value.equals(self, other: Value) -> Bool? {
-  if self is :number(a) and other is :number(b) { (try a.compare(b)) == 0 } else { self == other }
 }
 
 // Returns none if this value isn't a number.
