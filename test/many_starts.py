@@ -1,0 +1,55 @@
+#!/usr/bin/env python3
+"""Has the built program, $PROGRAM, book tests around a year that's already booked.
+
+An optional argument gives the number of readers.
+"""
+import json
+import os
+import subprocess
+import sys
+import time
+from datetime import date, timedelta
+
+IDS = [f"r{n}" for n in range(int(sys.argv[1]) if sys.argv[1:] else 1_000_000)]
+DAILY = range(1, 365)
+
+
+def day(n):
+    return str(date(2027, 3, 1) + timedelta(n))
+
+
+# Each week's test has a tenth of the list, in turn.
+WEEKLY_TESTS = [
+    {"id": f"week{w}", "started": day(7 * w), "ended": day(7 * w + 6), "readers": IDS[w % 10 :: 10]}
+    for w in range(52)
+]
+
+
+def book(later_starts, proposals, timeout=None):
+    """Returns the plan's tests, and the seconds that they took."""
+    request = json.dumps({
+        "start": day(0),
+        "later_starts": [day(n) for n in later_starts],
+        "seed": 1,
+        "rest_days": 7,
+        "parts": ["subject"],
+        "subscribers": [{"id": reader} for reader in IDS],
+        "history": WEEKLY_TESTS,
+        "proposals": [
+            {"id": f"t{n}", "changes": ["subject"], "size": 1000, "days": 7, **proposal}
+            for n, proposal in enumerate(proposals)
+        ],
+    }).encode()
+    began = time.monotonic()
+    output = subprocess.check_output([os.environ["PROGRAM"]], input=request, timeout=timeout)
+    seconds = time.monotonic() - began
+    print(f"{len(proposals)} tests and {len(later_starts)} later starts: {seconds:.1f} s")
+    return json.loads(output)["tests"], seconds
+
+
+# The limit goes by this machine's speed. Going through the history for each start takes 60 times as
+# long as this does.
+alone, seconds = book([], [{}])
+limit = 5 * seconds + 5
+assert alone[0]["start"] == day(0)
+assert book(DAILY, [{}], limit)[0] == alone
