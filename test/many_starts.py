@@ -53,3 +53,15 @@ alone, seconds = book([], [{}])
 limit = 5 * seconds + 5
 assert alone[0]["start"] == day(0)
 assert book(DAILY, [{}], limit)[0] == alone
+
+# A test that wants everyone has to try every start.
+[everyone], _ = book(DAILY, [{"size": len(IDS)}], limit)
+assert everyone["status"] == "postponed" and everyone["on"] == day(364)
+assert everyone["resting"] == len(WEEKLY_TESTS[-1]["readers"])
+
+# Each day that gets a test is planned and audited.
+spread, _ = book(DAILY, [{"not_before": day(7 * w)} for w in range(52)], limit)
+for w, test in enumerate(spread):
+    assert test["start"] == day(7 * w)
+    tenths = {int(reader[1:]) % 10 for group in test["groups"] for reader in group["readers"]}
+    assert tenths == set(range(10)) - {near % 10 for near in (w - 1, w, w + 1) if 0 <= near < 52}
