@@ -147,8 +147,10 @@ pub fn passes(request: Request, plan: Plan) -> Bool {
   claim if is_valid(request) and keeps_promises(request, plan) { result }
 
   days = Set.of(plan.tests.map(decision => first_day(request, decision)))
+  runs = Set.of(plan.tests.map(decision => (first_day(request, decision), days_of(decision))))
   plan.tests.size == request.proposals.size
     and check_proposals(request, plan.tests)
+    and runs.all(((day, length)) => check_history(request, plan.tests, day, length))
     and days.all(day => check_rest(request, plan.tests, day))
     and days.all(day => check_conflicts(request, plan.tests, day))
 }
@@ -159,9 +161,40 @@ fn list_members(decision: Decision) -> List<Text> {
   if decision is :started(started) { started.groups.flat_map(group => group.readers) } else { [] }
 }
 
+// This only reads the entries that are too close to these dates, which are few in a long history.
+fn check_history(request: Request, tests: [Decision], day: Date, days: Int?) -> Bool {
+  claim result == every decision in tests {
+    if first_day(request, decision) == day and days_of(decision) == days {
+      every reader in members(decision) { not rest.is_resting(request, reader, day, days) }
+    }
+  }
+
+  var booked = Set<Text>()
+  for at, decision in tests {
+    invariant every reader: Text {
+      booked.has(reader) == any other in tests[..at] {
+        first_day(request, other) == day and days_of(other) == days and members(other).has(reader)
+      }
+    }
+
+    if first_day(request, decision) == day and days_of(decision) == days {
+      booked.extend(list_members(decision))
+    }
+  }
+
+  request.history.all(past => {
+    not rest.is_too_close(request, past.started, past.ended, day, days)
+      or past.readers.all(reader => not booked.has(reader))
+  })
+}
+
 fn check_rest(request: Request, tests: [Decision], day: Date) -> Bool {
   claim result == every decision in tests {
-    if first_day(request, decision) == day { is_rested(request, tests, decision) }
+    if first_day(request, decision) == day {
+      every earlier in tests {
+        if keeps_readers_on(request, earlier, day) { are_apart(decision, earlier) }
+      }
+    }
   }
 
   var resting = Set<Text>()
@@ -175,12 +208,9 @@ fn check_rest(request: Request, tests: [Decision], day: Date) -> Bool {
     if keeps_readers_on(request, decision, day) { resting.extend(list_members(decision)) }
   }
 
-  holds = rest.holds_on(request, day)
   tests.all(decision => {
-    days = days_of(decision)
-    first_day(request, decision) != day or list_members(decision).all(reader => {
-      not resting.has(reader) and not holds.keep_out(request, reader, day, days)
-    })
+    first_day(request, decision) != day
+      or list_members(decision).all(reader => not resting.has(reader))
   })
 }
 

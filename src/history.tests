@@ -1,7 +1,7 @@
 // What a test in the history does to a new one, once it says when it starts.
 import ./planner { make_plan }
 import ./request { PastTest, Proposal, Request }
-import ./samples { booked, date, lasting, proposal, readers_in, request_for }
+import ./samples { booked, date, days_after, lasting, proposal, readers_in, request_for }
 import ./summary { summarize }
 
 // It starts on 2027-03-01, and readers rest for a week.
@@ -126,4 +126,21 @@ test "without later starts, a test has no last day" {
   request = season("", 4, history, [proposal("short", "subject", 2)])
   expect summary_of(Request { ..request, later_starts: none })
     == ["short is postponed. It needs 2 readers, but its audience has 4, with 3 resting."]
+}
+
+test "with daily starts, a test gets the first gap in the history that's long enough" {
+  history: List<PastTest> = [
+    booked("first", "2027-03-01", "2027-03-07", [0, 1]),
+    booked("easter", "2027-03-22", "2027-03-28", [0, 1, 2]),
+    booked("may", "2027-05-03", "2027-05-09", [3]),
+  ]
+  var request = season("", 4, history, [
+    lasting(7, proposal("whole", "subject", 4)),
+    lasting(7, proposal("pair", "subject", 2)),
+  ])
+  request.later_starts = List.filled_by(60, n => days_after(request.start, n + 1))
+  expect summary_of(request) == [
+    "whole starts with 4 readers (A: 2, B: 2), from 2027-04-05 to 2027-04-11. On 2027-04-04 it needs 4 readers, but its audience has 4, with 3 resting.",
+    "pair starts with 2 readers (A: 1, B: 1), from 2027-03-01 to 2027-03-07.",
+  ]
 }

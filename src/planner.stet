@@ -5,6 +5,7 @@ import xxh
 import ./audience { Audience, Condition, Subscriber, belongs }
 import ./audit
 import ./groups
+import ./holds { Hold, are_holds, holds_of, is_resting }
 import ./lottery
 import ./plan { Blocker, Decision, Plan, Postponed, Reason, Started, Waited }
 import ./reader_set { ReaderSet, counts_below }
@@ -230,7 +231,7 @@ type Draw {
   request: read Request,
   order: List<Size>,           // each reader's index among the request's subscribers
   audiences: List<ReaderSet>,  // the readers who match each proposal
-  holds: Map<Date, Holds>,     // the readers whom the history may rule out on each start
+  holds: List<Hold>,           // the readers whom the history may rule out
 }
   claim @order.size == @request.subscribers.size, @order.all_distinct(index => index)
   claim every index in @order { index < @request.subscribers.size }
@@ -243,33 +244,7 @@ type Draw {
           and belongs(@request.subscribers[@order[reader]], proposal.audience))
     }
   }
-  claim every day: Date {
-    if season.is_start(@request, day) {
-      @holds.get(day) is some(holds) and are_holds(@request, @order, day, holds)
-    }
-  }
-
-// A `rest.Holds` in readers' numbers, which the tests of every length share.
-data Holds { now: ReaderSet, later: Map<Date, ReaderSet> }
-
-spec fn are_holds(request: Request, order: [Size], day: Date, holds: Holds) -> Bool {
-  opaque
-
-  every reader: Int {
-    every days: Int? {
-      is_resting(request, order, reader, day, days)
-        == (holds.now.has(reader) or any next, readers in holds.later {
-          readers.has(reader) and not rest.is_clear_by(request, day, days, next)
-        })
-    }
-  }
-}
-
-spec fn is_resting(request: Request, order: [Size], reader: Int, day: Date, days: Int?) -> Bool {
-  0 <= reader < order.size
-    and order[reader] < request.subscribers.size
-    and rest.is_resting(request, request.subscribers[order[reader]].id, day, days)
-}
+  claim are_holds(@request, @order, @holds)
 
 // Each of these ids is that of a reader in the set.
 spec fn Draw.is_drawn_from(self, readers: ReaderSet, ids: [Text]) -> Bool {
@@ -279,6 +254,7 @@ spec fn Draw.is_drawn_from(self, readers: ReaderSet, ids: [Text]) -> Bool {
 }
 
 fn Draw.new(request: Request) -> Draw {
+  proved require is_valid(request)
   claim identical(result.request, request)
 
   // Readers are sorted by a hash, and not shuffled, so that the list's order makes no difference.
@@ -316,47 +292,7 @@ fn Draw.new(request: Request) -> Draw {
     }
   }
 
-  Draw { request, holds: holds_by_day(request, order), order, audiences }
-}
-
-fn holds_by_day(request: Request, order: [Size]) -> Map<Date, Holds> {
-  proved require every index in order { index < request.subscribers.size }
-  claim every day: Date {
-    if season.is_start(request, day) {
-      result.get(day) is some(holds) and are_holds(request, order, day, holds)
-    }
-  }
-
-  starts = season.start_days(request)
-  var by_day = Map<Date, Holds>()
-  for at, start in starts {
-    invariant every day in starts[..at] {
-      by_day.get(day) is some(holds) and are_holds(request, order, day, holds)
-    }
-
-    by_day[start] = holds_on(request, order, start)
-  }
-
-  by_day
-}
-
-fn holds_on(request: Request, order: [Size], day: Date) -> Holds {
-  proved require every index in order { index < request.subscribers.size }
-  claim are_holds(request, order, day, result)
-
-  ids = rest.holds_on(request, day)
-  var holds = Holds { now: ReaderSet.new(), later: Map() }
-  if ids.now.is_empty() and ids.later.is_empty() { return holds }
-  for reader, index in order {
-    id = request.subscribers[index].id
-    if ids.now.has(id) {
-      holds.now.add(reader)
-    } else if ids.later.get(id) is some(next) {
-      holds.later.get_or_insert(next, ReaderSet.new()).add(reader)
-    }
-  }
-
-  holds
+  Draw { request, holds: holds_of(request, order), order, audiences }
 }
 
 // The readers whom the history rules out for this test, if it starts on this day.
@@ -366,23 +302,7 @@ fn Draw.resting(self, test: Size, day: Date) -> ReaderSet {
     result.has(reader) == is_resting(@request, @order, reader, day, @request.proposals[test].days)
   }
 
-  days = @request.proposals[test].days
-  holds = @holds[day]
-  var resting = copy holds.now
-  for next, readers in holds.later {
-    invariant every reader: Int {
-      resting.has(reader)
-        == (holds.now.has(reader) or any date, booked in holds.later {
-          not _rest.has(date)
-            and booked.has(reader)
-            and not rest.is_clear_by(@request, day, days, date)
-        })
-    }
-
-    if not rest.is_clear_by(@request, day, days, next) { resting.add_all(readers) }
-  }
-
-  resting
+  holds.resting(@request, @holds, day, @request.proposals[test].days)
 }
 
 fn seeded_hash(request: Request, id: Str) -> u64 { xxh.xxh64(id, u64.wrap(request.seed)) }

@@ -36,55 +36,8 @@ spec fn rules_out(request: Request, past: PastTest, day: Date, days: Int?) -> Bo
     and not (past.started is some(next) and is_clear_by(request, day, days, next))
 }
 
-// The readers whom the history may keep out of a test that starts on some day.
-pub data Holds {
-  now: Set<Text> = Set(),          // those who can't join it, however short it is
-  later: Map<Text, Date> = Map(),  // the first day of each reader's next test after that
-}
-
-pub fn Holds.keep_out(self, request: Request, reader: Text, day: Date, days: Int?) -> Bool {
-  @now.has(reader)
-    or (@later.get(reader) is some(next) and not is_clear_by(request, day, days, next))
-}
-
-pub fn holds_on(request: Request, day: Date) -> Holds {
-  claim every reader: Text {
-    every days: Int? {
-      result.keep_out(request, reader, day, days) == is_resting(request, reader, day, days)
-    }
-  }
-
-  var holds = Holds {}
-  for at, past in request.history {
-    invariant every reader: Text {
-      every days: Int? {
-        holds.keep_out(request, reader, day, days) == any earlier in request.history[..at] {
-          rules_out(request, earlier, day, days) and earlier.readers.has(reader)
-        }
-      }
-    }
-
-    if not is_resting_after(request, past.ended, day) { continue }
-    if past.started is some(next) and day < next {
-      spec before = holds
-      for done, reader in past.readers {
-        invariant identical(holds.now, before.now)
-        invariant every other: Text {
-          holds.later.get(other)
-            == if past.readers[..done].has(other) {
-              min(before.later.get(other) else next, next)
-            } else {
-              before.later.get(other)
-            }
-        }
-
-        edit earliest = holds.later.get_or_insert(reader, next)
-        earliest = min(earliest, next)
-      }
-    } else {
-      holds.now.extend(past.readers)
-    }
-  }
-
-  holds
+// A test with these dates can't share readers with one that starts on `day` and runs for `days`.
+pub fn is_too_close(request: Request, started: Date?, ended: Date, day: Date, days: Int?) -> Bool {
+  if started is some(next) and is_clear_by(request, day, days, next) { return false }
+  is_resting_after(request, ended, day)
 }
