@@ -207,3 +207,33 @@ test "the seed decides a season, and the order of the subscribers doesn't" {
     make_plan(request).tests[0],
   ) < 10
 }
+
+// The proposals make a round, or all start on this day of a season.
+fn round_or_season(day: Int?, proposals: [Proposal], seed: Int) -> Request {
+  march_day = day else return large_list(copy proposals, seed)
+  weekly(2, large_list(proposals.map(proposed => from_march(march_day, proposed)), seed))
+}
+
+test "two lesser tests don't skew the most important one, however they're listed" {
+  proposals: List<Proposal> = [
+    proposal("lesser", "subject", 1500, priority: 1),
+    proposal("top", "subject", 900, priority: 2),
+    living_in("DE", proposal("german", "subject", 2400)),
+  ]
+  order = each([0, 1, 2], [0, 2, 1], [1, 0, 2], [1, 2, 0], [2, 0, 1], [2, 1, 0])
+  request = round_or_season(each(none, 1, 8), order.map(at => proposals[at]), seed: each(1..4))
+  tests = make_plan(request).tests
+  expect tests.all(decision => decision is :started(_))
+  expect 250 <= count_germans(tests[order.find(1) else panic("it's listed")]) <= 350
+}
+
+test "a two-reader test ahead of mine doesn't let a lesser one skew it" {
+  proposals: List<Proposal> = [
+    proposal("tiny", "subject", 2),
+    proposal("everyone", "subject", 900),
+    living_in("DE", proposal("german", "subject", 2400)),
+  ]
+  tests = make_plan(round_or_season(each(none, 1, 8), proposals, seed: each(1..6))).tests
+  expect 250 <= count_germans(tests[1]) <= 350
+  expect count_germans(tests[2]) == 2400
+}
