@@ -14,7 +14,9 @@
 8. In a round of three proposals, my test misses a day only if there's truly no room for it then.
 9. No test is blamed that could have stayed while mine started on that day, as far as the planner can
    find.
-10. Where no test needs the room, my test is drawn from its whole audience.
+10. If a fair sample for my test leaves room for every started test, I get one: always with three
+    proposals, and otherwise as far as the planner can find. A sample is fair if it's drawn at random
+    from all of the test's rested audience that its more important rivals have left.
 11. Nobody gets into my test past a `none_of` that lists values, but none of the type that theirs has.
 12. My request is refused for that only if some subscriber would otherwise be in an audience in that way.
 13. My test only starts on a day that suits it, and runs for just its `days`.
@@ -28,10 +30,15 @@
 - Groups are balanced by size, and aren't matched on readers' attributes.
 - Between equal priorities, the proposal that's listed first wins.
 - A less important test can change which readers a more important one gets, but not how many.
+- Samples are settled in order of importance. A test that can't have a fair one keeps as much of it as
+  it can, even if giving up more would let a lesser test's be fair. Its sample is judged by the one
+  draw that the seed gives it, so with almost no room to spare, the seed decides whether that fits.
 - A postponed test holds no readers, so a less important one may start in its place.
 - Among readers who are in just the same audiences, the tests of one day all draw in the same order.
   So harmless tests overlap, which leaves more readers untested. Their samples are only narrowed to
   overlap further for a test that then starts.
+- A fair sample comes before a fresh one. If it only fits by reusing the readers of another day's test,
+  it reuses them.
 - A fresh draw doesn't take turns. A rested reader is as likely to be drawn again as anyone else.
 - A test's rivals are those that it can't share readers with on the day in question, and only they are
   blamed. One that merely keeps a rival from moving aside isn't named. The largest holder comes first.

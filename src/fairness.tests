@@ -1,7 +1,7 @@
 // Where there's room to spare, a test's readers are like its audience.
 import random
 import ./audience { Condition }
-import ./plan { Decision }
+import ./plan { Decision, Started }
 import ./planner { make_plan }
 import ./request { PastTest, Proposal, Request }
 import ./samples {
@@ -236,4 +236,37 @@ test "a two-reader test ahead of mine doesn't let a lesser one skew it" {
   tests = make_plan(round_or_season(each(none, 1, 8), proposals, seed: each(1..6))).tests
   expect 250 <= count_germans(tests[1]) <= 350
   expect count_germans(tests[2]) == 2400
+}
+
+test "a lesser test that needs some of a fair sample starts, and takes just those" {
+  proposals: List<Proposal> = [
+    proposal("top", "subject", 900),
+    proposal("lesser", "subject", 1500),
+    living_in("DE", proposal("german", "subject", 2800)),
+  ]
+  tests = make_plan(round_or_season(each(none, 8), proposals, seed: each(1..4))).tests
+  expect tests.map(count_germans) == [200, 0, 2800]
+}
+
+test "a test of a later day shares more readers with an earlier one, sooner than be skewed" {
+  // With a fresh draw, March 15 would leave only 3,500 readers for the week between.
+  proposals: List<Proposal> = [
+    from_march(1, living_in("DE", proposal("german", "subject", 2000))),
+    from_march(15, proposal("everyone", "subject", 4500)),
+    from_march(8, proposal("between", "subject", 3900)),
+  ]
+  tests = make_plan(weekly(3, large_list(proposals, seed: each(1..6)))).tests
+  expect tests[2] is :started(Started { waited: none, .. })
+  expect 1420 <= count_germans(tests[1]) <= 1580
+}
+
+test "a test that can't have a fair sample still gets a fresh draw where there's room" {
+  proposals: List<Proposal> = [
+    from_march(1, living_in("US GB", proposal("earlier", "subject", 600))),
+    from_march(15, proposal("everyone", "subject", 900)),
+    from_march(8, living_in("DE", proposal("german", "subject", 3000))),
+  ]
+  tests = make_plan(weekly(3, large_list(proposals, seed: each(1..6)))).tests
+  expect count_germans(tests[1]) == 0
+  expect 55 <= count_shared(tests[0], tests[1]) <= 125
 }

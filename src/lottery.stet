@@ -43,6 +43,31 @@ fn line_up(pool: ReaderSet, order: Order) -> List<Size> {
   readers
 }
 
+pub fn first(pool: ReaderSet, count: Int, order: Order) -> ReaderSet {
+  proved require 0 <= count <= pool.size()
+  claim result.is_within(pool), result.size() == count
+
+  if order is :by_number { return pool.lowest(count) }
+  readers = line_up(pool, order)
+  var drawn = ReaderSet.new()
+  for at in 0..count {
+    invariant drawn.size() == at
+    invariant every n: Int {
+      if drawn.has(n) { readers[..at].has(n) }
+    }
+
+    drawn.add(readers[at])
+  }
+
+  drawn
+}
+
+pub spec fn have_kinds(readers: ReaderSet, kinds: [Kind]) -> Bool {
+  every reader: Int {
+    if readers.has(reader) { reader < kinds.size }
+  }
+}
+
 // Chance decides how many of each kind are drawn, and then the first of that kind are taken.
 pub fn draw(
   pool: ReaderSet,
@@ -51,37 +76,72 @@ pub fn draw(
   order: Order,
   edit rng: random.Rng,
 ) -> ReaderSet {
-  proved require 0 <= count <= pool.size(),
-    every reader: Int {
-      if pool.has(reader) { reader < kinds.size }
-    }
-
+  proved require 0 <= count <= pool.size(), have_kinds(pool, kinds)
   claim result.is_within(pool), result.size() == count
 
   readers = line_up(pool, order)
   prove count <= readers.size
   prove every reader in readers { reader < kinds.size }
   in_order = readers.map(reader => kinds[reader])
-  var shuffled = copy in_order, wanted = Map<Kind, Int>()
+  var shuffled = copy in_order
   rng.shuffle(edit shuffled)
-  for at in 0..count {
-    invariant wanted.values().sum() == at
-    invariant every kind: Kind {
-      (wanted.get(kind) else 0) == shuffled[..at].count(k => k == kind)
-    }
-
-    wanted.increment(shuffled[at])
-  }
-
   prove every kind: Kind {
     shuffled[..count].count(k => k == kind) <= in_order.count(k => k == kind)
   } by {
     prove shuffled.count(k => k == kind) == in_order.count(k => k == kind)
   }
 
+  first_of_kinds(readers, in_order, shuffled[..count])
+}
+
+// Swaps as many of a sample's readers as it can for spare ones of the same kinds.
+pub fn with_stand_ins(
+  take sample: ReaderSet,
+  take spare: ReaderSet,
+  kinds: [Kind],
+  order: Order,
+) -> ReaderSet {
+  proved require have_kinds(sample, kinds), have_kinds(spare, kinds)
+  claim result.size() == (old sample).size()
+  claim every n: Int {
+    if result.has(n) { (old sample).has(n) or (old spare).has(n) }
+  }
+
+  var needed = copy sample
+  needed.remove_all(spare)
+  spare.remove_all(sample)
+  sample.remove_all(needed)
+  readers = line_up(spare, order) + line_up(needed, order)
+  in_order = readers.map(reader => kinds[reader])
+  sample.add_all(first_of_kinds(readers, in_order, in_order[spare.count()..]))
+  sample
+}
+
+// For each of `to_match`, takes the next reader of that kind. `in_order` has the readers' kinds.
+fn first_of_kinds(readers: [Size], in_order: [Kind], to_match: [Kind]) -> ReaderSet {
+  proved require readers.all_distinct(reader => reader), in_order.size == readers.size
+  proved require every kind: Kind {
+    to_match.count(k => k == kind) <= in_order.count(k => k == kind)
+  }
+
+  claim result.size() == to_match.size
+  claim every n: Int {
+    if result.has(n) { readers.has(n) }
+  }
+
+  var wanted = Map<Kind, Int>()
+  for at, matched in to_match {
+    invariant wanted.values().sum() == at
+    invariant every kind: Kind {
+      (wanted.get(kind) else 0) == to_match[..at].count(k => k == kind)
+    }
+
+    wanted.increment(matched)
+  }
+
   var drawn = ReaderSet.new()
   for at, reader in readers {
-    invariant drawn.size() + wanted.values().sum() == count
+    invariant drawn.size() + wanted.values().sum() == to_match.size
     invariant every n: Int {
       if drawn.has(n) { readers[..at].has(n) }
     }

@@ -6,7 +6,7 @@ import random
 import ./lottery
 import ./reader_set { ReaderSet, shares_add_up, size_of_cover }
 
-part seating_terms, proofs/seating
+part redraw, seating_terms, proofs/seating
 
 pub data Demand {
   size: Int,
@@ -45,7 +45,7 @@ pub type Miss { pub readonly test: Size, pub readonly closest: Seating }
 type Pinned {
   moved: BitSet = BitSet.new(),  // those that have taken readers in the chain of moves so far
   stuck: BitSet = BitSet.new(),  // those that couldn't replace the readers that they gave up
-  reserved: ReaderSet = ReaderSet.new(),  // readers who are being kept for two tests to share
+  reserved: ReaderSet = ReaderSet.new(),  // readers who are being kept for other tests
   barred: BitSet = BitSet.new(),  // the tests that may not take them
 }
 
@@ -174,89 +174,6 @@ pub fn Miss.shortfall(self) -> Shortfall {
   }
 
   shortfall
-}
-
-// Draws the admitted tests' readers again, from all those whom their rivals have left. The search
-// takes the lowest that are free, and those are no fair sample once a rival has picked them over.
-pub fn Seating.redraw(edit self, orders: [lottery.Order], edit rng: random.Rng) {
-  proved require @is_all_or_nothing(), orders.size == @demands.size
-  claim @is_all_or_nothing()
-
-  prove every test in @admitted { test < @demands.size }
-  kinds = lottery.kinds_of(@admitted.map(test => @demands[test].eligible), edit rng)
-  var ahead = BitSet.new()
-  for test in copy @admitted {
-    rivals_ahead = @demands[test].rivals.filter(rival => ahead.has(rival))
-    ahead.add(test)
-    if orders[test] is :by_number {
-      // A test that had the first pick, and has kept it, has a fair sample already.
-      if rivals_ahead.is_empty() and @has_lowest(test) { continue }
-    } else {
-      // Nobody has picked in this order yet. So the test picks before its lesser rivals, or what
-      // they happen to hold would skew its sample.
-      drawn = @draw_beside(rivals_ahead, test, kinds, orders[test], edit rng)
-      if @reseat(test, drawn, ahead) { continue }
-    }
-
-    drawn = @draw_beside(@demands[test].rivals, test, kinds, orders[test], edit rng)
-    @members[test] = Frozen.of(drawn)
-  }
-}
-
-fn Seating.has_lowest(self, test: Size) -> Bool {
-  proved require test < @demands.size
-
-  demand = @demands[test]
-  demand.eligible.lowest(demand.size).count_shared(@members[test].value) == demand.size
-}
-
-// Draws a test's readers from all those whom these of its rivals have left.
-fn Seating.draw_beside(
-  self,
-  rivals: [Size],
-  test: Size,
-  kinds: [lottery.Kind],
-  order: lottery.Order,
-  edit rng: random.Rng,
-) -> ReaderSet {
-  proved require @is_full(test), are_among(rivals, @demands[test].rivals)
-  proved require every reader: Int {
-    if @demands[test].eligible.has(reader) { reader < kinds.size }
-  }
-
-  claim result.size() == @demands[test].size, result.is_within(@demands[test].eligible)
-  claim every rival in rivals { result.is_apart_from(@members[rival].value) }
-
-  size = @demands[test].size
-  pool = @without(@demands[test].eligible, rivals)
-  prove @members[test].is_within(pool)
-
-  // If nobody has picked the pool over, its first readers are a fair sample, whatever their kinds.
-  if rivals.is_empty() {
-    return lottery.draw(pool, size, List<lottery.Kind>.filled(kinds.size, 0), order, edit rng)
-  }
-
-  lottery.draw(pool, size, kinds, order, edit rng)
-}
-
-// Gives a test these readers in place of its own, if its rivals can replace those that they lose
-// while the `fixed` tests keep theirs. Otherwise it returns false, and changes nothing.
-fn Seating.reseat(edit self, test: Size, readers: ReaderSet, fixed: BitSet) -> Bool {
-  proved require test < @demands.size, @is_settled()
-  proved require readers.is_within(@demands[test].eligible), readers.size() == @quotas[test]
-  proved require every rival in @demands[test].rivals {
-    if fixed.has(rival) { readers.is_apart_from(@members[rival].value) }
-  }
-
-  claim @is_settled()
-
-  before = @members
-  @members[test] = Frozen.of(ReaderSet.new())
-  losers = @seat(test, readers)
-  var pinned = Pinned { moved: fixed }
-  if @fill_each(losers, edit pinned) { return true }
-  @members = before
-  false
 }
 
 // Moves a test's rivals out of its audience, as far as there are free readers for them elsewhere.
@@ -523,12 +440,14 @@ fn Seating.grow_fully(edit self, test: Size, first_batch: Int, overlap: Overlap?
 // its holder first gives up as many, for the two harmless tests to share.
 fn Seating.grow(edit self, test: Size, count: Int, overlap: Overlap?, edit pinned: Pinned) -> Bool {
   proved require test < @demands.size, @is_settled(), 0 < count <= @lacks(test)
-  proved require every other: Int { not pinned.moved.has(other) and not pinned.barred.has(other) }
+  proved require every other: Int { not pinned.moved.has(other) }
   proved require if overlap is some(shared) { shared.holder < @demands.size }
   claim if @are_tests((old pinned).stuck) { @are_tests(pinned.stuck) }
   claim @is_settled(), @only_grew(test, old self)
   claim if result { @quotas[test] == old @quotas[test] + count } else { identical(self, old self) }
-  claim if count == 1 and overlap is none and not result { @has_none_free(test) }
+  claim if count == 1 and overlap is none and not (old pinned).barred.has(test) and not result {
+    @has_none_free(test)
+  }
 
   before = @members
   if overlap is some(shared) {
