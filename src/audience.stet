@@ -120,12 +120,26 @@ pub spec fn is_same_type(a: Value, b: Value) -> Bool {
 // The bits of the nearest float, with no sign. It's infinite for a number that's too large.
 fn rounded(number: json.Number) -> u64 { (number.float() else F64.infinity()).abs().bits() }
 
-// One spelling for each value, since `==` would tell 7 from 7.0. It's none for a number whose
-// exponent is too long to compare.
-fn exact(number: json.Number) -> Text? {
-  if number.int() is some(whole) { return "{whole}" }  // This is just quicker.
-  if number.compare(number) is none { return none }
-  json.normalize(number.source) catch _ { none }
+// A number is 0.`digits` times ten to the `power`. The digits have no zero at either end, so each
+// value has just one such form.
+data Exact { is_negative: Bool = false, digits: Text = "", power: Int = 0 }
+
+// `json.Number.compare` refuses an exponent of over 15 digits.
+const exponent_limit = 1_000_000_000_000_000
+
+// Returns none for a number whose exponent is too long to compare.
+fn exact(number: json.Number) -> Exact? {
+  unsigned = number.source.trim_prefix("-")
+  (mantissa, written) = unsigned.cut(if unsigned.has('E') { 'E' } else { 'e' })
+  exponent = try (written else "0").to_int()
+  if not -exponent_limit < exponent < exponent_limit { return none }
+
+  (whole, fraction) = mantissa.cut('.')
+  padded = "{whole}{fraction else ""}"
+  digits = padded.trim_chars("0")
+  if digits.is_empty() { return Exact {} }
+  power = exponent + whole.size - padded.skip(0, "0")
+  Exact { is_negative: number.source.starts_with("-"), digits, power }
 }
 
 // An audience's conditions, ready to be tried on many subscribers.
@@ -140,8 +154,8 @@ type Lists { one_of: Listed, none_of: Listed }
 type Listed {
   texts: Set<Text> = Set(),
   flags: Set<Bool> = Set(),
-  floats: Set<u64> = Set(),            // each number, rounded
-  numbers: Set<(u64, Text?)> = Set(),  // each number, rounded and exact
+  floats: Set<u64> = Set(),             // each number, rounded
+  numbers: Set<(u64, Exact?)> = Set(),  // each number, rounded and exact
 }
 
 spec fn Lists.are_of(self, condition: Condition) -> Bool {
@@ -159,7 +173,7 @@ spec fn Listed.holds_just(self, values: [Value]) -> Bool {
     and (every float: u64 {
       @floats.has(float) == any value in values { value is :number(n) and rounded(n) == float }
     })
-    and every key: (u64, Text?) {
+    and every key: (u64, Exact?) {
       @numbers.has(key)
         == any value in values { value is :number(n) and (rounded(n), exact(n)) == key }
     }
@@ -243,6 +257,17 @@ fn Condition.accepts(self, value: Value, lists: Lists) -> Bool {
 
   if @at_most is some(high) and not (value.compare(high) is some(order) and order <= 0) {
     return false
+  }
+
+  prove every other in @none_of {
+    if other is :number(number) {
+      lists.none_of.floats.has(rounded(number))
+        and lists.none_of.numbers.has((rounded(number), exact(number)))
+    }
+  }
+
+  prove if lists.none_of.has(value) == false {
+    every other in @none_of { is_different(value, other) }
   }
 
   lists.none_of.has(value) == false

@@ -75,7 +75,7 @@ const spellings: List<Text> = [
   "0 -0 0.0 -0.0 0e5",
   "1e-400 10e-401",
   "-1e-400",
-  "7 7.0 70e-1 0.7E+1",
+  "7 7.0 70e-1 0.7E+1 7e-00000000000000000000000 0.07e+00000000000000000000002",
   "-7 -7.00",
   "0.1 1e-1",
   "0.1000000000000000000001",

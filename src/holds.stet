@@ -61,9 +61,30 @@ pub fn holds_of(request: Request, order: [Size]) -> List<Hold> {
   proved require is_order(request, order), season.has_rising_starts(request)
   claim are_holds(request, order, result)
 
-  readers_by_dates(request, order).map(((started, ended), readers) => {
+  by_dates = readers_by_dates(request, order)
+  holds = by_dates.map(((started, ended), readers) => {
     Hold { started, ended, readers: pack(readers, order.size) }
   })
+
+  prove every dates, readers in by_dates {
+    any hold in holds {
+      (hold.started, hold.ended) == dates and every reader in readers { hold.readers.has(reader) }
+    }
+  }
+
+  prove every past in request.history {
+    every reader, index in order {
+      if is_recent(request, past) and past.readers.has(request.subscribers[index].id) {
+        by_dates.get((past.started, past.ended)) is some(readers) and readers.has(reader)
+      }
+    }
+  }
+
+  prove every day: Date {
+    if season.is_start(request, day) { request.start <= day }
+  }
+
+  holds
 }
 
 // Leaves out the tests whose readers have rested by the first start.
@@ -74,8 +95,7 @@ fn readers_by_dates(request: Request, order: [Size]) -> Map<(Date?, Date), List<
   var by_dates = Map<(Date?, Date), List<Size>>()
   if not request.history.any(past => is_recent(request, past)) { return by_dates }
 
-  var number_of = Map<Text, Size>()
-  for reader, index in order { number_of[request.subscribers[index].id] = reader }
+  number_of = numbers_by_id(request, order)
   for at, past in request.history {
     invariant are_by_dates(request, order, request.history[..at], by_dates)
 
@@ -85,6 +105,30 @@ fn readers_by_dates(request: Request, order: [Size]) -> Map<(Date?, Date), List<
   }
 
   by_dates
+}
+
+fn numbers_by_id(request: Request, order: [Size]) -> Map<Text, Size> {
+  proved require is_order(request, order)
+  claim every id: Text {
+    every reader: Size {
+      (result.get(id) == reader)
+        == (reader < order.size and request.subscribers[order[reader]].id == id)
+    }
+  }
+
+  var number_of = Map<Text, Size>()
+  for at, index in order {
+    invariant every id: Text {
+      every reader: Size {
+        (number_of.get(id) == reader)
+          == (reader < at and request.subscribers[order[reader]].id == id)
+      }
+    }
+
+    number_of[request.subscribers[index].id] = at
+  }
+
+  number_of
 }
 
 fn is_recent(request: Request, past: PastTest) -> Bool {
@@ -118,8 +162,31 @@ fn pack(readers: [Size], reader_count: Size) -> Readers {
 
   if readers.size < reader_count / 64 { return :few(copy readers) }
   var set = ReaderSet.new()
-  for reader in readers { set.add(reader) }
+  add_each(readers, edit set)
   :many(set)
+}
+
+fn Readers.add_to(self, edit set: ReaderSet) {
+  claim every reader: Int { set.has(reader) == ((old set).has(reader) or @has(reader)) }
+
+  match self {
+    :few(list) => add_each(list, edit set)
+    :many(readers) => set.add_all(readers)
+  }
+}
+
+fn add_each(readers: [Size], edit set: ReaderSet) {
+  claim every reader: Int {
+    set.has(reader) == ((old set).has(reader) or any n in readers { n == reader })
+  }
+
+  for at, added in readers {
+    invariant every reader: Int {
+      set.has(reader) == ((old set).has(reader) or any n in readers[..at] { n == reader })
+    }
+
+    set.add(added)
+  }
 }
 
 // The readers whom the history rules out for a test that starts on `day` and runs for `days`.
@@ -135,10 +202,8 @@ pub fn resting(request: Request, holds: [Hold], day: Date, days: Int?) -> Reader
         == any earlier in holds[..at] { earlier.keeps_out(request, reader, day, days) }
     }
 
-    if not rest.is_too_close(request, hold.started, hold.ended, day, days) { continue }
-    match hold.readers {
-      :few(list) => for reader in list { ruled_out.add(reader) }
-      :many(set) => ruled_out.add_all(set)
+    if rest.is_too_close(request, hold.started, hold.ended, day, days) {
+      hold.readers.add_to(edit ruled_out)
     }
   }
 

@@ -12,33 +12,46 @@ const patience = 64
 // favor the samples that happen to fit.
 data Turn { test: Size, order: lottery.Order, seed: u64, has_first_pick: Bool }
 
-// The tests that have drawn have `samples`, and the others are still in `seating`. There, a test's
-// eligible readers are just those whom its more important rivals have left.
-type Drawing { seating: Seating, samples: List<Frozen<ReaderSet>> }
+// The first `done` of the admitted tests have `samples`, and the others are still in `seating`.
+// There, a test's eligible readers are just those whom its more important rivals have left.
+type Drawing { seating: Seating, samples: List<Frozen<ReaderSet>>, done: Size }
+  claim keeps_rivals_apart(@seating.demands, @samples)
+  claim every demand in @seating.demands {
+    every rival in demand.rivals { demand.eligible.is_apart_from(@samples[rival].value) }
+  }
+  claim @done <= @seating.admitted.size
+  claim every test, demand in @seating.demands {
+    @samples[test].size() == (if @seating.admitted[..@done].has(test) { demand.size } else { 0 })
+      and @seating.quotas[test]
+        == (if @seating.admitted[@done..].has(test) { demand.size } else { 0 })
+  }
 
 // Gives each admitted test a fair sample, or else as much of one as leaves room for the others.
 pub fn Seating.redraw(edit self, orders: [lottery.Order], edit rng: random.Rng) {
   proved require @is_all_or_nothing(), orders.size == @demands.size
   claim @is_all_or_nothing()
 
+  prove every test in @admitted { test < @demands.size }
   kinds = lottery.kinds_of(@admitted.map(test => @demands[test].eligible), edit rng)
   turns = @turns(orders, edit rng)
   samples = List.filled(@demands.size, Frozen.of(ReaderSet.new()))
-  var drawing = Drawing { seating: self, samples }, done = 0, batch = turns.size
+  var drawing = Drawing { seating: self, samples, done: 0 }, batch = turns.size
 
   // Moving the lesser tests aside is what takes the time, so that's done for many turns at once.
-  while done < turns.size {
-    next = turns[done..].first_items(batch)
-    if (copy drawing).after_fair(next, kinds) is some(further) {
+  while drawing.done < turns.size {
+    invariant drawing.seating.is_settled(), drawing.seating.narrows(self)
+    invariant batch > 0 or turns.is_empty()
+    invariant drawing.seating.can_draw(turns, kinds)
+    decreases (turns.size - drawing.done, batch)
+
+    count = min(batch, turns.size - drawing.done)
+    if (copy drawing).after_fair(count, turns, kinds) is some(further) {
       drawing = further
-      done += next.size
-      batch = 2 * next.size
-    } else if next.size > 1 {
-      batch = next.size.ceil_div(4)
+      batch = 2 * count
+    } else if count > 1 {
+      batch = count.ceil_div(4)
     } else {
-      drawing.seating.seat_nearest(next[0], kinds)
-      drawing.keep(next[0].test)
-      done += 1
+      drawing.draw_nearest(turns, kinds)
     }
   }
 
@@ -46,6 +59,9 @@ pub fn Seating.redraw(edit self, orders: [lottery.Order], edit rng: random.Rng) 
 }
 
 fn Seating.turns(self, orders: [lottery.Order], edit rng: random.Rng) -> List<Turn> {
+  proved require orders.size == @demands.size
+  claim result.size == @admitted.size, every at, turn in result { turn.test == @admitted[at] }
+
   var turns = List<Turn>(), ahead = BitSet.new()
   for test in @admitted {
     has_first_pick = not @demands[test].rivals.any(rival => ahead.has(rival))
@@ -57,48 +73,104 @@ fn Seating.turns(self, orders: [lottery.Order], edit rng: random.Rng) -> List<Tu
 }
 
 fn Turn.draw(self, pool: ReaderSet, count: Int, kinds: [lottery.Kind]) -> ReaderSet {
+  proved require 0 <= count <= pool.size(), lottery.have_kinds(pool, kinds)
+  claim result.is_within(pool), result.size() == count
+
   // If nobody has picked the pool over, its first readers are a fair sample, whatever their kinds.
   if @has_first_pick { return lottery.first(pool, count, @order) }
   var rng = random.new(@seed)
   lottery.draw(pool, count, kinds, @order, edit rng)
 }
 
-// Gives each of these tests a fair sample. Returns none if some test then has no ready way to
+// Gives each of the next tests a fair sample. Returns none if some test then has no ready way to
 // replace the readers that it lost.
-fn Drawing.after_fair(take self, turns: [Turn], kinds: [lottery.Kind]) -> Drawing? {
-  for turn in turns {
+fn Drawing.after_fair(take self, count: Size, turns: [Turn], kinds: [lottery.Kind]) -> Drawing? {
+  proved require @seating.can_draw(turns, kinds), @done + count <= turns.size
+  claim if result is some(further) {
+    further.done == (old self).done + count
+      and further.seating.is_settled()
+      and further.seating.narrows((old self).seating)
+  }
+
+  for at in 0..count {
+    invariant @done == (old self).done + at, @seating.narrows((old self).seating)
+
+    turn = turns[@done]
     demand = @seating.demands[turn.test]
     if demand.eligible.count() < demand.size { return none }
     @seating.reseat(turn.test, turn.draw(demand.eligible, demand.size, kinds))
-    @keep(turn.test)
+    @keep_next()
   }
 
   if @seating.refill() { self } else { none }
 }
 
-// Makes a test's members its sample.
-fn Drawing.keep(edit self, test: Size) {
+fn Drawing.draw_nearest(edit self, turns: [Turn], kinds: [lottery.Kind]) {
+  proved require @seating.can_draw(turns, kinds), @done < turns.size, @seating.is_settled()
+  claim @done == old @done + 1, @seating.is_settled(), @seating.narrows(old @seating)
+
+  @seating.seat_nearest(turns[@done], kinds)
+  @keep_next()
+}
+
+// Makes the next test's members its sample.
+fn Drawing.keep_next(edit self) {
+  proved require @done < @seating.admitted.size, @seating.is_full(@seating.admitted[@done])
+  claim @done == old @done + 1, @seating.narrows(old @seating)
+  claim if (old @seating).is_settled() { @seating.is_settled() }
+
+  test = @seating.admitted[@done]
   @samples[test] = @seating.members[test]
   @seating.withdraw(test)
+  @done += 1
 }
 
 // Takes a test out, along with its readers, whom its rivals then can't have.
 fn Seating.withdraw(edit self, test: Size) {
+  proved require test < @demands.size
+  claim @quotas == (old @quotas).with_item_at(test, 0)
+  claim if (old self).is_settled() { @is_settled() }
+  claim are_without(
+    (old @demands).value,
+    @demands.value,
+    (old @demands)[test].rivals,
+    (old @members)[test].value,
+  )
+
   readers = replace(edit @members[test], Frozen.of(ReaderSet.new()))
   @quotas[test] = 0
-  @demands.edit_value(demands => {
-    for rival in copy demands[test].rivals { demands[rival].eligible.remove_all(readers.value) }
-  })
+  rivals = copy @demands[test].rivals
+  @demands.edit_value(demands => remove_from(edit demands, rivals, readers.value))
+}
+
+fn remove_from(edit demands: List<Demand>, tests: [Size], readers: ReaderSet) {
+  proved require every test in tests { test < demands.size }
+  claim are_without(old demands, demands, tests, readers)
+
+  for at, test in tests {
+    invariant are_without(old demands, demands, tests[..at], readers)
+
+    demands[test].eligible.remove_all(readers)
+  }
 }
 
 // Gives a test these readers in place of its own. Its rivals are left short of any that they had.
 fn Seating.reseat(edit self, test: Size, readers: ReaderSet) {
+  proved require test < @demands.size, readers.is_within(@demands[test].eligible)
+  proved require readers.size() == @quotas[test]
+  claim @members[test].size() == @quotas[test]
+
   @members[test] = Frozen.of(ReaderSet.new())
   _ = @seat(test, readers)
 }
 
 fn Seating.refill(edit self) -> Bool {
-  for test in copy @admitted {
+  proved require every test in 0..@demands.size { @admitted.has(test) or @quotas[test] == 0 }
+  claim if result { @is_settled() }
+
+  for at, test in copy @admitted {
+    invariant every other in @admitted[..at] { @members[other].size() == @quotas[other] }
+
     var pinned = Pinned {}
     if not @fill(test, edit pinned) { return false }
   }
@@ -106,9 +178,12 @@ fn Seating.refill(edit self) -> Bool {
   true
 }
 
-// Gives a test as much of a fair sample as there's room for, and draws the rest from those who are
-// left.
+// Gives a test as much of a fair sample as there's room for, and makes up its size from others.
 fn Seating.seat_nearest(edit self, turn: Turn, kinds: [lottery.Kind]) {
+  proved require @is_settled(), @is_full(turn.test)
+  proved require lottery.have_kinds(@demands[turn.test].eligible, kinds)
+  claim @is_settled(), @quotas == old @quotas
+
   test = turn.test
   demand = copy @demands[test]
   before = @members
@@ -128,23 +203,47 @@ fn Seating.seat_nearest(edit self, turn: Turn, kinds: [lottery.Kind]) {
     drawn = swapped
   }
 
+  // The search can miss room for the rest, but the test had its full size before.
   _ = @take_most(test, demand.eligible)
   if @lacks(test) > 0 {
     @members = before
     @quotas[test] = demand.size
   }
 
-  var left = @without(demand.eligible, demand.rivals)
-  drawn.retain_all(left)
-  left.remove_all(drawn)
-  var rng = random.new(turn.seed)
-  drawn.add_all(lottery.draw(left, demand.size - drawn.count(), kinds, turn.order, edit rng))
-  @members[test] = Frozen.of(drawn)
+  @draw_beside_rivals(turn, drawn, kinds)
+}
+
+// Gives a test the wanted readers whom no rival has, and draws the rest from all whom none has.
+fn Seating.draw_beside_rivals(
+  edit self,
+  turn: Turn,
+  take wanted: ReaderSet,
+  kinds: [lottery.Kind],
+) {
+  proved require @is_settled(), @is_full(turn.test), wanted.size() <= @demands[turn.test].size
+  proved require lottery.have_kinds(@demands[turn.test].eligible, kinds)
+  claim @is_settled()
+
+  demand = @demands[turn.test]
+  var left = @without(demand.eligible, demand.rivals), rng = random.new(turn.seed)
+  prove @members[turn.test].is_within(left)
+  prove left.size() >= demand.size
+  spec unheld = left
+  wanted.retain_all(left)
+  left.remove_all(wanted)
+  prove unheld.shared(wanted) == wanted.size()
+  rest = lottery.draw(left, demand.size - wanted.count(), kinds, turn.order, edit rng)
+  prove wanted.is_apart_from(rest)
+  wanted.add_all(rest)
+  @members[turn.test] = Frozen.of(wanted)
 }
 
 // Gives a test as many of these readers as can be found quickly, and no others. Returns the tests
 // that the last search found to be stuck.
 fn Seating.take_most(edit self, test: Size, readers: ReaderSet) -> BitSet {
+  proved require test < @demands.size, @is_settled()
+  claim @is_settled(), @quotas == (old @quotas).with_item_at(test, @quotas[test])
+
   @members[test].edit_value(members => members.retain_all(readers))
   @quotas[test] = @members[test].count()
   var others = copy @demands[test].eligible
@@ -152,6 +251,10 @@ fn Seating.take_most(edit self, test: Size, readers: ReaderSet) -> BitSet {
 
   var batch = @lacks(test), pinned = Pinned {}
   while batch > 0 and batch >= @lacks(test) / patience {
+    invariant @is_settled(), @quotas == (old @quotas).with_item_at(test, @quotas[test])
+    invariant batch <= @lacks(test)
+    decreases (@lacks(test), batch)
+
     pinned = Pinned { reserved: others, barred: BitSet.of([test]) }
     if @grow(test, batch, none, edit pinned) {
       batch = min(batch * 2, @lacks(test))

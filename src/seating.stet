@@ -33,7 +33,7 @@ pub type Seating {
   claim every test in 0..@demands.size {
     @members[test].size() <= @quotas[test] <= @demands[test].size
   }
-  claim every test in @admitted { test < @demands.size }
+  claim @admitted.all_distinct(test => test), every test in @admitted { test < @demands.size }
 
 // A test that didn't fit, and the seating in which it came closest. Finding whom to blame takes far
 // longer than the search did, so that's left until someone asks.

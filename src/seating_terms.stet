@@ -207,3 +207,33 @@ spec fn are_picked_from(picked: [Holder], holders: [Holder]) -> Bool {
     }
   }
 }
+
+// The tests are as they were, except that they may have fewer eligible readers.
+spec fn Seating.narrows(self, before: Seating) -> Bool {
+  @admitted == before.admitted
+    and @demands.size == before.demands.size
+    and every test, demand in @demands {
+      demand.size == before.demands[test].size
+        and identical(demand.rivals, before.demands[test].rivals)
+        and demand.eligible.is_within(before.demands[test].eligible)
+    }
+}
+
+// The demands are as they were, except that these tests can't have these readers.
+spec fn are_without(before: [Demand], after: [Demand], tests: [Size], readers: ReaderSet) -> Bool {
+  after.size == before.size and every test, demand in after {
+    demand.size == before[test].size
+      and identical(demand.rivals, before[test].rivals)
+      and every reader: Int {
+        demand.eligible.has(reader)
+          == (before[test].eligible.has(reader) and not (tests.has(test) and readers.has(reader)))
+      }
+  }
+}
+
+// Each admitted test has its turn, and its eligible readers have their kinds.
+spec fn Seating.can_draw(self, turns: [Turn], kinds: [lottery.Kind]) -> Bool {
+  turns.size == @admitted.size and every at, test in @admitted {
+    turns[at].test == test and lottery.have_kinds(@demands[test].eligible, kinds)
+  }
+}
