@@ -4,7 +4,7 @@ import time { Date }
 import ./audience { Audience, Subscriber, belongs, is_same_type }
 import ./groups { Group, is_balanced, readers_of }
 import ./plan { Decision, Plan, Started }
-import ./request { Proposal, Request, first_repeat, is_valid }
+import ./request { PastTest, Proposal, Request, first_repeat, is_valid }
 import ./rest
 import ./season
 
@@ -147,10 +147,9 @@ pub fn passes(request: Request, plan: Plan) -> Bool {
   claim if is_valid(request) and keeps_promises(request, plan) { result }
 
   days = Set.of(plan.tests.map(decision => first_day(request, decision)))
-  runs = Set.of(plan.tests.map(decision => (first_day(request, decision), days_of(decision))))
   plan.tests.size == request.proposals.size
     and check_proposals(request, plan.tests)
-    and runs.all(((day, length)) => check_history(request, plan.tests, day, length))
+    and days.all(day => check_history(request, plan.tests, day))
     and days.all(day => check_rest(request, plan.tests, day))
     and days.all(day => check_conflicts(request, plan.tests, day))
 }
@@ -161,31 +160,94 @@ fn list_members(decision: Decision) -> List<Text> {
   if decision is :started(started) { started.groups.flat_map(group => group.readers) } else { [] }
 }
 
-// This only reads the entries that are too close to these dates, which are few in a long history.
-fn check_history(request: Request, tests: [Decision], day: Date, days: Int?) -> Bool {
+// This only reads the entries that are too close to a test of this day, and reads each just once.
+fn check_history(request: Request, tests: [Decision], day: Date) -> Bool {
   claim result == every decision in tests {
-    if first_day(request, decision) == day and days_of(decision) == days {
-      every reader in members(decision) { not rest.is_resting(request, reader, day, days) }
+    if first_day(request, decision) == day {
+      every reader in members(decision) {
+        not rest.is_resting(request, reader, day, days_of(decision))
+      }
     }
   }
 
-  var booked = Set<Text>()
-  for at, decision in tests {
-    invariant every reader: Text {
-      booked.has(reader) == any other in tests[..at] {
-        first_day(request, other) == day and days_of(other) == days and members(other).has(reader)
-      }
+  starting = tests.filter(decision => first_day(request, decision) == day)
+  lengths = Set.of(starting.map(decision => days_of(decision)))
+  by_reader = lengths_by_reader(starting)
+  prove every decision in tests {
+    if first_day(request, decision) == day {
+      starting.has(decision) and lengths.has(days_of(decision))
     }
+  }
 
-    if first_day(request, decision) == day and days_of(decision) == days {
-      booked.extend(list_members(decision))
-    }
+  prove every decision in starting {
+    every reader in members(decision) { has_length(by_reader, reader, days_of(decision)) }
   }
 
   request.history.all(past => {
-    not rest.is_too_close(request, past.started, past.ended, day, days)
-      or past.readers.all(reader => not booked.has(reader))
+    not lengths.any(days => rest.is_too_close(request, past.started, past.ended, day, days))
+      or check_entry(request, past, day, by_reader)
   })
+}
+
+fn check_entry(
+  request: Request,
+  past: PastTest,
+  day: Date,
+  by_reader: Map<Text, List<Int?>>,
+) -> Bool {
+  claim result == every reader in past.readers {
+    every days: Int? {
+      not (has_length(by_reader, reader, days)
+        and rest.is_too_close(request, past.started, past.ended, day, days))
+    }
+  }
+
+  past.readers.all(reader => {
+    lengths = by_reader.get(reader) else return true
+    not lengths.any(days => rest.is_too_close(request, past.started, past.ended, day, days))
+  })
+}
+
+// How long each reader's tests run.
+fn lengths_by_reader(tests: [Decision]) -> Map<Text, List<Int?>> {
+  claim every reader: Text {
+    every days: Int? {
+      has_length(result, reader, days) == runs_for(tests, reader, days)
+    }
+  }
+
+  var by_reader = Map<Text, List<Int?>>()
+  for at, decision in tests {
+    invariant every reader: Text {
+      every days: Int? {
+        has_length(by_reader, reader, days) == runs_for(tests[..at], reader, days)
+      }
+    }
+
+    length = days_of(decision)
+    readers = list_members(decision)
+    for done, member in readers {
+      invariant every reader: Text {
+        every days: Int? {
+          has_length(by_reader, reader, days)
+            == (runs_for(tests[..at], reader, days)
+              or (days == length and readers[..done].has(reader)))
+        }
+      }
+
+      by_reader.get_or_insert(member, []).push_unique(length)
+    }
+  }
+
+  by_reader
+}
+
+spec fn has_length(by_reader: Map<Text, List<Int?>>, reader: Text, days: Int?) -> Bool {
+  by_reader.get(reader) is some(lengths) and lengths.has(days)
+}
+
+spec fn runs_for(tests: [Decision], reader: Text, days: Int?) -> Bool {
+  any decision in tests { days_of(decision) == days and members(decision).has(reader) }
 }
 
 fn check_rest(request: Request, tests: [Decision], day: Date) -> Bool {

@@ -83,3 +83,15 @@ test "a test that leaves its readers no whole rest before one in the history is 
   plan = Plan { tests: [running("2027-03-01", "2027-03-07", started("a", "r0", "r1"))] }
   expect passes(request, plan) == is_sound
 }
+
+test "a reader who's booked for later is judged by the length of each of their own tests" {
+  (long_reader, is_sound) = each(("r2", true), ("r1", false))
+  var request = weekly(1, request_for(4, [
+    lasting(7, proposal("short", "subject", 2)),
+    lasting(8, proposal("long", "layout", 2)),
+  ]))
+  request.history = [booked("sale", "2027-03-15", "2027-03-21", [1])]
+  short = running("2027-03-01", "2027-03-07", started("short", "r0", "r1"))
+  long = running("2027-03-01", "2027-03-08", started("long", "r0", long_reader))
+  expect passes(request, Plan { tests: [short, long] }) == is_sound
+}
