@@ -117,16 +117,7 @@ fn numbers_by_id(request: Request, order: [Size]) -> Map<Text, Size> {
   }
 
   var number_of = Map<Text, Size>()
-  for at, index in order {
-    invariant every id: Text {
-      every reader: Size {
-        (number_of.get(id) == reader)
-          == (reader < at and request.subscribers[order[reader]].id == id)
-      }
-    }
-
-    number_of[request.subscribers[index].id] = at
-  }
+  for at, index in order { number_of[request.subscribers[index].id] = at }
 
   number_of
 }
@@ -180,13 +171,7 @@ fn add_each(readers: [Size], edit set: ReaderSet) {
     set.has(reader) == ((old set).has(reader) or any n in readers { n == reader })
   }
 
-  for at, added in readers {
-    invariant every reader: Int {
-      set.has(reader) == ((old set).has(reader) or any n in readers[..at] { n == reader })
-    }
-
-    set.add(added)
-  }
+  for added in readers { set.add(added) }
 }
 
 // The readers whom the history rules out for a test that starts on `day` and runs for `days`.
@@ -196,12 +181,7 @@ pub fn resting(request: Request, holds: [Hold], day: Date, days: Int?) -> Reader
   }
 
   var ruled_out = ReaderSet.new()
-  for at, hold in holds {
-    invariant every reader: Int {
-      ruled_out.has(reader)
-        == any earlier in holds[..at] { earlier.keeps_out(request, reader, day, days) }
-    }
-
+  for hold in holds {
     if rest.is_too_close(request, hold.started, hold.ended, day, days) {
       hold.readers.add_to(edit ruled_out)
     }

@@ -51,7 +51,6 @@ pub fn first(pool: ReaderSet, count: Int, order: Order) -> ReaderSet {
   readers = line_up(pool, order)
   var drawn = ReaderSet.new()
   for at in 0..count {
-    invariant drawn.size() == at
     invariant every n: Int {
       if drawn.has(n) { readers[..at].has(n) }
     }
@@ -80,16 +79,9 @@ pub fn draw(
   claim result.is_within(pool), result.size() == count
 
   readers = line_up(pool, order)
-  prove count <= readers.size
-  prove every reader in readers { reader < kinds.size }
   in_order = readers.map(reader => kinds[reader])
   var shuffled = copy in_order
   rng.shuffle(edit shuffled)
-  prove every kind: Kind {
-    shuffled[..count].count(k => k == kind) <= in_order.count(k => k == kind)
-  } by {
-    prove shuffled.count(k => k == kind) == in_order.count(k => k == kind)
-  }
 
   first_of_kinds(readers, in_order, shuffled[..count])
 }

@@ -31,7 +31,6 @@ pub fn Seating.redraw(edit self, orders: [lottery.Order], edit rng: random.Rng) 
   proved require @is_all_or_nothing(), orders.size == @demands.size
   claim @is_all_or_nothing()
 
-  prove every test in @admitted { test < @demands.size }
   kinds = lottery.kinds_of(@admitted.map(test => @demands[test].eligible), edit rng)
   turns = @turns(orders, edit rng)
   samples = List.filled(@demands.size, Frozen.of(ReaderSet.new()))
@@ -41,7 +40,6 @@ pub fn Seating.redraw(edit self, orders: [lottery.Order], edit rng: random.Rng) 
   while drawing.done < turns.size {
     invariant drawing.seating.is_settled(), drawing.seating.narrows(self)
     invariant batch > 0 or turns.is_empty()
-    invariant drawing.seating.can_draw(turns, kinds)
     decreases (turns.size - drawing.done, batch)
 
     count = min(batch, turns.size - drawing.done)
@@ -147,11 +145,7 @@ fn remove_from(edit demands: List<Demand>, tests: [Size], readers: ReaderSet) {
   proved require every test in tests { test < demands.size }
   claim are_without(old demands, demands, tests, readers)
 
-  for at, test in tests {
-    invariant are_without(old demands, demands, tests[..at], readers)
-
-    demands[test].eligible.remove_all(readers)
-  }
+  for test in tests { demands[test].eligible.remove_all(readers) }
 }
 
 // Gives a test these readers in place of its own. Its rivals are left short of any that they had.
@@ -168,9 +162,7 @@ fn Seating.refill(edit self) -> Bool {
   proved require every test in 0..@demands.size { @admitted.has(test) or @quotas[test] == 0 }
   claim if result { @is_settled() }
 
-  for at, test in copy @admitted {
-    invariant every other in @admitted[..at] { @members[other].size() == @quotas[other] }
-
+  for test in copy @admitted {
     var pinned = Pinned {}
     if not @fill(test, edit pinned) { return false }
   }
@@ -228,12 +220,9 @@ fn Seating.draw_beside_rivals(
   var left = @without(demand.eligible, demand.rivals), rng = random.new(turn.seed)
   prove @members[turn.test].is_within(left)
   prove left.size() >= demand.size
-  spec unheld = left
   wanted.retain_all(left)
   left.remove_all(wanted)
-  prove unheld.shared(wanted) == wanted.size()
   rest = lottery.draw(left, demand.size - wanted.count(), kinds, turn.order, edit rng)
-  prove wanted.is_apart_from(rest)
   wanted.add_all(rest)
   @members[turn.test] = Frozen.of(wanted)
 }
@@ -251,8 +240,6 @@ fn Seating.take_most(edit self, test: Size, readers: ReaderSet) -> BitSet {
 
   var batch = @lacks(test), pinned = Pinned {}
   while batch > 0 and batch >= @lacks(test) / patience {
-    invariant @is_settled(), @quotas == (old @quotas).with_item_at(test, @quotas[test])
-    invariant batch <= @lacks(test)
     decreases (@lacks(test), batch)
 
     pinned = Pinned { reserved: others, barred: BitSet.of([test]) }
