@@ -103,6 +103,27 @@ test "a value is in a list just if it's there in some spelling" {
   }
 }
 
+test "cards of 20 digits are told apart by their last, however they're spelled" {
+  (limit, expected) = each(
+    (
+      `"none_of": [8.949020000123456789e19, 89490200001234567892.000, 89490200001234567894, `
+        + `-89490200001234567895, 89490200001234567896.5]`,
+      "13567",
+    ),
+    (
+      `"one_of": [8.949020000123456789e19, 89490200001234567891, 8949020000123456789700e-2, `
+        + `89490200001234567898]`,
+      "017",
+    ),
+  )
+  for n in 0..8 {
+    bob = json.decode<Subscriber>(
+      "\{\"id\": \"bob\", \"attributes\": \{\"card\": 8949020000123456789{n}}}"
+    )
+    expect is_in(bob, "[\{\"attribute\": \"card\", {limit}}]") == expected.contains("{n}")
+  }
+}
+
 // There are few enough values that many are equal or round alike, and each has many spellings.
 fn random_number(edit rng: random.Rng) -> json.Number {
   sign = if rng.chance(0.2) { "-" } else { "" }

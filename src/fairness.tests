@@ -270,3 +270,19 @@ test "a test that can't have a fair sample still gets a fresh draw where there's
   expect count_germans(tests[1]) == 0
   expect 55 <= count_shared(tests[0], tests[1]) <= 125
 }
+
+test "a lesser test starts even if it needs all of one country, or all but one reader" {
+  (day, first, second, germans) = each((none, 40, 20, 30), (8, 2, 45, 29))
+  var request = round_or_season(
+    day,
+    [
+      proposal("first", "subject", first),
+      proposal("second", "subject", second),
+      living_in("DE", proposal("german", "subject", germans)),
+    ],
+    seed: 1,
+  )
+  request.subscribers = request_by_country([("US", 30), ("GB", 30), ("DE", 30)], []).subscribers
+  expect make_plan(request).tests.map(decision => readers_in(decision).size)
+    == [first, second, germans]
+}
