@@ -96,10 +96,15 @@ every rival withdrawn.
 lets other rivals move aside.
 
 A test's groups are drawn at random from its readers, so they can be compared with each other. Its
-readers are drawn at random from all of its audience that its rivals have left. So with room to spare,
-they're like that audience. In a crowded round they may not be: a narrow rival may have taken much of
-one part, the test may have to share readers with a harmless one, and rivals that fill most of an
-audience between them may split it unevenly.
+sample is *fair* if it's drawn at random from all of its rested audience that its more important rivals
+have left. In order of importance, each test gets a fair sample whenever that leaves room for every
+started test, in a round and on any day of a season. With three proposals that's always so, and with
+more it holds [as far as the planner can find](#fair-samples).
+
+A lesser test that does need some of those readers still starts. The more important one then keeps as
+much of its sample as the planner finds room for, and makes up its size from other readers. The plan
+doesn't say when that has happened. And a fair sample is only like the whole audience if the more
+important rivals haven't taken much of one part of it.
 
 ## A season
 
@@ -225,8 +230,9 @@ tested that withdrawing the blamed tests makes room, and that none of them could
 **Where the proofs stop.** They begin at a `Request` and end at a `Plan`. They suppose that memory and
 the stack don't run out, and the search goes a level deeper for each test in a chain of moves. They
 trust Stet's libraries, including how two JSON numbers compare and how days are counted. They also
-trust that equal numbers round to the same float, and that two numbers are equal just if the planner
-spells them alike, which are only tested. They don't say that the search finds all the room that there is.
+trust the planner's own way of finding a number in a list, by its nearest float and its exact digits.
+That this agrees with comparing the numbers is only tested. They don't say that the search finds all the
+room that there is.
 
 **Checked by the compiler.** Planning can't read a clock, a file or a random number, so a plan depends
 on the request and its seed alone.
@@ -235,9 +241,9 @@ on the request and its seed alone.
 and groups, and one that failed would be a panic. It's proved that none does.
 
 **Only tested.**
-- Reading and writing the JSON, the summary, the exit codes, and which mistake a refusal names,
-  including the proposal, subscriber, attribute and type for a `none_of`.
-- That the seed's draw is fair where there's room, and fresh for each day, that harmless tests overlap,
+- Reading and writing the JSON, including which nulls are refused, the summary, the exit codes, and
+  which mistake a refusal names, including the proposal, subscriber, attribute and type for a `none_of`.
+- That samples are fair where that leaves room, and fresh for each day, that harmless tests overlap,
   and that the order of the subscribers makes no difference.
 - That `started` makes no difference at all to a plan without `later_starts`.
 - That less important tests make no difference at all to whether or when a test starts, or to why it
@@ -260,7 +266,28 @@ low. These are the drawn, crowded rounds in which it did, from longer runs of th
 | The same, with history entries that have `started` | 4 to 7 | 15 of 60,000 | an exhaustive search |
 | 1,200 to 6,000 readers, with audiences by country | 4 to 10 | at most 37 of 20,000 | a count of seats, which can overstate the room |
 
-**Speed.** With more demand than the list can meet, 100,000 readers and 40 proposals take 1 to 4
+### Fair samples
+
+The planner can also miss the room for a fair sample, if there are more than three proposals. These are
+drawn, crowded requests, half of them seasons, with audiences by country. A *packed* one has its last
+test as large as it can be beside a fair sample for the first.
+
+| List | Proposals | Requests with a needless skew | The same, packed |
+|-|-|-|-|
+| 4 to 7,500 readers | 3 | 0 of 100,000 | 0 of 100,000 |
+| 1,000 to 7,500 readers | 4 to 10 | at most 8 of 10,000 | at most 45 of 10,000 |
+
+Room is judged by a count of seats, which can overstate it for more than three. A test with no more
+important rival counts as skewed if it lacks even one of the readers that it would draw alone. Any test
+does if a country's share is off by over five standard deviations, which was so in just 2 and 8 of those.
+
+In 2,000 rounds and seasons of 25 or 40 proposals for 12,000 readers, the most important test always got
+its fair sample. They were built to have room for it, with the other tests at 90% or 99% of sizes that
+fill the list. The lesser tests' samples weren't measured there, and nor were larger requests.
+
+### Speed
+
+With more demand than the list can meet, 100,000 readers and 40 proposals take 1 to 4
 seconds, and a million readers and 100 proposals take 20 to 60 seconds. The time grows fastest with
 the number of postponements, since finding whom to blame plans the round again for each suspect. On
 20,000 readers, 500 proposals take about 30 seconds, and a thousand take minutes. That varies widely
@@ -272,3 +299,11 @@ seconds, about one in seven took 12 or more, and the slowest took 38. The slow o
 overlapping audiences that nearly fill the list, where the search may gain just a reader or two at a
 time. That grows faster than the list does: such a season took over 5 minutes for a million readers,
 and about 5 for 100,000 readers with 100 proposals and 52 starts.
+
+Finding fair samples seldom adds more than half to those times. It adds most where a hundred or more
+tests with unrelated audiences only just fit. On 100,000 readers, 100 such proposals took 5 seconds and
+a thousand took 18, of which booking them was 1 and 3.
+
+Starts that no test tries cost next to nothing. With a million readers and a year of weekly tests in
+the history, one proposal takes about 2 seconds, even with daily starts. A `one_of` or `none_of` can be
+as long as the mailing list, however many digits its numbers have.

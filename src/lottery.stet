@@ -43,6 +43,7 @@ fn line_up(pool: ReaderSet, order: Order) -> List<Size> {
   readers
 }
 
+// Returns the pool's first readers in this order.
 pub fn first(pool: ReaderSet, count: Int, order: Order) -> ReaderSet {
   proved require 0 <= count <= pool.size()
   claim result.is_within(pool), result.size() == count

@@ -158,6 +158,7 @@ fn Seating.reseat(edit self, test: Size, readers: ReaderSet) {
   _ = @seat(test, readers)
 }
 
+// Brings every test back up to its quota, or returns false if one can't be.
 fn Seating.refill(edit self) -> Bool {
   proved require every test in 0..@demands.size { @admitted.has(test) or @quotas[test] == 0 }
   claim if result { @is_settled() }
