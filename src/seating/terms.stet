@@ -1,4 +1,4 @@
-// The terms that seating.stet's claims are written in. None of this runs.
+// The terms that the seating's claims are written in. None of this runs.
 part of seating
 
 // Conflicts go both ways, and no test conflicts with itself.
