@@ -7,9 +7,11 @@ part of seating
 type Pinned {
   moved: BitSet = BitSet.new(),  // those that have taken readers in the chain of moves so far
   stuck: BitSet = BitSet.new(),  // those that couldn't replace the readers that they gave up
-  reserved: ReaderSet = ReaderSet.new(),  // readers who are being kept for other tests
-  barred: BitSet = BitSet.new(),  // the tests that may not take them
+  ban: Ban = Ban {},
 }
+
+// None of these tests may take any of these readers.
+type Ban { tests: BitSet = BitSet.new(), readers: ReaderSet = ReaderSet.new() }
 
 fn Pinned.has(self, test: Size) -> Bool { @moved.has(test) or @stuck.has(test) }
 
@@ -30,7 +32,7 @@ fn Seating.fill(edit self, test: Size, edit pinned: Pinned) -> Bool {
   // A test that lacks just one reader gets one, if any is free.
   claim if not result
       and @members[test].size() + 1 == @quotas[test]
-      and not (old pinned).barred.has(test) {
+      and not (old pinned).ban.tests.has(test) {
     @has_none_free(test)
   }
 
@@ -105,14 +107,14 @@ fn Seating.choose(self, test: Size, count: Int, pinned: Pinned) -> ReaderSet? {
       }
   }
 
-  claim if count == 1 and not pinned.barred.has(test) and not @has_none_free(test) {
+  claim if count == 1 and not pinned.ban.tests.has(test) and not @has_none_free(test) {
     result is some(readers)
       and every rival in @demands[test].rivals { readers.is_apart_from(@members[rival].value) }
   }
 
   var allowed = copy @demands[test].eligible, movable = List<Size>()
   allowed.remove_all(@members[test].value)
-  if pinned.barred.has(test) { allowed.remove_all(pinned.reserved) }
+  if pinned.ban.tests.has(test) { allowed.remove_all(pinned.ban.readers) }
   for at, rival in @demands[test].rivals {
     invariant every other in @demands[test].rivals[..at] {
       if pinned.has(other) { allowed.is_apart_from(@members[other].value) }
@@ -122,7 +124,7 @@ fn Seating.choose(self, test: Size, count: Int, pinned: Pinned) -> ReaderSet? {
       allowed.is_apart_from(@members[test].value)
     invariant every other in movable { @demands[test].rivals.has(other) }
     invariant every other in @demands[test].rivals[..at] { pinned.has(other) or movable.has(other) }
-    invariant if not pinned.barred.has(test) {
+    invariant if not pinned.ban.tests.has(test) {
       every reader: Int {
         if @is_free(reader, test) { allowed.has(reader) }
       }
@@ -134,7 +136,7 @@ fn Seating.choose(self, test: Size, count: Int, pinned: Pinned) -> ReaderSet? {
   if allowed.count() < count { return none }
   spec candidates = allowed
   free = @without(allowed, movable)
-  prove if not pinned.barred.has(test) {
+  prove if not pinned.ban.tests.has(test) {
     every reader: Int {
       if @is_free(reader, test) { free.has(reader) }
     }

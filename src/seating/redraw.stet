@@ -3,11 +3,6 @@
 // importance, and the lesser ones only stay seated to show that there's still room for them.
 part of seating
 
-// A search that gains just a reader or two at a time can take minutes. So one for a sample ends
-// when it can't gain one in this many of those that the test lacks. With up to two lesser tests,
-// it can gain half of them at a time if there's room for them all.
-const patience = 64
-
 // How a test draws. It gets the same sample each time that it's tried, since a fresh one would
 // favor the samples that happen to fit.
 data Turn { test: Size, order: lottery.Order, seed: u64, has_first_pick: Bool }
@@ -37,6 +32,10 @@ pub fn Seating.redraw(edit self, orders: [lottery.Order], edit rng: random.Rng) 
   var drawing = Drawing { seating: self, samples, done: 0 }, batch = turns.size
 
   // Moving the lesser tests aside is what takes the time, so that's done for many turns at once.
+  //
+  // These batches are of a few dozen tests, where `grow_fully`'s are of thousands of readers, so a
+  // failure only cuts one to a quarter. Any factor would be sound. But the batches decide where the
+  // lesser tests move to, so another factor would change who is drawn for a seed.
   while drawing.done < turns.size {
     invariant drawing.seating.is_settled(), drawing.seating.narrows(self)
     invariant batch > 0 or turns.is_empty()
@@ -236,20 +235,7 @@ fn Seating.take_most(edit self, test: Size, readers: ReaderSet) -> BitSet {
 
   @members[test].edit_value(members => members.retain_all(readers))
   @quotas[test] = @members[test].count()
-  var others = copy @demands[test].eligible
-  others.remove_all(readers)
-
-  var batch = @lacks(test), pinned = Pinned {}
-  while batch > 0 and batch >= @lacks(test) / patience {
-    decreases (@lacks(test), batch)
-
-    pinned = Pinned { reserved: others, barred: BitSet.of([test]) }
-    if @grow(test, batch, none, edit pinned) {
-      batch = min(batch * 2, @lacks(test))
-    } else {
-      batch = if batch == 1 { 0 } else { batch.ceil_div(8) }
-    }
-  }
-
-  pinned.stuck
+  var outside = copy @demands[test].eligible
+  outside.remove_all(readers)
+  @grow_fully(test, @lacks(test), :sample(outside))
 }

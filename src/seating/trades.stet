@@ -53,7 +53,7 @@ fn Seating.vacate(edit self, overlap: Overlap, count: Int) -> ReaderSet? {
   before = @members
   vacated = held.lowest(count)
   @members[overlap.holder].edit_value(members => members.remove_all(vacated))
-  var pinned = Pinned { barred: overlap.rivals, reserved: overlap.readers }
+  var pinned = Pinned { ban: Ban { tests: overlap.rivals, readers: overlap.readers } }
   if @fill(overlap.holder, edit pinned) { return vacated }
   @members = before
   none
