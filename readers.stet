@@ -36,7 +36,7 @@ pub fn make_plan(round: Request) -> Plan fails Invalid uses nothing {
   claim if succeeds { audit.keeps_promises(round, result) }
   claim if succeeds { audit.rests_around_history(round, result) }
   claim if succeeds { audit.heeds_exclusions(round, result) }
-  claim if succeeds { reasons.explains_postponements(round, result) }
+  claim if succeeds { reasons.explains_missed_days(round, result) }
   claim never panics except ["deep recursion"]
   claim terminates
 

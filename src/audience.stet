@@ -75,10 +75,10 @@ spec fn satisfies(value: Value, condition: Condition) -> Bool {
   })
     and (every other in condition.none_of { is_different(value, other) })
     and (if condition.at_least is some(low) {
-      value is :number(number) and number.compare(low) is some(order) and order >= 0
+      value is :number(number) and number.compare(low) is some(sign) and sign >= 0
     })
     and (if condition.at_most is some(high) {
-      value is :number(number) and number.compare(high) is some(order) and order <= 0
+      value is :number(number) and number.compare(high) is some(sign) and sign <= 0
     })
 }
 
@@ -251,11 +251,11 @@ fn Condition.accepts(self, value: Value, lists: Lists) -> Bool {
   claim result == satisfies(value, self)
 
   if @one_of is not none and lists.one_of.has(value) != true { return false }
-  if @at_least is some(low) and not (value.compare(low) is some(order) and order >= 0) {
+  if @at_least is some(low) and not (value.compare(low) is some(sign) and sign >= 0) {
     return false
   }
 
-  if @at_most is some(high) and not (value.compare(high) is some(order) and order <= 0) {
+  if @at_most is some(high) and not (value.compare(high) is some(sign) and sign <= 0) {
     return false
   }
 

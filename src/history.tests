@@ -110,7 +110,7 @@ test "a test that isn't over in time waits until the entry's readers have rested
   ]
 }
 
-test "an entry that has begun, or doesn't say when it does, holds its readers from today" {
+test "an entry that has begun, or doesn't say when it does, rules out its readers now" {
   history: List<PastTest> = [
     booked("winter", "2027-02-22", "2027-02-28", [0, 1]),
     booked("summer-sale", none, "2027-06-13", [2]),

@@ -5,7 +5,7 @@ import xxh
 import ./audience { Audience, Condition, Subscriber, belongs }
 import ./audit
 import ./groups
-import ./holds { Hold, are_holds, holds_of, is_resting }
+import ./cohorts { Cohort, are_cohorts, cohorts_of, is_resting }
 import ./lottery
 import ./plan { Blocker, Decision, Plan, Postponed, Reason, Started, Waited }
 import ./reader_set { ReaderSet, counts_below }
@@ -23,7 +23,7 @@ pub fn make_plan(request: Request) -> Plan fails Invalid uses nothing {
   claim if succeeds { audit.keeps_promises(request, result) }
   claim if succeeds { audit.rests_around_history(request, result) }
   claim if succeeds { audit.heeds_exclusions(request, result) }
-  claim if succeeds { reasons.explains_postponements(request, result) }
+  claim if succeeds { reasons.explains_missed_days(request, result) }
   claim never panics except ["deep recursion"]
   claim terminates
 
@@ -37,7 +37,7 @@ pub fn make_plan(request: Request) -> Plan fails Invalid uses nothing {
 
 fn search(request: Request) -> Plan {
   proved require is_valid(request)
-  claim audit.keeps_promises(request, result), reasons.explains_postponements(request, result)
+  claim audit.keeps_promises(request, result), reasons.explains_missed_days(request, result)
 
   draw = Draw.new(request)
   var days = List.filled(request.proposals.size, request.start)  // when each was last tried
@@ -162,7 +162,7 @@ fn Draw.finish(self, days: [Date], seating: Seating, told: [Postponed?]) -> Plan
     is_told(@request, days, seating.admitted, test, told[test])
   }
 
-  claim audit.keeps_promises(@request, result), reasons.explains_postponements(@request, result)
+  claim audit.keeps_promises(@request, result), reasons.explains_missed_days(@request, result)
 
   tests = List<Decision>.filled_by(@request.proposals.size, test => {
     if told[test] is some(postponed) and not seating.admitted.has(test) {
@@ -229,27 +229,27 @@ fn by_priority(request: Request) -> List<Size> {
 // The subscribers in the order that the seed draws them. A reader's number is their place in it.
 type Draw {
   request: read Request,
-  order: List<Size>,           // each reader's index among the request's subscribers
+  indexes: List<Size>,         // each reader's index among the request's subscribers
   audiences: List<ReaderSet>,  // the readers who match each proposal
-  holds: List<Hold>,           // the readers whom the history may rule out
+  cohorts: List<Cohort>,       // the readers whom the history may rule out
 }
-  claim @order.size == @request.subscribers.size, @order.all_distinct(index => index)
-  claim every index in @order { index < @request.subscribers.size }
-  claim is_permutation(@order.map(index => Int(index)), range_list(0, @request.subscribers.size))
+  claim @indexes.size == @request.subscribers.size, @indexes.all_distinct(index => index)
+  claim every index in @indexes { index < @request.subscribers.size }
+  claim is_permutation(@indexes.map(index => Int(index)), range_list(0, @request.subscribers.size))
   claim @audiences.size == @request.proposals.size
   claim every test, proposal in @request.proposals {
     every reader: Int {
       @audiences[test].has(reader)
-        == (0 <= reader < @order.size
-          and belongs(@request.subscribers[@order[reader]], proposal.audience))
+        == (0 <= reader < @indexes.size
+          and belongs(@request.subscribers[@indexes[reader]], proposal.audience))
     }
   }
-  claim are_holds(@request, @order, @holds)
+  claim are_cohorts(@request, @indexes, @cohorts)
 
 // Each of these ids is that of a reader in the set.
 spec fn Draw.is_drawn_from(self, readers: ReaderSet, ids: [Text]) -> Bool {
   every id in ids {
-    any reader, index in @order { readers.has(reader) and @request.subscribers[index].id == id }
+    any reader, index in @indexes { readers.has(reader) and @request.subscribers[index].id == id }
   }
 }
 
@@ -259,21 +259,21 @@ fn Draw.new(request: Request) -> Draw {
 
   // Readers are sorted by a hash, and not shuffled, so that the list's order makes no difference.
   hashes = request.subscribers.map(subscriber => seeded_hash(request, subscriber.id))
-  var order = List<Size>.filled_by(hashes.size, index => index)
-  prove order.map(index => Int(index)) == range_list(0, request.subscribers.size)
-  order.sort_by(index => (hashes[index], request.subscribers[index].id[..]))
+  var indexes = List<Size>.filled_by(hashes.size, index => index)
+  prove indexes.map(index => Int(index)) == range_list(0, request.subscribers.size)
+  indexes.sort_by(index => (hashes[index], request.subscribers[index].id[..]))
 
   // Sorting loses nobody. Saying so here keeps the proof quick.
-  prove is_permutation(order.map(index => Int(index)), range_list(0, request.subscribers.size))
+  prove is_permutation(indexes.map(index => Int(index)), range_list(0, request.subscribers.size))
 
   matchers = request.proposals.map(proposal => Audience(proposal.audience))
   var audiences = List.filled(request.proposals.size, ReaderSet.new())
-  for reader, index in order {
+  for reader, index in indexes {
     invariant audiences.size == request.proposals.size
     invariant every test, proposal in request.proposals {
       every n: Int {
         audiences[test].has(n)
-          == (0 <= n < reader and belongs(request.subscribers[order[n]], proposal.audience))
+          == (0 <= n < reader and belongs(request.subscribers[indexes[n]], proposal.audience))
       }
     }
 
@@ -284,7 +284,7 @@ fn Draw.new(request: Request) -> Draw {
         every n: Int {
           audiences[other].has(n)
             == (0 <= n < reader + Int(other < test)
-              and belongs(request.subscribers[order[n]], proposed.audience))
+              and belongs(request.subscribers[indexes[n]], proposed.audience))
         }
       }
 
@@ -292,17 +292,17 @@ fn Draw.new(request: Request) -> Draw {
     }
   }
 
-  Draw { request, holds: holds_of(request, order), order, audiences }
+  Draw { request, cohorts: cohorts_of(request, indexes), indexes, audiences }
 }
 
 // The readers whom the history rules out for this test, if it starts on this day.
 fn Draw.resting(self, test: Size, day: Date) -> ReaderSet {
   proved require test < @request.proposals.size, season.is_start(@request, day)
   claim every reader: Int {
-    result.has(reader) == is_resting(@request, @order, reader, day, @request.proposals[test].days)
+    result.has(reader) == is_resting(@request, @indexes, reader, day, @request.proposals[test].days)
   }
 
-  holds.resting(@request, @holds, day, @request.proposals[test].days)
+  cohorts.resting(@request, @cohorts, day, @request.proposals[test].days)
 }
 
 fn seeded_hash(request: Request, id: Str) -> u64 { xxh.xxh64(id, u64.wrap(request.seed)) }
@@ -343,7 +343,7 @@ spec fn Draw.is_eligible(self, test: Size, day: Date, eligible: ReaderSet) -> Bo
   test < @request.proposals.size and every reader: Int {
     eligible.has(reader)
       == (@audiences[test].has(reader)
-        and not is_resting(@request, @order, reader, day, @request.proposals[test].days))
+        and not is_resting(@request, @indexes, reader, day, @request.proposals[test].days))
   }
 }
 
@@ -385,11 +385,11 @@ fn Draw.start(self, test: Size, day: Date, readers: [Size], told: Postponed?) ->
   claim (result.start else @request.start) == day
   claim result.waited == if told is some(missed) { Waited.of(missed) } else { none }
   claim every id in groups.readers_of(result.groups) {
-    any reader in readers { @request.subscribers[@order[reader]].id == id }
+    any reader in readers { @request.subscribers[@indexes[reader]].id == id }
   }
 
   proposal = @request.proposals[test]
-  ids = readers.map(reader => @request.subscribers[@order[reader]].id)
+  ids = readers.map(reader => @request.subscribers[@indexes[reader]].id)
 
   // Each test has its own generator. Otherwise two tests with the same readers would have the same
   // groups, and nobody could tell their effects apart.

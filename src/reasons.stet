@@ -7,7 +7,7 @@ import ./request { Proposal, Request }
 import ./rest { is_resting }
 import ./season
 
-pub spec fn explains_postponements(request: Request, plan: Plan) -> Bool {
+pub spec fn explains_missed_days(request: Request, plan: Plan) -> Bool {
   plan.tests.size == request.proposals.size and every test, decision in plan.tests {
     is_explained(
       request,

@@ -109,18 +109,18 @@ proof fn audience_is_counted(
 ) {
   require every n: Int {
     readers.has(n)
-      == (0 <= n < draw.order.size
-        and belongs(draw.request.subscribers[draw.order[n]], proposal.audience))
+      == (0 <= n < draw.indexes.size
+        and belongs(draw.request.subscribers[draw.indexes[n]], proposal.audience))
   }
 
   require every n: Int {
-    resting.has(n) == is_resting(draw.request, draw.order, n, day, proposal.days)
+    resting.has(n) == is_resting(draw.request, draw.indexes, n, day, proposal.days)
   }
 
   claim readers.size() == reasons.audience_size(draw.request, proposal)
   claim readers.shared(resting) == reasons.resting_size(draw.request, proposal, day)
 
-  counts_below(readers, resting, draw.order.size)
+  counts_below(readers, resting, draw.indexes.size)
   count_in_order(draw, n => readers.has(n), reader => belongs(reader, proposal.audience))
   count_in_order(
     draw,
@@ -137,7 +137,7 @@ proof fn eligible_is_counted(draw: Draw, test: Size, day: Date, eligible: Reader
       - reasons.resting_size(draw.request, draw.request.proposals[test], day)
 
   proposal = draw.request.proposals[test]
-  counts_below(eligible, eligible, draw.order.size)
+  counts_below(eligible, eligible, draw.indexes.size)
   count_in_order(
     draw,
     n => eligible.has(n),
@@ -151,18 +151,18 @@ proof fn count_in_order(
   has_number: fn(Int) -> Bool,
   has_subscriber: fn(Subscriber) -> Bool,
 ) {
-  require every n, index in draw.order {
+  require every n, index in draw.indexes {
     has_number(n) == has_subscriber(draw.request.subscribers[index])
   }
 
-  claim range_list(0, draw.order.size).count(has_number)
+  claim range_list(0, draw.indexes.size).count(has_number)
     == draw.request.subscribers.count(has_subscriber)
 
   subscribers = draw.request.subscribers
-  order = draw.order.map(index => Int(index))
-  prove every k in 0..order.size + 1 {
+  indexes = draw.indexes.map(index => Int(index))
+  prove every k in 0..indexes.size + 1 {
     range_list(0, k).count(has_number)
-      == order[..k].count(i => 0 <= i < subscribers.size and has_subscriber(subscribers[i]))
+      == indexes[..k].count(i => 0 <= i < subscribers.size and has_subscriber(subscribers[i]))
   }
 }
 
@@ -365,7 +365,7 @@ proof fn plan_explains(
       and decision.explanation() == told[test]
   }
 
-  claim reasons.explains_postponements(request, plan)
+  claim reasons.explains_missed_days(request, plan)
 
   prove every test in 0..plan.tests.size {
     identical(

@@ -118,12 +118,12 @@ fn Drawing.keep_next(edit self) {
 
   test = @seating.admitted[@done]
   @samples[test] = @seating.members[test]
-  @seating.withdraw(test)
+  @seating.lock_in(test)
   @done += 1
 }
 
-// Takes a test out, along with its readers, whom its rivals then can't have.
-fn Seating.withdraw(edit self, test: Size) {
+// Makes a test's readers its own for good. It leaves the search, and its rivals can't have them.
+fn Seating.lock_in(edit self, test: Size) {
   proved require test < @demands.size
   claim @quotas == (old @quotas).with_item_at(test, 0)
   claim if (old self).is_settled() { @is_settled() }

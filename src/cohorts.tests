@@ -3,8 +3,8 @@ import ./samples { booked, date, request_for }
 
 // The ids of those who can't join a test of this length on the request's first day.
 fn kept_out(request: Request, days: Int?) -> List<Text> {
-  order = List<Size>.filled_by(request.subscribers.size, index => index)
-  readers = resting(request, holds_of(request, order), request.start, days)
+  indexes = List<Size>.filled_by(request.subscribers.size, index => index)
+  readers = resting(request, cohorts_of(request, indexes), request.start, days)
   readers.list().map(reader => request.subscribers[reader].id)
 }
 
@@ -40,7 +40,7 @@ test "the rest period can be as long as you like" {
   expect resting_after(Int.max_value(), [("r0", "0001-01-01")]) == ["r0"]
 }
 
-test "a reader is held from their earliest test that still matters, wherever it is in the history" {
+test "a reader is ruled out by their earliest test that still matters, wherever it is in the history" {
   // On the longer list, these few readers aren't kept in sets.
   var request = request_for(each(4, 1000), [])
   request.history = [
@@ -58,7 +58,7 @@ test "a reader is held from their earliest test that still matters, wherever it 
   expect kept_out(request, 78) == ["r0", "r1", "r2", "r3"]
 }
 
-test "tests with the same dates all hold their readers, and other ids are ignored" {
+test "tests with the same dates all rule out their readers, and other ids are ignored" {
   var request = request_for(each(4, 1000), [])
   request.history = [
     booked("subject", "2027-03-08", "2027-03-14", [0, 1]),

@@ -1,5 +1,5 @@
 // The history in readers' numbers. Its ids are looked up just once, so that it's quick to ask about
-// any number of days and tests. Here, `order` has each reader's index among the subscribers.
+// any number of days and tests. Here, `indexes` has each reader's index among the subscribers.
 import time { Date }
 import ./reader_set { ReaderSet }
 import ./request { PastTest, Request }
@@ -7,7 +7,7 @@ import ./rest
 import ./season
 
 // The readers of all the history's tests that have the same dates.
-pub type Hold { started: Date?, ended: Date, readers: Readers }
+pub type Cohort { started: Date?, ended: Date, readers: Readers }
 
 // A set takes a bit for every subscriber, which is too much for each of many small tests.
 type Readers = few(List<Size>) | many(ReaderSet)
@@ -19,61 +19,62 @@ spec fn Readers.has(self, reader: Int) -> Bool {
   }
 }
 
-spec fn Hold.keeps_out(self, request: Request, reader: Int, day: Date, days: Int?) -> Bool {
+spec fn Cohort.keeps_out(self, request: Request, reader: Int, day: Date, days: Int?) -> Bool {
   @readers.has(reader) and rest.is_too_close(request, @started, @ended, day, days)
 }
 
 pub spec fn is_resting(
   request: Request,
-  order: [Size],
+  indexes: [Size],
   reader: Int,
   day: Date,
   days: Int?,
 ) -> Bool {
-  0 <= reader < order.size
-    and order[reader] < request.subscribers.size
-    and rest.is_resting(request, request.subscribers[order[reader]].id, day, days)
+  0 <= reader < indexes.size
+    and indexes[reader] < request.subscribers.size
+    and rest.is_resting(request, request.subscribers[indexes[reader]].id, day, days)
 }
 
-pub spec fn are_holds(request: Request, order: [Size], holds: [Hold]) -> Bool {
+pub spec fn are_cohorts(request: Request, indexes: [Size], cohorts: [Cohort]) -> Bool {
   opaque
 
   every day: Date {
     if season.is_start(request, day) {
       every reader: Int {
         every days: Int? {
-          is_resting(request, order, reader, day, days)
-            == any hold in holds { hold.keeps_out(request, reader, day, days) }
+          is_resting(request, indexes, reader, day, days)
+            == any cohort in cohorts { cohort.keeps_out(request, reader, day, days) }
         }
       }
     }
   }
 }
 
-// The order has different subscribers, with different ids.
-spec fn is_order(request: Request, order: [Size]) -> Bool {
+// Each reader is a different subscriber, with a different id.
+spec fn is_numbering(request: Request, indexes: [Size]) -> Bool {
   request.subscribers.all_distinct(subscriber => subscriber.id)
-    and order.all_distinct(index => index)
-    and every index in order { index < request.subscribers.size }
+    and indexes.all_distinct(index => index)
+    and every index in indexes { index < request.subscribers.size }
 }
 
-pub fn holds_of(request: Request, order: [Size]) -> List<Hold> {
-  proved require is_order(request, order), season.has_rising_starts(request)
-  claim are_holds(request, order, result)
+pub fn cohorts_of(request: Request, indexes: [Size]) -> List<Cohort> {
+  proved require is_numbering(request, indexes), season.has_rising_starts(request)
+  claim are_cohorts(request, indexes, result)
 
-  by_dates = readers_by_dates(request, order)
-  holds = by_dates.map(((started, ended), readers) => {
-    Hold { started, ended, readers: pack(readers, order.size) }
+  by_dates = readers_by_dates(request, indexes)
+  cohorts = by_dates.map(((started, ended), readers) => {
+    Cohort { started, ended, readers: pack(readers, indexes.size) }
   })
 
   prove every dates, readers in by_dates {
-    any hold in holds {
-      (hold.started, hold.ended) == dates and every reader in readers { hold.readers.has(reader) }
+    any cohort in cohorts {
+      (cohort.started, cohort.ended) == dates
+        and every reader in readers { cohort.readers.has(reader) }
     }
   }
 
   prove every past in request.history {
-    every reader, index in order {
+    every reader, index in indexes {
       if is_recent(request, past) and past.readers.has(request.subscribers[index].id) {
         by_dates.get((past.started, past.ended)) is some(readers) and readers.has(reader)
       }
@@ -84,20 +85,20 @@ pub fn holds_of(request: Request, order: [Size]) -> List<Hold> {
     if season.is_start(request, day) { request.start <= day }
   }
 
-  holds
+  cohorts
 }
 
 // Leaves out the tests whose readers have rested by the first start.
-fn readers_by_dates(request: Request, order: [Size]) -> Map<(Date?, Date), List<Size>> {
-  proved require is_order(request, order)
-  claim are_by_dates(request, order, request.history, result)
+fn readers_by_dates(request: Request, indexes: [Size]) -> Map<(Date?, Date), List<Size>> {
+  proved require is_numbering(request, indexes)
+  claim are_by_dates(request, indexes, request.history, result)
 
   var by_dates = Map<(Date?, Date), List<Size>>()
   if not request.history.any(past => is_recent(request, past)) { return by_dates }
 
-  number_of = numbers_by_id(request, order)
+  number_of = numbers_by_id(request, indexes)
   for at, past in request.history {
-    invariant are_by_dates(request, order, request.history[..at], by_dates)
+    invariant are_by_dates(request, indexes, request.history[..at], by_dates)
 
     if not is_recent(request, past) { continue }
     readers = past.readers.filter_map(id => number_of.get(id))
@@ -107,17 +108,17 @@ fn readers_by_dates(request: Request, order: [Size]) -> Map<(Date?, Date), List<
   by_dates
 }
 
-fn numbers_by_id(request: Request, order: [Size]) -> Map<Text, Size> {
-  proved require is_order(request, order)
+fn numbers_by_id(request: Request, indexes: [Size]) -> Map<Text, Size> {
+  proved require is_numbering(request, indexes)
   claim every id: Text {
     every reader: Size {
       (result.get(id) == reader)
-        == (reader < order.size and request.subscribers[order[reader]].id == id)
+        == (reader < indexes.size and request.subscribers[indexes[reader]].id == id)
     }
   }
 
   var number_of = Map<Text, Size>()
-  for at, index in order { number_of[request.subscribers[index].id] = at }
+  for at, index in indexes { number_of[request.subscribers[index].id] = at }
 
   number_of
 }
@@ -128,19 +129,19 @@ fn is_recent(request: Request, past: PastTest) -> Bool {
 
 spec fn are_by_dates(
   request: Request,
-  order: [Size],
+  indexes: [Size],
   history: [PastTest],
   by_dates: Map<(Date?, Date), List<Size>>,
 ) -> Bool {
   every dates: (Date?, Date) {
     every reader: Size {
       (by_dates.get(dates) is some(readers) and readers.has(reader))
-        == (reader < order.size
-          and order[reader] < request.subscribers.size
+        == (reader < indexes.size
+          and indexes[reader] < request.subscribers.size
           and any past in history {
             is_recent(request, past)
               and (past.started, past.ended) == dates
-              and past.readers.has(request.subscribers[order[reader]].id)
+              and past.readers.has(request.subscribers[indexes[reader]].id)
           })
     }
   }
@@ -175,15 +176,15 @@ fn add_each(readers: [Size], edit set: ReaderSet) {
 }
 
 // The readers whom the history rules out for a test that starts on `day` and runs for `days`.
-pub fn resting(request: Request, holds: [Hold], day: Date, days: Int?) -> ReaderSet {
+pub fn resting(request: Request, cohorts: [Cohort], day: Date, days: Int?) -> ReaderSet {
   claim every reader: Int {
-    result.has(reader) == any hold in holds { hold.keeps_out(request, reader, day, days) }
+    result.has(reader) == any cohort in cohorts { cohort.keeps_out(request, reader, day, days) }
   }
 
   var ruled_out = ReaderSet.new()
-  for hold in holds {
-    if rest.is_too_close(request, hold.started, hold.ended, day, days) {
-      hold.readers.add_to(edit ruled_out)
+  for cohort in cohorts {
+    if rest.is_too_close(request, cohort.started, cohort.ended, day, days) {
+      cohort.readers.add_to(edit ruled_out)
     }
   }
 
