@@ -5,7 +5,7 @@ import ./audience { Audience, Subscriber, belongs, is_same_type }
 import ./groups { Group, is_balanced, readers_of }
 import ./plan { Decision, Plan, Started }
 import ./request { PastTest, Proposal, Request, first_repeat, is_valid }
-import ./rest
+import ./rest { Span }
 import ./season
 
 pub spec fn members(decision: Decision) -> [Text] {
@@ -160,7 +160,11 @@ fn list_members(decision: Decision) -> List<Text> {
   if decision is :started(started) { started.groups.flat_map(group => group.readers) } else { [] }
 }
 
-// This only reads the entries that are too close to a test of this day, and reads each just once.
+// The history rules out nobody who starts a test on this day.
+//
+// An entry that hasn't begun may leave room for a short test before it, but not for a long one. So
+// the day's tests can't all be judged alike, though their lengths are all that tells them apart.
+// Going by lengths, this skips an entry that's too close to none, and reads any other just once.
 fn check_history(request: Request, tests: [Decision], day: Date) -> Bool {
   claim result == every decision in tests {
     if first_day(request, decision) == day {
@@ -184,11 +188,12 @@ fn check_history(request: Request, tests: [Decision], day: Date) -> Bool {
   }
 
   request.history.all(past => {
-    not lengths.any(days => rest.is_too_close(request, past.started, past.ended, day, days))
+    not lengths.any(days => Span.of(past).is_too_close(request, day, days))
       or check_entry(request, past, day, by_reader)
   })
 }
 
+// None of this entry's readers is in a test of this day whose length brings it too close.
 fn check_entry(
   request: Request,
   past: PastTest,
@@ -197,18 +202,18 @@ fn check_entry(
 ) -> Bool {
   claim result == every reader in past.readers {
     every days: Int? {
-      not (has_length(by_reader, reader, days)
-        and rest.is_too_close(request, past.started, past.ended, day, days))
+      not (has_length(by_reader, reader, days) and Span.of(past).is_too_close(request, day, days))
     }
   }
 
   past.readers.all(reader => {
     lengths = by_reader.get(reader) else return true
-    not lengths.any(days => rest.is_too_close(request, past.started, past.ended, day, days))
+    not lengths.any(days => Span.of(past).is_too_close(request, day, days))
   })
 }
 
-// How long each reader's tests run.
+// How long each reader's tests run. One reader can be in harmless tests of several lengths, and has
+// to be clear of the history in each. Outside a season, a test's length is none.
 fn lengths_by_reader(tests: [Decision]) -> Map<Text, List<Int?>> {
   claim every reader: Text {
     every days: Int? {

@@ -3,11 +3,11 @@
 import time { Date }
 import ./reader_set { ReaderSet }
 import ./request { PastTest, Request }
-import ./rest
+import ./rest { Span }
 import ./season
 
-// The readers of all the history's tests that have the same dates.
-pub type Cohort { started: Date?, ended: Date, readers: Readers }
+// The readers of all the history's tests that have the same span.
+pub type Cohort { span: Span, readers: Readers }
 
 // A set takes a bit for every subscriber, which is too much for each of many small tests.
 type Readers = few(List<Size>) | many(ReaderSet)
@@ -20,10 +20,11 @@ spec fn Readers.has(self, reader: Int) -> Bool {
 }
 
 spec fn Cohort.keeps_out(self, request: Request, reader: Int, day: Date, days: Int?) -> Bool {
-  @readers.has(reader) and rest.is_too_close(request, @started, @ended, day, days)
+  @readers.has(reader) and @span.is_too_close(request, day, days)
 }
 
-pub spec fn is_resting(
+// The reader with this number is a subscriber who's resting.
+pub spec fn is_ruled_out(
   request: Request,
   indexes: [Size],
   reader: Int,
@@ -42,7 +43,7 @@ pub spec fn are_cohorts(request: Request, indexes: [Size], cohorts: [Cohort]) ->
     if season.is_start(request, day) {
       every reader: Int {
         every days: Int? {
-          is_resting(request, indexes, reader, day, days)
+          is_ruled_out(request, indexes, reader, day, days)
             == any cohort in cohorts { cohort.keeps_out(request, reader, day, days) }
         }
       }
@@ -61,22 +62,19 @@ pub fn cohorts_of(request: Request, indexes: [Size]) -> List<Cohort> {
   proved require is_numbering(request, indexes), season.has_rising_starts(request)
   claim are_cohorts(request, indexes, result)
 
-  by_dates = readers_by_dates(request, indexes)
-  cohorts = by_dates.map(((started, ended), readers) => {
-    Cohort { started, ended, readers: pack(readers, indexes.size) }
-  })
+  by_span = readers_by_span(request, indexes)
+  cohorts = by_span.map((span, readers) => Cohort { span, readers: pack(readers, indexes.size) })
 
-  prove every dates, readers in by_dates {
+  prove every span, readers in by_span {
     any cohort in cohorts {
-      (cohort.started, cohort.ended) == dates
-        and every reader in readers { cohort.readers.has(reader) }
+      cohort.span == span and every reader in readers { cohort.readers.has(reader) }
     }
   }
 
   prove every past in request.history {
     every reader, index in indexes {
       if is_recent(request, past) and past.readers.has(request.subscribers[index].id) {
-        by_dates.get((past.started, past.ended)) is some(readers) and readers.has(reader)
+        by_span.get(Span.of(past)) is some(readers) and readers.has(reader)
       }
     }
   }
@@ -89,23 +87,23 @@ pub fn cohorts_of(request: Request, indexes: [Size]) -> List<Cohort> {
 }
 
 // Leaves out the tests whose readers have rested by the first start.
-fn readers_by_dates(request: Request, indexes: [Size]) -> Map<(Date?, Date), List<Size>> {
+fn readers_by_span(request: Request, indexes: [Size]) -> Map<Span, List<Size>> {
   proved require is_numbering(request, indexes)
-  claim are_by_dates(request, indexes, request.history, result)
+  claim are_by_span(request, indexes, request.history, result)
 
-  var by_dates = Map<(Date?, Date), List<Size>>()
-  if not request.history.any(past => is_recent(request, past)) { return by_dates }
+  var by_span = Map<Span, List<Size>>()
+  if not request.history.any(past => is_recent(request, past)) { return by_span }
 
   number_of = numbers_by_id(request, indexes)
   for at, past in request.history {
-    invariant are_by_dates(request, indexes, request.history[..at], by_dates)
+    invariant are_by_span(request, indexes, request.history[..at], by_span)
 
     if not is_recent(request, past) { continue }
     readers = past.readers.filter_map(id => number_of.get(id))
-    by_dates.get_or_insert((past.started, past.ended), []).append(readers)
+    by_span.get_or_insert(Span.of(past), []).append(readers)
   }
 
-  by_dates
+  by_span
 }
 
 fn numbers_by_id(request: Request, indexes: [Size]) -> Map<Text, Size> {
@@ -127,20 +125,20 @@ fn is_recent(request: Request, past: PastTest) -> Bool {
   rest.is_resting_after(request, past.ended, request.start)
 }
 
-spec fn are_by_dates(
+spec fn are_by_span(
   request: Request,
   indexes: [Size],
   history: [PastTest],
-  by_dates: Map<(Date?, Date), List<Size>>,
+  by_span: Map<Span, List<Size>>,
 ) -> Bool {
-  every dates: (Date?, Date) {
+  every span: Span {
     every reader: Size {
-      (by_dates.get(dates) is some(readers) and readers.has(reader))
+      (by_span.get(span) is some(readers) and readers.has(reader))
         == (reader < indexes.size
           and indexes[reader] < request.subscribers.size
           and any past in history {
             is_recent(request, past)
-              and (past.started, past.ended) == dates
+              and Span.of(past) == span
               and past.readers.has(request.subscribers[indexes[reader]].id)
           })
     }
@@ -176,17 +174,15 @@ fn add_each(readers: [Size], edit set: ReaderSet) {
 }
 
 // The readers whom the history rules out for a test that starts on `day` and runs for `days`.
-pub fn resting(request: Request, cohorts: [Cohort], day: Date, days: Int?) -> ReaderSet {
+pub fn ruled_out(request: Request, cohorts: [Cohort], day: Date, days: Int?) -> ReaderSet {
   claim every reader: Int {
     result.has(reader) == any cohort in cohorts { cohort.keeps_out(request, reader, day, days) }
   }
 
-  var ruled_out = ReaderSet.new()
+  var readers = ReaderSet.new()
   for cohort in cohorts {
-    if rest.is_too_close(request, cohort.started, cohort.ended, day, days) {
-      cohort.readers.add_to(edit ruled_out)
-    }
+    if cohort.span.is_too_close(request, day, days) { cohort.readers.add_to(edit readers) }
   }
 
-  ruled_out
+  readers
 }

@@ -4,7 +4,7 @@ import ./samples { booked, date, request_for }
 // The ids of those who can't join a test of this length on the request's first day.
 fn kept_out(request: Request, days: Int?) -> List<Text> {
   indexes = List<Size>.filled_by(request.subscribers.size, index => index)
-  readers = resting(request, cohorts_of(request, indexes), request.start, days)
+  readers = ruled_out(request, cohorts_of(request, indexes), request.start, days)
   readers.list().map(reader => request.subscribers[reader].id)
 }
 

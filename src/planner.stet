@@ -5,7 +5,7 @@ import xxh
 import ./audience { Audience, Condition, Subscriber, belongs }
 import ./audit
 import ./groups
-import ./cohorts { Cohort, are_cohorts, cohorts_of, is_resting }
+import ./cohorts { Cohort, are_cohorts, cohorts_of, is_ruled_out }
 import ./lottery
 import ./plan { Blocker, Decision, Plan, Postponed, Reason, Started, Waited }
 import ./reader_set { ReaderSet, counts_below }
@@ -299,10 +299,11 @@ fn Draw.new(request: Request) -> Draw {
 fn Draw.resting(self, test: Size, day: Date) -> ReaderSet {
   proved require test < @request.proposals.size, season.is_start(@request, day)
   claim every reader: Int {
-    result.has(reader) == is_resting(@request, @indexes, reader, day, @request.proposals[test].days)
+    result.has(reader)
+      == is_ruled_out(@request, @indexes, reader, day, @request.proposals[test].days)
   }
 
-  cohorts.resting(@request, @cohorts, day, @request.proposals[test].days)
+  cohorts.ruled_out(@request, @cohorts, day, @request.proposals[test].days)
 }
 
 fn seeded_hash(request: Request, id: Str) -> u64 { xxh.xxh64(id, u64.wrap(request.seed)) }
@@ -343,7 +344,7 @@ spec fn Draw.is_eligible(self, test: Size, day: Date, eligible: ReaderSet) -> Bo
   test < @request.proposals.size and every reader: Int {
     eligible.has(reader)
       == (@audiences[test].has(reader)
-        and not is_resting(@request, @indexes, reader, day, @request.proposals[test].days))
+        and not is_ruled_out(@request, @indexes, reader, day, @request.proposals[test].days))
   }
 }
 

@@ -2,6 +2,11 @@
 import time { Date }
 import ./request { PastTest, Request }
 
+// When a test in the history runs, which is all that decides whether it rules its readers out.
+pub data Span { started: Date?, ended: Date }
+
+pub fn Span.of(past: PastTest) -> Span { Span { started: past.started, ended: past.ended } }
+
 // Readers get `rest_days` whole days off between a test's last day and the next one's first.
 pub fn is_resting_after(request: Request, ended: Date, day: Date) -> Bool {
   claim result == (day.day_number() - ended.day_number() - 1 < request.rest_days)
@@ -31,13 +36,14 @@ pub spec fn is_resting(request: Request, reader: Text, day: Date, days: Int?) ->
   }
 }
 
+// This reads the entry itself, and not its Span, so that a slip there can't change it.
 spec fn rules_out(request: Request, past: PastTest, day: Date, days: Int?) -> Bool {
   is_resting_after(request, past.ended, day)
     and not (past.started is some(next) and is_clear_by(request, day, days, next))
 }
 
-// A test with these dates can't share readers with one that starts on `day` and runs for `days`.
-pub fn is_too_close(request: Request, started: Date?, ended: Date, day: Date, days: Int?) -> Bool {
-  if started is some(next) and is_clear_by(request, day, days, next) { return false }
-  is_resting_after(request, ended, day)
+// A test with this span can't share readers with one that starts on `day` and runs for `days`.
+pub fn Span.is_too_close(self, request: Request, day: Date, days: Int?) -> Bool {
+  if @started is some(next) and is_clear_by(request, day, days, next) { return false }
+  is_resting_after(request, @ended, day)
 }

@@ -114,7 +114,7 @@ proof fn audience_is_counted(
   }
 
   require every n: Int {
-    resting.has(n) == is_resting(draw.request, draw.indexes, n, day, proposal.days)
+    resting.has(n) == is_ruled_out(draw.request, draw.indexes, n, day, proposal.days)
   }
 
   claim readers.size() == reasons.audience_size(draw.request, proposal)
