@@ -1,4 +1,5 @@
-import ./request { PastTest }
+import ./plan { Blocker }
+import ./request { PastTest, Proposal }
 import ./samples { among, date, proposal, reader_id, readers_in, request_for }
 
 fn sizes(request: Request) -> List<Int> {

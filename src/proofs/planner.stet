@@ -2,167 +2,77 @@
 part of planner
 
 // Different readers have different ids.
-proof fn ids_are_apart(draw: Draw, ours: ReaderSet, theirs: ReaderSet, a: Decision, b: Decision) {
-  require is_valid(draw.request), ours.is_apart_from(theirs)
-  require draw.is_drawn_from(ours, audit.members(a)), draw.is_drawn_from(theirs, audit.members(b))
+proof fn ids_are_apart(
+  roster: Roster,
+  ours: ReaderSet,
+  theirs: ReaderSet,
+  a: Decision,
+  b: Decision,
+) {
+  require is_valid(roster.request), ours.is_apart_from(theirs)
+  require roster.are_ids_of(ours, audit.members(a)), roster.are_ids_of(theirs, audit.members(b))
   claim audit.are_apart(a, b)
 }
 
 // A test's readers are eligible, so the history doesn't rule out their ids.
 proof fn ids_are_rested(
-  draw: Draw,
+  roster: Roster,
   test: Size,
   day: Date,
   eligible: ReaderSet,
   readers: ReaderSet,
   decision: Decision,
 ) {
-  require season.is_start(draw.request, day), draw.is_eligible(test, day, eligible)
-  require readers.is_within(eligible), draw.is_drawn_from(readers, audit.members(decision))
+  require season.is_start(roster.request, day), roster.is_eligible(test, day, eligible)
+  require readers.is_within(eligible), roster.are_ids_of(readers, audit.members(decision))
   claim every id in audit.members(decision) {
-    not rest.is_resting(draw.request, id, day, draw.request.proposals[test].days)
+    not rest.is_resting(roster.request, id, day, roster.request.proposals[test].days)
   }
 }
 
 // Keeping rivals apart keeps the promises that are worded by a plan's own dates.
-proof fn plan_keeps_apart(draw: Draw, days: [Date], tests: [Decision]) {
-  require days.size == tests.size, tests.size == draw.request.proposals.size
+proof fn plan_keeps_apart(roster: Roster, days: [Date], tests: [Decision]) {
+  require days.size == tests.size, tests.size == roster.request.proposals.size
   require every test, decision in tests {
     if decision is :started(started) {
-      (started.start else draw.request.start) == days[test]
-        and season.are_dates(draw.request.proposals[test], days[test], started.start, started.end)
+      (started.start else roster.request.start) == days[test]
+        and season.are_dates(roster.request.proposals[test], days[test], started.start, started.end)
     }
   }
 
   require every i in 0..tests.size {
     every j in 0..tests.size {
-      if draw.are_rivals(days, i, j) { audit.are_apart(tests[i], tests[j]) }
+      if roster.are_rivals(days, i, j) { audit.are_apart(tests[i], tests[j]) }
     }
   }
 
   require every test, decision in tests {
     every id in audit.members(decision) {
-      not rest.is_resting(draw.request, id, days[test], draw.request.proposals[test].days)
+      not rest.is_resting(roster.request, id, days[test], roster.request.proposals[test].days)
     }
   }
 
-  claim audit.keeps_conflicts_apart(draw.request, tests), audit.respects_rest(draw.request, tests)
+  claim audit.keeps_conflicts_apart(roster.request, tests),
+    audit.respects_rest(roster.request, tests)
 }
 
 // Moving one test changes no other's demand, except in whether the two are rivals.
 proof fn demands_are_moved(
-  draw: Draw,
+  roster: Roster,
   old_days: [Date],
   days: [Date],
   before: [Demand],
   after: [Demand],
   test: Size,
 ) {
-  require draw.are_demands(old_days, before), draw.are_starts(days), test < after.size
+  require roster.are_demands(old_days, before), roster.are_starts(days), test < after.size
   require every other in 0..days.size { other == test or days[other] == old_days[other] }
-  require draw.is_demand(days, test, after[test]), are_consistent(after)
+  require roster.is_demand(days, test, after[test]), are_consistent(after)
   require replaces(before, after, test, after[test])
-  claim draw.are_demands(days, after)
+  claim roster.are_demands(days, after)
 
-  prove every other in 0..after.size { draw.is_demand(days, other, after[other]) } by {
-    prove draw.are_rivals(days, other, test) == draw.are_rivals(days, test, other)
-  }
-}
-
-// A postponement passes on a shortfall's counts unchanged, with the rivals' names.
-spec fn Draw.is_report(
-  self,
-  postponed: Postponed,
-  days: [Date],
-  test: Size,
-  day: Date,
-  shortfall: Shortfall,
-) -> Bool {
-  proposals = @request.proposals
-  test < proposals.size
-    and days.size == proposals.size
-    and reasons.has_true_counts(@request, proposals[test], day, postponed)
-    and (postponed.on else @request.start) == day
-    and (postponed.on is none) == (@request.later_starts is none)
-    and reasons.has_true_reason(postponed)
-    and postponed.available == shortfall.available
-    and postponed.blocked_by.size == shortfall.holders.size
-    and every i, holder in shortfall.holders {
-      holder.test < proposals.size
-        and postponed.blocked_by[i].held == holder.held
-        and reasons.names(
-          postponed.blocked_by[i],
-          proposals[holder.test],
-          days[holder.test],
-          proposals[test],
-        )
-    }
-}
-
-// The draw has each subscriber once, so counting readers counts subscribers.
-proof fn audience_is_counted(
-  draw: Draw,
-  proposal: Proposal,
-  day: Date,
-  readers: ReaderSet,
-  resting: ReaderSet,
-) {
-  require every n: Int {
-    readers.has(n)
-      == (0 <= n < draw.indexes.size
-        and belongs(draw.request.subscribers[draw.indexes[n]], proposal.audience))
-  }
-
-  require every n: Int {
-    resting.has(n) == is_ruled_out(draw.request, draw.indexes, n, day, proposal.days)
-  }
-
-  claim readers.size() == reasons.audience_size(draw.request, proposal)
-  claim readers.shared(resting) == reasons.resting_size(draw.request, proposal, day)
-
-  counts_below(readers, resting, draw.indexes.size)
-  count_in_order(draw, n => readers.has(n), reader => belongs(reader, proposal.audience))
-  count_in_order(
-    draw,
-    n => readers.has(n) and resting.has(n),
-    reader => belongs(reader, proposal.audience)
-      and rest.is_resting(draw.request, reader.id, day, proposal.days),
-  )
-}
-
-proof fn eligible_is_counted(draw: Draw, test: Size, day: Date, eligible: ReaderSet) {
-  require draw.is_eligible(test, day, eligible)
-  claim eligible.size()
-    == reasons.audience_size(draw.request, draw.request.proposals[test])
-      - reasons.resting_size(draw.request, draw.request.proposals[test], day)
-
-  proposal = draw.request.proposals[test]
-  counts_below(eligible, eligible, draw.indexes.size)
-  count_in_order(
-    draw,
-    n => eligible.has(n),
-    reader => belongs(reader, proposal.audience)
-      and not rest.is_resting(draw.request, reader.id, day, proposal.days),
-  )
-}
-
-proof fn count_in_order(
-  draw: Draw,
-  has_number: fn(Int) -> Bool,
-  has_subscriber: fn(Subscriber) -> Bool,
-) {
-  require every n, index in draw.indexes {
-    has_number(n) == has_subscriber(draw.request.subscribers[index])
-  }
-
-  claim range_list(0, draw.indexes.size).count(has_number)
-    == draw.request.subscribers.count(has_subscriber)
-
-  subscribers = draw.request.subscribers
-  indexes = draw.indexes.map(index => Int(index))
-  prove every k in 0..indexes.size + 1 {
-    range_list(0, k).count(has_number)
-      == indexes[..k].count(i => 0 <= i < subscribers.size and has_subscriber(subscribers[i]))
+  prove every other in 0..after.size { roster.is_demand(days, other, after[other]) } by {
+    prove roster.are_rivals(days, other, test) == roster.are_rivals(days, test, other)
   }
 }
 
@@ -249,77 +159,78 @@ proof fn stays_told(
 }
 
 // The test missed on this day, with just these tests ahead of it.
-spec fn Draw.is_miss(self, miss: Miss, test: Size, day: Date, ahead: [Date?]) -> Bool {
-  proposals = @request.proposals
+spec fn is_miss(roster: Roster, miss: Miss, test: Size, day: Date, ahead: [Date?]) -> Bool {
+  proposals = roster.request.proposals
   demands = miss.closest.demands
   miss.test == test
-    and season.is_start(@request, day)
+    and season.is_start(roster.request, day)
     and demands.size == proposals.size
     and test < demands.size
     and (every other in 0..demands.size { demands[other].size == proposals[other].size })
-    and @is_eligible(test, day, demands[test].eligible)
+    and roster.is_eligible(test, day, demands[test].eligible)
     and identical(
       miss.closest.admitted_rivals(test),
-      reasons.rivals_on(@request, proposals[test], day, ahead),
+      reasons.rivals_on(roster.request, proposals[test], day, ahead),
     )
 }
 
-proof fn miss_is_on(draw: Draw, days: [Date], seating: Seating, miss: Miss) {
-  require draw.are_demands(days, seating.demands), miss.closest.is_attempt(miss.test, seating)
+proof fn miss_is_on(roster: Roster, days: [Date], seating: Seating, miss: Miss) {
+  require roster.are_demands(days, seating.demands), miss.closest.is_attempt(miss.test, seating)
   require every other in seating.admitted {
-    reasons.outranks(draw.request.proposals, other, miss.test)
+    reasons.outranks(roster.request.proposals, other, miss.test)
   }
 
-  claim draw.is_miss(
+  claim is_miss(
+    roster,
     miss,
     miss.test,
     days[miss.test],
-    days_ahead(draw.request, days, seating.admitted, miss.test),
+    days_ahead(roster.request, days, seating.admitted, miss.test),
   )
 
   test = miss.test
   day = days[test]
-  proposal = draw.request.proposals[test]
-  ahead = days_ahead(draw.request, days, seating.admitted, test)
+  proposal = roster.request.proposals[test]
+  ahead = days_ahead(roster.request, days, seating.admitted, test)
   prove every other in 0..seating.demands.size {
-    reasons.is_rival_on(draw.request, proposal, day, ahead, other)
+    reasons.is_rival_on(roster.request, proposal, day, ahead, other)
       == miss.closest.is_admitted_rival(other, test)
   }
 }
 
 // The seating's counts are those of the request.
-proof fn miss_is_counted(draw: Draw, miss: Miss, test: Size, day: Date, ahead: [Date?]) {
-  require draw.is_miss(miss, test, day, ahead)
+proof fn miss_is_counted(roster: Roster, miss: Miss, test: Size, day: Date, ahead: [Date?]) {
+  require is_miss(roster, miss, test, day, ahead)
 
-  spec proposal = draw.request.proposals[test]
+  spec proposal = roster.request.proposals[test]
 
   claim miss.closest.demands[test].eligible.size()
-    == reasons.audience_size(draw.request, proposal)
-      - reasons.resting_size(draw.request, proposal, day)
+    == reasons.audience_size(roster.request, proposal)
+      - reasons.resting_size(roster.request, proposal, day)
   claim total_size(miss.closest.demands, miss.closest.admitted_rivals(test))
-    == reasons.taken_by(draw.request, reasons.rivals_on(draw.request, proposal, day, ahead))
+    == reasons.taken_by(roster.request, reasons.rivals_on(roster.request, proposal, day, ahead))
 
-  eligible_is_counted(draw, test, day, miss.closest.demands[test].eligible)
+  eligible_is_counted(roster, test, day, miss.closest.demands[test].eligible)
 }
 
-proof fn miss_is_crowded(draw: Draw, miss: Miss, test: Size, day: Date, ahead: [Date?]) {
-  require draw.is_miss(miss, test, day, ahead)
-  claim reasons.is_crowded(draw.request, draw.request.proposals[test], day, ahead)
+proof fn miss_is_crowded(roster: Roster, miss: Miss, test: Size, day: Date, ahead: [Date?]) {
+  require is_miss(roster, miss, test, day, ahead)
+  claim reasons.is_crowded(roster.request, roster.request.proposals[test], day, ahead)
 
-  miss_is_counted(draw, miss, test, day, ahead)
+  miss_is_counted(roster, miss, test, day, ahead)
 }
 
 proof fn holders_are_ahead(
-  draw: Draw,
+  roster: Roster,
   miss: Miss,
   test: Size,
   day: Date,
   ahead: [Date?],
   shortfall: Shortfall,
 ) {
-  require draw.is_miss(miss, test, day, ahead), miss.closest.are_rivals(shortfall.holders, test)
+  require is_miss(roster, miss, test, day, ahead), miss.closest.are_rivals(shortfall.holders, test)
   claim every holder in shortfall.holders {
-    reasons.is_rival_on(draw.request, draw.request.proposals[test], day, ahead, holder.test)
+    reasons.is_rival_on(roster.request, roster.request.proposals[test], day, ahead, holder.test)
   }
 
   prove every holder in shortfall.holders {
@@ -330,7 +241,7 @@ proof fn holders_are_ahead(
 }
 
 proof fn report_is_justified(
-  draw: Draw,
+  roster: Roster,
   days: [Date],
   miss: Miss,
   test: Size,
@@ -339,16 +250,16 @@ proof fn report_is_justified(
   shortfall: Shortfall,
   postponed: Postponed,
 ) {
-  require is_valid(draw.request), draw.is_miss(miss, test, day, ahead)
+  require is_valid(roster.request), is_miss(roster, miss, test, day, ahead)
   require miss.closest.is_shortfall(test, shortfall)
-  require draw.is_report(postponed, days, test, day, shortfall)
+  require waits.is_report(roster, postponed, days, test, day, shortfall)
   require every other, start in ahead { start is none or start == days.get(other) }
-  claim reasons.is_justified(draw.request, draw.request.proposals[test], day, postponed, ahead)
+  claim reasons.is_justified(roster.request, roster.request.proposals[test], day, postponed, ahead)
 
-  proposal = draw.request.proposals[test]
-  miss_is_counted(draw, miss, test, day, ahead)
-  holders_are_ahead(draw, miss, test, day, ahead, shortfall)
-  prove reasons.has_true_blockers(draw.request, proposal, day, postponed, ahead)
+  proposal = roster.request.proposals[test]
+  miss_is_counted(roster, miss, test, day, ahead)
+  holders_are_ahead(roster, miss, test, day, ahead, shortfall)
+  prove reasons.has_true_blockers(roster.request, proposal, day, postponed, ahead)
 }
 
 proof fn plan_explains(
