@@ -1,6 +1,6 @@
 // Subscribers, and the conditions by which a proposal picks its audience from them.
 import json { Json }
-import ./number_keys { Exact, exact, rounded }
+import ./number_keys { Exact, exact, exact_agrees, rounded }
 
 part audience/condition_json, audience/value_set
 
@@ -27,8 +27,8 @@ pub data Condition {
   at_most: json.Number? = none,
 }
 
-// Who is in an audience. This calls none of the code that matches them, apart from `rounded` and
-// `exact`, so that a slip there can't change it.
+// Who is in an audience. This calls none of the code that matches them, apart from `rounded`, so
+// that a slip there can't change it.
 pub spec fn belongs(subscriber: Subscriber, audience: [Condition]) -> Bool {
   every condition in audience {
     subscriber.attributes.get(condition.attribute) is some(value) and satisfies(value, condition)
@@ -53,7 +53,7 @@ spec fn satisfies(value: Value, condition: Condition) -> Bool {
 // Equal numbers always round alike. That's spelled out since proofs don't know it.
 spec fn is_same(a: Value, b: Value) -> Bool {
   if a is :number(x) and b is :number(y) {
-    rounded(x) == rounded(y) and exact(x) is not none and exact(x) == exact(y)
+    rounded(x) == rounded(y) and x.compare(y) == 0
   } else {
     a == b
   }
@@ -63,8 +63,7 @@ spec fn is_same(a: Value, b: Value) -> Bool {
 // compare.
 spec fn is_different(a: Value, b: Value) -> Bool {
   if a is :number(x) and b is :number(y) {
-    rounded(x) != rounded(y)
-      or (exact(x) is some(ours) and exact(y) is some(theirs) and ours != theirs)
+    rounded(x) != rounded(y) or (x.compare(y) is some(sign) and sign != 0)
   } else {
     a != b
   }
@@ -94,8 +93,7 @@ pub type Audience { pub readonly conditions: List<Condition>, lookups: List<Look
 type Lookups { one_of: ValueSet, none_of: ValueSet }
 
 spec fn Lookups.are_of(self, condition: Condition) -> Bool {
-  @none_of.has_just(condition.none_of)
-    and if condition.one_of is some(allowed) { @one_of.has_just(allowed) }
+  @none_of.has_just(condition.none_of) and @one_of.has_just(condition.one_of else [])
 }
 
 pub fn Audience.new(conditions: [Condition]) -> Audience {
@@ -121,6 +119,16 @@ pub fn Audience.has(self, subscriber: Subscriber) -> Bool {
     }
   }
 
+  // A number only meets a `one_of` if `compare` finds it equal to a listed one. This names no
+  // helper of ours, so no slip in one can change it.
+  claim every condition in @conditions {
+    if result
+        and subscriber.attributes.get(condition.attribute) is some(:number(number))
+        and condition.one_of is some(allowed) {
+      any value in allowed { value is :number(listed) and number.compare(listed) == 0 }
+    }
+  }
+
   for i, condition in @conditions {
     // A subscriber who lacks the attribute meets no condition on it, not even a `none_of`.
     // Otherwise a misspelled attribute would let in the very readers that it was meant to keep out.
@@ -135,7 +143,9 @@ fn Condition.accepts(self, value: Value, lookups: Lookups) -> Bool {
   proved require lookups.are_of(self)
   claim result == satisfies(value, self)
 
-  if @one_of is not none and lookups.one_of.has(value) != true { return false }
+  proof look_up_agrees(lookups.none_of, @none_of, value)
+  proof look_up_agrees(lookups.one_of, @one_of else [], value)
+  if @one_of is not none and lookups.one_of.look_up(value) != :listed { return false }
   if @at_least is some(low) and not (value.compare(low) is some(sign) and sign >= 0) {
     return false
   }
@@ -144,18 +154,7 @@ fn Condition.accepts(self, value: Value, lookups: Lookups) -> Bool {
     return false
   }
 
-  prove every other in @none_of {
-    if other is :number(number) {
-      lookups.none_of.floats.has(rounded(number))
-        and lookups.none_of.numbers.has((rounded(number), exact(number)))
-    }
-  }
-
-  prove if lookups.none_of.has(value) == false {
-    every other in @none_of { is_different(value, other) }
-  }
-
-  lookups.none_of.has(value) == false
+  lookups.none_of.look_up(value) == :unlisted
 }
 
 pub fn Value.value_type(self) -> ValueType {
