@@ -1,6 +1,5 @@
+import ./builders { among, booked, date, lasting, proposal, request_for, weekly }
 import ./plan { Started }
-import ./request { PastTest }
-import ./samples { among, booked, date, lasting, proposal, request_for, weekly }
 
 // r7 is resting, and r6 is outside b's audience.
 fn sample_request() -> Request {
@@ -9,7 +8,7 @@ fn sample_request() -> Request {
     among([0, 1, 2, 3, 4, 5, 7], proposal("b", "offer subject", 4)),
     proposal("c", "layout", 2),
   ])
-  request.history = [PastTest { id: "old", ended: date("2027-03-14"), readers: ["r7"] }]
+  request.history = [booked("old", none, "2027-03-14", [7])]
   request
 }
 
@@ -50,7 +49,7 @@ fn passes_in_season(changes: Str, b: Decision) -> Bool {
     lasting(7, proposal("a", "subject", 2)),
     lasting(7, proposal("b", changes, 2), end_by: "2027-04-04"),
   ]))
-  request.history = [PastTest { id: "old", ended: date("2027-02-28"), readers: ["r7"] }]
+  request.history = [booked("old", none, "2027-02-28", [7])]
   passes(request, Plan {
     tests: [running("2027-03-15", "2027-03-21", started("a", "r0", "r1")), b],
   })

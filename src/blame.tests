@@ -1,13 +1,12 @@
 // Which tests are named when another is postponed.
 import random
+import ./builders { among, living_in, proposal, request_for, summary_of, three_countries }
 import ./plan { Plan }
 import ./planner { make_plan }
 import ./request { Proposal, Request }
-import ./samples { among, living_in, proposal, request_for, three_countries }
-import ./summary { summarize }
 
 // Does what an editor would do with each postponement: withdraws tests, and plans the round again.
-pub fn expect_fair_blame(request: Request) {
+pub fn expect_right_blame(request: Request) {
   plan = make_plan(request)
   for test, decision in plan.tests {
     :postponed(postponed) = decision else continue
@@ -46,17 +45,13 @@ fn all_start_without(request: Request, withdrawn: [Text]) -> Bool {
   waiting_without(request, withdrawn).is_empty()
 }
 
-fn summary_of(take proposals: List<Proposal>) -> Text {
-  summarize(make_plan(three_countries(proposals)))
-}
-
 test "a rival that could sit wholly outside the audience isn't blamed" {
-  summary = summary_of([
+  summary = summary_of(three_countries([
     living_in("DE", proposal("german", "layout", 100)),
     proposal("coupon", "offer", 100),
     living_in("GB DE", proposal("europe", "layout offer", 200)),
-  ])
-  expect summary.lines() == [
+  ]))
+  expect summary == [
     "german starts with 100 readers (A: 50, B: 50).",
     "coupon starts with 100 readers (A: 50, B: 50).",
     "europe is postponed. It needs 200 readers, but could get 100, because german also changes layout and holds 100 of its audience.",
@@ -64,12 +59,12 @@ test "a rival that could sit wholly outside the audience isn't blamed" {
 }
 
 test "a rival that could move onto a blamed test's readers isn't blamed" {
-  summary = summary_of([
+  summary = summary_of(three_countries([
     living_in("US GB", proposal("english", "subject", 200)),
     living_in("US DE", proposal("emoji", "subject", 40)),
     living_in("GB DE", proposal("europe", "subject", 200)),
-  ])
-  expect summary.lines() == [
+  ]))
+  expect summary == [
     "english starts with 200 readers (A: 100, B: 100).",
     "emoji starts with 40 readers (A: 20, B: 20).",
     "europe is postponed. It needs 200 readers, but could get 60, because english also changes subject and holds 100 of its audience.",
@@ -77,12 +72,12 @@ test "a rival that could move onto a blamed test's readers isn't blamed" {
 }
 
 test "a postponed test isn't blamed, though it would take the room first" {
-  summary = summary_of([
+  summary = summary_of(three_countries([
     proposal("first", "subject", 200),
     proposal("second", "subject", 200),
     proposal("third", "subject", 200),
-  ])
-  expect summary.lines() == [
+  ]))
+  expect summary == [
     "first starts with 200 readers (A: 100, B: 100).",
     "second is postponed. It needs 200 readers, but could get 100, because first also changes subject and holds 200 of its audience.",
     "third is postponed. It needs 200 readers, but could get 100, because first also changes subject and holds 200 of its audience.",
@@ -90,12 +85,12 @@ test "a postponed test isn't blamed, though it would take the room first" {
 }
 
 test "a blamed rival is only said to hold the readers that it can't give up" {
-  summary = summary_of([
+  summary = summary_of(three_countries([
     living_in("DE", proposal("german", "layout", 100)),
     proposal("coupon", "offer", 120),
     living_in("GB DE", proposal("europe", "layout offer", 200)),
-  ])
-  expect summary.lines()[2]
+  ]))
+  expect summary[2]
     == "europe is postponed. It needs 200 readers, but could get 100, because german also changes layout and holds 100 of its audience, and coupon also changes offer and holds 20 of its audience."
 }
 
@@ -118,9 +113,9 @@ fn fragile_round(take late: Proposal) -> Request {
 
 test "a rival isn't excused if a started test would then lose its place" {
   request = fragile_round(one_of([2], "late", "layout subject"))
-  expect summarize(make_plan(request)).lines()[5]
+  expect summary_of(request)[5]
     == "late is postponed. It needs 1 reader, but could get 0, because fragile also changes layout and holds 1 of its audience, and pin also changes subject and holds 1 of its audience."
-  expect_fair_blame(request)
+  expect_right_blame(request)
 
   // Withdrawing just `pin` would start the late test, but in place of `fragile`.
   proposals = request.proposals.filter(proposed => proposed.id != "pin")
@@ -130,14 +125,14 @@ test "a rival isn't excused if a started test would then lose its place" {
 
 test "a test's only rival is blamed, even if the search would then miss another test's place" {
   request = fragile_round(one_of([2], "late", "subject"))
-  expect summarize(make_plan(request)).lines()[5]
+  expect summary_of(request)[5]
     == "late is postponed. It needs 1 reader, but could get 0, because pin also changes subject and holds 1 of its audience."
 }
 
 test "a bystander isn't blamed just because the search would miss another test's place" {
   var request = fragile_round(one_of([2], "late", "subject"))
   request.proposals.insert(0, one_of([0], "bystander", "subject"))
-  expect summarize(make_plan(request)).lines()[6]
+  expect summary_of(request)[6]
     == "late is postponed. It needs 1 reader, but could get 0, because pin also changes subject and holds 1 of its audience."
 }
 

@@ -1,15 +1,13 @@
 // Which day each of a season's tests gets, and what it's told about those that it missed.
+// Unless a test says otherwise, the starts are the Mondays of March 2027, and readers rest for a
+// week.
+import ./builders {
+  among, booked, dates, lasting, living_in, proposal, readers_in, request_by_country, request_for,
+  summary_of, weekly,
+}
 import ./planner { make_plan }
-import ./request { PastTest, Proposal, Request }
-import ./samples {
-  among, date, lasting, living_in, proposal, request_by_country, readers_in, request_for, weekly,
-}
+import ./request { Proposal, Request }
 import ./summary { summarize }
-
-// The starts are the five Mondays of March 2027, and readers rest for a week.
-fn march(reader_count: Int, take proposals: List<Proposal>, seed: Int = 1) -> Request {
-  weekly(5, request_for(reader_count, proposals, seed))
-}
 
 // The day of the month on which each test starts, or 0 if it's postponed.
 fn first_days(request: Request) -> List<Int> {
@@ -24,38 +22,47 @@ fn week_of(id: Str, changes: Str, size: Int, priority: Int = 0) -> Proposal {
 
 test "in order of priority, each test gets the earliest day with room, or is postponed" {
   proposals = List.filled_by(4, n => week_of("{n}", "subject", 4, priority: n))
-  expect first_days(march(4, proposals)) == [0, 29, 15, 1]
-  expect first_days(march(8, proposals)) == [15, 15, 1, 1]
+  expect first_days(weekly(5, request_for(4, proposals))) == [0, 29, 15, 1]
+  expect first_days(weekly(5, request_for(8, proposals))) == [15, 15, 1, 1]
 }
 
 test "readers get their whole rest between two tests, and no more" {
   (rest_days, second) = each((0, 8), (1, 15), (7, 15), (8, 22), (21, 29), (Int.max_value(), 0))
-  request = march(2, [week_of("a", "subject", 2), week_of("b", "subject", 2)])
+  request = weekly(5, request_for(2, [week_of("a", "subject", 2), week_of("b", "subject", 2)]))
   expect first_days(Request { ..request, rest_days }) == [1, second]
 }
 
 test "harmless tests only share readers if they start on the same day" {
   first = week_of("a", "subject", 2)
-  expect first_days(march(2, [first, lasting(3, proposal("b", "", 2))])) == [1, 1]
-  expect first_days(march(2, [first, lasting(3, proposal("b", "", 2), "2027-03-02")])) == [1, 15]
+  expect first_days(weekly(5, request_for(2, [first, lasting(3, proposal("b", "", 2))]))) == [1, 1]
+  expect first_days(weekly(5, request_for(2, [
+    first,
+    lasting(3, proposal("b", "", 2), "2027-03-02"),
+  ]))) == [1, 15]
 }
 
 test "a lesser test runs first only if its readers will have rested" {
   easter = lasting(7, proposal("easter", "offer", 2, priority: 9), not_before: "2027-03-15")
-  expect first_days(march(2, [lasting(7, proposal("a", "subject", 2)), easter])) == [1, 15]
-  expect first_days(march(2, [lasting(8, proposal("a", "subject", 2)), easter])) == [15, 15]
-  expect first_days(march(2, [lasting(8, proposal("a", "offer", 2)), easter])) == [29, 15]
+  expect first_days(weekly(5, request_for(2, [lasting(7, proposal("a", "subject", 2)), easter])))
+    == [1, 15]
+  expect first_days(weekly(5, request_for(2, [lasting(8, proposal("a", "subject", 2)), easter])))
+    == [15, 15]
+  expect first_days(weekly(5, request_for(2, [lasting(8, proposal("a", "offer", 2)), easter])))
+    == [29, 15]
 }
 
 test "the history's rest is judged on each test's own first day" {
-  var request = march(4, [week_of("all", "subject", 4), among([0, 1], week_of("two", "offer", 2))])
-  request.history = [PastTest { id: "old", ended: date("2027-03-08"), readers: ["r3"] }]
+  var request = weekly(5, request_for(4, [
+    week_of("all", "subject", 4),
+    among([0, 1], week_of("two", "offer", 2)),
+  ]))
+  request.history = [booked("old", none, "2027-03-08", [3])]
   expect first_days(request) == [22, 1]
 }
 
 test "a booked test swaps its readers for one that starts on another day" {
   narrow = among([0, 1], lasting(7, proposal("narrow", "layout", 2), not_before: "2027-03-08"))
-  request = march(6, [week_of("broad", "subject", 4), narrow], seed: each(0..10))
+  request = weekly(5, request_for(6, [week_of("broad", "subject", 4), narrow], seed: each(0..10)))
   expect first_days(request) == [1, 8]
   expect readers_in(make_plan(request).tests[0]) == ["r2", "r3", "r4", "r5"]
 }
@@ -67,22 +74,19 @@ test "a test is given its dates, even if there are no later starts" {
 }
 
 test "a test can run until the last day that there is" {
-  var request = march(2, [week_of("a", "subject", 2), lasting(1, proposal("b", "subject", 2))])
-  request.later_starts = [date("9999-12-31")]
+  var request =
+    weekly(5, request_for(2, [week_of("a", "subject", 2), lasting(1, proposal("b", "subject", 2))]))
+  request.later_starts = dates("9999-12-31")
   expect summarize(make_plan(request)).contains("from 9999-12-31 to 9999-12-31.")
 }
 
-fn summary_of(request: Request) -> List<Text> {
-  summarize(make_plan(request)).lines().map(line => "{line}")
-}
-
 test "a test is told about the latest day that it missed" {
-  request = march(6, [
+  request = weekly(5, request_for(6, [
     week_of("short", "subject", 4),
     week_of("emoji", "subject", 4),
     lasting(3, proposal("wide", "layout", 6)),
     week_of("win-back", "offer", 9),
-  ])
+  ]))
   expect summary_of(request) == [
     "short starts with 4 readers (A: 2, B: 2), from 2027-03-01 to 2027-03-07.",
     "emoji starts with 4 readers (A: 2, B: 2), from 2027-03-15 to 2027-03-21. On 2027-03-08 it needs 4 readers, but could get 2, because short runs from 2027-03-01 to 2027-03-07 and holds 4 of its audience.",
@@ -92,8 +96,9 @@ test "a test is told about the latest day that it missed" {
 }
 
 test "a later test can be blamed, and isn't said to hold those whom the history rules out" {
-  var request = march(4, [week_of("emoji", "subject", 2), week_of("renewal", "offer", 4, 9)])
-  request.history = [PastTest { id: "winter", ended: date("2027-02-28"), readers: ["r0", "r1"] }]
+  var request =
+    weekly(5, request_for(4, [week_of("emoji", "subject", 2), week_of("renewal", "offer", 4, 9)]))
+  request.history = [booked("winter", none, "2027-02-28", [0, 1])]
   expect summary_of(request) == [
     "emoji starts with 2 readers (A: 1, B: 1), from 2027-03-08 to 2027-03-14. On 2027-03-01 it needs 2 readers, but could get 0, because renewal runs from 2027-03-08 to 2027-03-14 and holds 2 of its audience.",
     "renewal starts with 4 readers (A: 2, B: 2), from 2027-03-08 to 2027-03-14. On 2027-03-01 it needs 4 readers, but its audience has 4, with 2 resting.",
@@ -101,12 +106,12 @@ test "a later test can be blamed, and isn't said to hold those whom the history 
 }
 
 test "only the days that suit a test count as missed" {
-  request = march(4, [
+  request = weekly(5, request_for(4, [
     lasting(7, proposal("easter", "offer", 4, priority: 9), not_before: "2027-03-15"),
     week_of("week", "offer", 2),
     lasting(8, proposal("longer", "offer", 2)),
     lasting(8, proposal("soon", "offer", 2), end_by: "2027-03-22"),
-  ])
+  ]))
   expect summary_of(request) == [
     "easter starts with 4 readers (A: 2, B: 2), from 2027-03-15 to 2027-03-21.",
     "week starts with 2 readers (A: 1, B: 1), from 2027-03-01 to 2027-03-07.",
@@ -148,7 +153,7 @@ test "tests of the same day and of another can be blamed together" {
       ],
     ),
   )
-  request.later_starts = ["2027-03-02", "2027-03-03", "2027-03-04"].map(day => date(day))
+  request.later_starts = dates("2027-03-02 2027-03-03 2027-03-04")
   request.rest_days = 0
   expect summary_of(request) == [
     "short starts with 3 readers (A: 2, B: 1), from 2027-03-01 to 2027-03-01.",

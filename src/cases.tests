@@ -1,8 +1,8 @@
 // Whole requests with known answers, each of which shows several rules at once.
 import json
+import ./builders { summary_of }
 import ./planner { make_plan }
 import ./request { Request }
-import ./summary { summarize }
 
 // `fields` has the rest of the request, as JSON.
 fn request_with(fields: Str) -> Request {
@@ -76,7 +76,7 @@ test "history ids in another form rest nobody, and tests that change nothing sha
       {"id": "poll", "changes": [], "size": 5, "groups": ["all"]}
     ]
     `)
-  expect summarize(make_plan(request)).lines() == [
+  expect summary_of(request) == [
     "columns starts with 5 readers (control: 2, narrow: 2, wide: 1).",
     "survey starts with 5 readers (A: 3, B: 2).",
     "poll starts with 5 readers (all: 5).",
@@ -100,7 +100,7 @@ test "an audience goes by its range's ends, by case, and by who has the attribut
       {"id": "counted", "changes": ["offer"], "size": 5, "audience": [{"attribute": "opens"}]}
     ]
     `)
-  expect summarize(make_plan(request)).lines() == [
+  expect summary_of(request) == [
     "middling is postponed. It needs 3 readers, but its audience has only 2.",
     "abroad is postponed. It needs 3 readers, but its audience has only 2.",
     "counted is postponed. It needs 5 readers, but its audience has only 4.",
@@ -119,7 +119,7 @@ test "the least important test starts with the one reader whom a postponed test 
       ]
       `
   )
-  expect summarize(make_plan(request)).lines() == [
+  expect summary_of(request) == [
     "solo starts with 1 reader (all: 1).",
     "late is postponed. It needs 4 readers, but could get 1, because large also changes subject and holds 6 of its audience.",
     "small starts with 3 readers (A: 2, B: 1).",

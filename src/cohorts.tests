@@ -1,5 +1,4 @@
-import ./request { PastTest }
-import ./samples { booked, date, request_for }
+import ./builders { booked, booked_by_id, request_for }
 
 // The ids of those who can't join a test of this length on the request's first day.
 fn kept_out(request: Request, days: Int?) -> List<Text> {
@@ -13,7 +12,7 @@ fn resting_after(rest_days: Int, history: [(Str, Str)]) -> List<Text> {
   var request = request_for(2, [])
   request.rest_days = rest_days
   for (reader, ended) in history {
-    request.history.push(PastTest { id: "past", ended: date(ended), readers: [reader] })
+    request.history.push(booked_by_id("past", none, ended, [reader]))
   }
 
   kept_out(request, none)

@@ -1,11 +1,11 @@
 // Checks the planner on lists of any size, with audiences by country. They're too large to search,
 // so the room for a test is found by counting seats, which calls nothing of the planner's.
 import random
-import ./blame { expect_fair_blame }
+import ./blame { expect_right_blame }
+import ./builders { booked_by_id, living_in, proposal, request_by_country }
 import ./plan { Plan }
 import ./planner { make_plan }
-import ./request { PastTest, Proposal, Request }
-import ./samples { date, living_in, proposal, request_by_country }
+import ./request { Proposal, Request }
 
 // There are enough for three audiences to overlap in every way.
 const countries: List<Text> = ["US", "GB", "DE", "FR", "JP", "BR", "IN"]
@@ -127,8 +127,8 @@ fn add_history(edit request: Request, resting_counts: [Int], edit rng: random.Rn
   var resting = request_by_country(counts, []).subscribers
   for edit subscriber in resting { subscriber.id = "resting-{subscriber.id}" }
   request.history = [
-    PastTest { id: "recent", ended: date("2027-03-08"), readers: resting.map(reader => reader.id) },
-    PastTest { id: "earlier", ended: date("2027-03-07"), readers: rested },
+    booked_by_id("recent", none, "2027-03-08", resting.map(reader => reader.id)),
+    booked_by_id("earlier", none, "2027-03-07", rested),
   ]
   request.subscribers.append(resting)
 }
@@ -170,7 +170,7 @@ test "of three proposals with priorities and resting readers, just those that ha
       }
     }
 
-    expect_fair_blame(request)
+    expect_right_blame(request)
   }
 }
 
@@ -268,7 +268,7 @@ test "on lists of thousands, under 1 in 200 crowded rounds has a needless postpo
 
 test "on lists of thousands, withdrawing the blamed tests is enough, and none could have stayed" {
   set_time_limit(120s)
-  for seed in 0..300 { expect_fair_blame(crowded_round(seed).request(seed)) }
+  for seed in 0..300 { expect_right_blame(crowded_round(seed).request(seed)) }
 }
 
 // The search misses most often in rounds like these, which have many tests that only just fit.
@@ -286,5 +286,5 @@ fn packed_round(seed: Int) -> Round {
 
 test "the blame holds in rounds of thirty, where the search can miss room" {
   set_time_limit(120s)
-  for seed in 0..300 { expect_fair_blame(packed_round(seed).request(seed)) }
+  for seed in 0..300 { expect_right_blame(packed_round(seed).request(seed)) }
 }

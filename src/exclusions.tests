@@ -2,9 +2,9 @@
 import json
 import random
 import ./audience { Condition, Subscriber, Value }
+import ./builders { booked_by_id, proposal, request_for }
 import ./planner { make_plan }
-import ./request { PastTest, Proposal, Request }
-import ./samples { date, proposal, request_for }
+import ./request { Proposal, Request }
 import ./summary { summarize }
 
 const names: List<Text> = ["ada", "ben", "cem", "dot", "eli"]
@@ -93,7 +93,7 @@ test "a resting reader and a hopeless proposal count, and the first proposal lis
       Proposal { ..coupon, priority: 9 },
     ],
   )
-  request.history = [PastTest { id: "old", ended: date("2027-03-12"), readers: ["cem"] }]
+  request.history = [booked_by_id("old", none, "2027-03-12", ["cem"])]
   expect outcome(request)
     == `"win-back" has a none_of that can't match "cem", whose "customer" is text`
 }
@@ -209,7 +209,7 @@ fn World.request(self, edit rng: random.Rng) -> Request {
     Proposal { ..aimed("t{test}", "offer", rng.between(2, 4), audience), priority: rng.below(3) }
   })
 
-  resting = PastTest { id: "old", ended: date("2027-03-12"), readers: rng.sample(names, 2) }
+  resting = booked_by_id("old", none, "2027-03-12", rng.sample(names, 2))
   Request { ..round(attributes, proposals), seed: rng.below(100), history: [resting] }
 }
 

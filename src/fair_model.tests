@@ -1,11 +1,13 @@
 // Checks that each test gets a fair sample if that leaves room for the lesser ones. The room is
 // found by counting seats, which is exact for up to two lesser tests and may overstate it for more.
-// This is written from the ticket, and calls nothing of the planner's.
+// It goes by README.md's definition of a fair sample, and calls nothing of the planner's.
 import random
 import time
+import ./builders {
+  booked_by_id, days_after, living_in, proposal, readers_in, request_by_country, weekly,
+}
 import ./planner { make_plan }
-import ./request { PastTest, Proposal, Request }
-import ./samples { days_after, living_in, proposal, readers_in, request_by_country, weekly }
+import ./request { Proposal, Request }
 
 const countries: List<Text> = ["US", "GB", "DE", "FR", "JP"]
 
@@ -30,7 +32,7 @@ fn random_request(seed: Int, test_count: Int, largest_country: Int) -> Request {
   if is_season { request = weekly(4, request) }
   if rng.chance(0.2) {
     readers = List.filled_by(counts[0].1, n => "us{n + 1}")
-    request.history = [PastTest { id: "old", ended: days_after(request.start, -1), readers }]
+    request.history = [booked_by_id("old", none, "{days_after(request.start, -1)}", readers)]
   }
 
   for test in 0..test_count {

@@ -1,12 +1,13 @@
-// Where there's room to spare, a test's readers are like its audience.
+// Each test gets a fair sample whenever that leaves room for the others, and else as much of one as
+// fits. These are chosen cases, and fair_model.tests tries generated ones.
 import random
 import ./audience { Condition }
+import ./builders {
+  booked_by_id, lasting, living_in, proposal, readers_in, request_by_country, request_for, weekly,
+}
 import ./plan { Decision, Started }
 import ./planner { make_plan }
-import ./request { PastTest, Proposal, Request }
-import ./samples {
-  date, lasting, living_in, proposal, readers_in, request_by_country, request_for, weekly,
-}
+import ./request { Proposal, Request }
 
 fn large_list(take proposals: List<Proposal>, seed: Int) -> Request {
   request_by_country([("US", 3000), ("GB", 3000), ("DE", 3000)], proposals, seed)
@@ -118,6 +119,11 @@ fn from_march(day: Int, take proposed: Proposal) -> Proposal {
   lasting(7, proposed, not_before: "2027-03-{day.zero_pad(2)}")
 }
 
+fn all_from_march(day: Int, take request: Request) -> Request {
+  for edit proposed in request.proposals { proposed = from_march(day, proposed) }
+  request
+}
+
 fn count_shared(a: Decision, b: Decision) -> Int {
   Set.of(readers_in(a)).intersection(Set.of(readers_in(b))).size
 }
@@ -179,9 +185,7 @@ test "a short test has its share of readers who are booked for June, even behind
   ]
   var request = weekly(5, large_list(proposals, seed: each(0..5)))
   readers = List.filled_by(3000, n => "de{n + 1}")
-  request.history = [
-    PastTest { id: "june", started: date("2027-06-07"), ended: date("2027-06-13"), readers },
-  ]
+  request.history = [booked_by_id("june", "2027-06-07", "2027-06-13", readers)]
   plan = make_plan(request)
   expect count_germans(plan.tests[0]) == 0
   expect 250 <= count_germans(plan.tests[1]) <= 350
@@ -208,12 +212,6 @@ test "the seed decides a season, and the order of the subscribers doesn't" {
   ) < 10
 }
 
-// The proposals make a round, or all start on this day of a season.
-fn round_or_season(day: Int?, proposals: [Proposal], seed: Int) -> Request {
-  march_day = day else return large_list(copy proposals, seed)
-  weekly(2, large_list(proposals.map(proposed => from_march(march_day, proposed)), seed))
-}
-
 test "two lesser tests don't skew the most important one, however they're listed" {
   proposals: List<Proposal> = [
     proposal("lesser", "subject", 1500, priority: 1),
@@ -221,7 +219,8 @@ test "two lesser tests don't skew the most important one, however they're listed
     living_in("DE", proposal("german", "subject", 2400)),
   ]
   order = each([0, 1, 2], [0, 2, 1], [1, 0, 2], [1, 2, 0], [2, 0, 1], [2, 1, 0])
-  request = round_or_season(each(none, 1, 8), order.map(at => proposals[at]), seed: each(1..4))
+  round = large_list(order.map(at => proposals[at]), seed: each(1..4))
+  request = each(round, weekly(2, all_from_march(1, round)), weekly(2, all_from_march(8, round)))
   tests = make_plan(request).tests
   expect tests.all(decision => decision is :started(_))
   expect 250 <= count_germans(tests[order.find(1) else panic("it's listed")]) <= 350
@@ -233,7 +232,9 @@ test "a two-reader test ahead of mine doesn't let a lesser one skew it" {
     proposal("everyone", "subject", 900),
     living_in("DE", proposal("german", "subject", 2400)),
   ]
-  tests = make_plan(round_or_season(each(none, 1, 8), proposals, seed: each(1..6))).tests
+  round = large_list(proposals, seed: each(1..6))
+  request = each(round, weekly(2, all_from_march(1, round)), weekly(2, all_from_march(8, round)))
+  tests = make_plan(request).tests
   expect 250 <= count_germans(tests[1]) <= 350
   expect count_germans(tests[2]) == 2400
 }
@@ -244,7 +245,8 @@ test "a lesser test that needs some of a fair sample starts, and takes just thos
     proposal("lesser", "subject", 1500),
     living_in("DE", proposal("german", "subject", 2800)),
   ]
-  tests = make_plan(round_or_season(each(none, 8), proposals, seed: each(1..4))).tests
+  round = large_list(proposals, seed: each(1..4))
+  tests = make_plan(each(round, weekly(2, all_from_march(8, round)))).tests
   expect tests.map(count_germans) == [200, 0, 2800]
 }
 
@@ -272,17 +274,16 @@ test "a test that can't have a fair sample still gets a fresh draw where there's
 }
 
 test "a lesser test starts even if it needs all of one country, or all but one reader" {
-  (day, first, second, germans) = each((none, 40, 20, 30), (8, 2, 45, 29))
-  var request = round_or_season(
-    day,
+  (is_season, first, second, germans) = each((false, 40, 20, 30), (true, 2, 45, 29))
+  round = request_by_country(
+    [("US", 30), ("GB", 30), ("DE", 30)],
     [
       proposal("first", "subject", first),
       proposal("second", "subject", second),
       living_in("DE", proposal("german", "subject", germans)),
     ],
-    seed: 1,
   )
-  request.subscribers = request_by_country([("US", 30), ("GB", 30), ("DE", 30)], []).subscribers
+  request = if is_season { weekly(2, all_from_march(8, round)) } else { round }
   expect make_plan(request).tests.map(decision => readers_in(decision).size)
     == [first, second, germans]
 }

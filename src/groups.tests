@@ -1,4 +1,4 @@
-import ./samples { reader_id }
+import ./builders { reader_id }
 
 fn dealt(reader_count: Int, names: [Text], seed: Int) -> List<Group> {
   var rng = random.new(seed)

@@ -1,11 +1,11 @@
 // Compares the planner with an exhaustive search on small requests. The search is written from the
 // spec, and calls nothing of the planner's.
 import random
-import ./blame { expect_fair_blame }
+import ./blame { expect_right_blame }
+import ./builders { among, booked, proposal, readers_in, request_for }
 import ./plan { Plan, Postponed }
 import ./planner { make_plan }
-import ./request { PastTest, Request }
-import ./samples { among, date, proposal, reader_id, readers_in, request_for }
+import ./request { Request }
 
 const reader_count = 8
 const single_parts: List<Text> = ["subject", "layout"]
@@ -32,9 +32,7 @@ fn random_world(seed: Int, parts: [Text]) -> World {
 
 fn World.request(self, seed: Int) -> Request {
   var request = request_for(reader_count, [], seed)
-  request.history = [
-    PastTest { id: "old", ended: date("2027-03-10"), readers: [reader_id(@resting)] },
-  ]
+  request.history = [booked("old", none, "2027-03-10", [@resting])]
   for i, wish in @wishes {
     var proposed = among(wish.audience, proposal("{i}", wish.parts, wish.size, wish.priority))
     proposed.groups.truncate(wish.size)
@@ -192,7 +190,7 @@ test "what's available and what each blocker holds are true of one seating" {
 test "withdrawing the blamed tests lets a test start, and none of them could have stayed" {
   set_time_limit(120s)
   parts = each(single_parts, mixed_parts)
-  for seed in 0..3000 { expect_fair_blame(random_world(seed, parts).request(seed)) }
+  for seed in 0..3000 { expect_right_blame(random_world(seed, parts).request(seed)) }
 }
 
 test "withdrawing the less important proposals never changes whether a test starts, or why not" {

@@ -1,6 +1,6 @@
+import ./builders { among, booked, booked_by_id, proposal, reader_id, readers_in, request_for }
 import ./plan { Blocker }
-import ./request { PastTest, Proposal }
-import ./samples { among, date, proposal, reader_id, readers_in, request_for }
+import ./request { Proposal }
 
 fn sizes(request: Request) -> List<Int> {
   make_plan(request).tests.map(decision => readers_in(decision).size)
@@ -20,7 +20,7 @@ test "harmless tests can each have the whole list" {
 
 test "a test only gets rested readers from its audience" {
   var request = request_for(10, [among([1, 2, 3], proposal("a", "subject", 2))], seed: each(0..5))
-  request.history = [PastTest { id: "old", ended: date("2027-03-14"), readers: ["r2", "gone"] }]
+  request.history = [booked_by_id("old", none, "2027-03-14", ["r2", "gone"])]
   expect readers_in(make_plan(request).tests[0]) == ["r1", "r3"]
 }
 
@@ -31,7 +31,7 @@ test "a postponement tells a small audience from a resting one and from competit
     proposal("everyone", "offer", 4),
     proposal("loser", "subject", 2),
   ])
-  request.history = [PastTest { id: "old", ended: date("2027-03-14"), readers: ["r0"] }]
+  request.history = [booked("old", none, "2027-03-14", [0])]
   tests = make_plan(request).tests
   expect tests[1] is :postponed(Postponed { reason: :small_audience, in_audience: 4, .. })
   expect tests[2] is :postponed(Postponed { reason: :resting, needed: 4, resting: 1, .. })

@@ -1,4 +1,4 @@
-import ./samples { set_of }
+import ./builders { set_of }
 
 test "a set agrees with a sorted list" (ours: List<u8>, theirs: List<u8>, count: u8) {
   a = set_of(ours.map(n => Size(n)))

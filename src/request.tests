@@ -1,4 +1,4 @@
-import ./samples { booked, date, lasting, proposal, request_for, weekly }
+import ./builders { booked, date, dates, lasting, proposal, request_for, weekly }
 
 test "tests conflict when they share a part" {
   both = proposal("both", "subject layout", 2)
@@ -36,14 +36,12 @@ test "every group needs a reader" {
   )
 }
 
-fn season_of(take proposals: List<Proposal>) -> Request { weekly(5, request_for(4, proposals)) }
-
 test "later starts have to be strictly rising, and after the first" {
-  var request = season_of([lasting(7, proposal("short", "subject", 2))])
+  var request = weekly(5, request_for(4, [lasting(7, proposal("short", "subject", 2))]))
   request.validate()
 
   later = each("2027-03-08 2027-03-08", "2027-03-15 2027-03-08", "2027-03-01", "2027-02-28")
-  request.later_starts = later.words().map(day => date(day))
+  request.later_starts = dates(later)
   expect request.validate() fails :unordered_starts
 }
 
@@ -55,14 +53,15 @@ test "each of a season's proposals needs days, even if there are no later starts
 
 test "a proposal that no day suits is refused" {
   easter = proposal("easter", "offer", 2)
-  season_of([lasting(7, easter, not_before: "2027-03-09", end_by: "2027-03-21")]).validate()
+  weekly(5, request_for(4, [lasting(7, easter, not_before: "2027-03-09", end_by: "2027-03-21")]))
+    .validate()
   unsuited = each(
     lasting(7, easter, not_before: "2027-03-09", end_by: "2027-03-20"),
     lasting(1, easter, not_before: "2027-03-30"),
     lasting(1, easter, end_by: "2027-02-28"),
     lasting(Int.max_value(), easter),
   )
-  expect season_of([unsuited]).validate() fails :no_suitable_day("easter")
+  expect weekly(5, request_for(4, [unsuited])).validate() fails :no_suitable_day("easter")
 }
 
 test "a proposal can't have days or dates without later starts" {
@@ -76,7 +75,7 @@ test "a proposal can't have days or dates without later starts" {
 }
 
 test "the first history entry that starts after it ends is refused, in a season or not" {
-  var request = each(season_of([]), request_for(4, []))
+  var request = each(weekly(5, request_for(4, [])), request_for(4, []))
   request.history = [
     booked("one-day", "2027-05-03", "2027-05-03", [0]),
     booked("undated", none, "2027-05-03", [0]),
@@ -89,7 +88,7 @@ test "the first history entry that starts after it ends is refused, in a season 
 }
 
 test "a history entry's dates are named after a proposal's, and before a none_of" {
-  var request = season_of([proposal("coupon", "offer", 2)])
+  var request = weekly(5, request_for(4, [proposal("coupon", "offer", 2)]))
   request.proposals[0].audience = [Condition { attribute: "n", none_of: [:text("1")] }]
   request.history = [booked("sale", "2027-06-14", "2027-06-13", [0])]
   expect request.validate() fails :missing_days("coupon")

@@ -1,16 +1,17 @@
 // Rounds in which there's only room if harmless tests share the readers that they have in common.
 import random
+import ./builders {
+  booked_by_id, living_in, proposal, readers_in, request_by_country, summary_of, three_countries,
+}
 import ./planner { make_plan }
-import ./request { PastTest, Proposal, Request }
-import ./samples { date, living_in, proposal, readers_in, request_by_country, three_countries }
-import ./summary { summarize }
+import ./request { Proposal }
 
 fn emoji() -> Proposal { living_in("US GB", proposal("emoji", "subject", 100)) }
 fn coupon(size: Int = 100) -> Proposal { living_in("US DE", proposal("coupon", "offer", size)) }
 fn relaunch(size: Int) -> Proposal { proposal("relaunch", "subject offer", size) }
 
 test "two harmless tests share a country, so that a rival of both can start" {
-  expect summarize(make_plan(three_countries([emoji(), coupon(), relaunch(180)]))).lines() == [
+  expect summary_of(three_countries([emoji(), coupon(), relaunch(180)])) == [
     "emoji starts with 100 readers (A: 50, B: 50).",
     "coupon starts with 100 readers (A: 50, B: 50).",
     "relaunch starts with 180 readers (A: 90, B: 90).",
@@ -19,7 +20,7 @@ test "two harmless tests share a country, so that a rival of both can start" {
 
 test "the room is found to the last reader" {
   request = three_countries([emoji(), coupon(), relaunch(200)], seed: 2)
-  expect summarize(make_plan(request)).lines() == [
+  expect summary_of(request) == [
     "emoji starts with 100 readers (A: 50, B: 50).",
     "coupon starts with 100 readers (A: 50, B: 50).",
     "relaunch starts with 200 readers (A: 100, B: 100).",
@@ -27,7 +28,7 @@ test "the room is found to the last reader" {
 }
 
 test "a test that still doesn't fit is told the most that it could have" {
-  expect summarize(make_plan(three_countries([emoji(), coupon(90), relaunch(220)]))).lines() == [
+  expect summary_of(three_countries([emoji(), coupon(90), relaunch(220)])) == [
     "emoji starts with 100 readers (A: 50, B: 50).",
     "coupon starts with 90 readers (A: 45, B: 45).",
     "relaunch is postponed. It needs 220 readers, but could get 200, because emoji also changes subject and holds 100 of its audience, and coupon also changes offer and holds 90 of its audience.",
@@ -37,8 +38,8 @@ test "a test that still doesn't fit is told the most that it could have" {
 test "the room is found when the test with two parts comes first" {
   var request = three_countries([relaunch(180), emoji(), coupon()], seed: 3)
   readers = List.filled_by(10, n => "us{n + 1}")
-  request.history = [PastTest { id: "winter-sale", ended: date("2027-03-10"), readers }]
-  expect summarize(make_plan(request)).lines() == [
+  request.history = [booked_by_id("winter-sale", none, "2027-03-10", readers)]
+  expect summary_of(request) == [
     "relaunch starts with 180 readers (A: 90, B: 90).",
     "emoji starts with 100 readers (A: 50, B: 50).",
     "coupon starts with 100 readers (A: 50, B: 50).",
@@ -56,7 +57,7 @@ test "the room is found when three tests have to share, and another is in the ro
       proposal("relaunch", "subject offer layout", 280),
     ],
   )
-  expect summarize(make_plan(request)).lines() == [
+  expect summary_of(request) == [
     "emoji starts with 100 readers (A: 50, B: 50).",
     "coupon starts with 100 readers (A: 50, B: 50).",
     "one-column starts with 100 readers (A: 50, B: 50).",

@@ -1,4 +1,4 @@
-import ./samples { date, lasting, proposal, request_for, weekly }
+import ./builders { date, lasting, proposal, request_for, weekly }
 
 // The starts are the Mondays of March 2027.
 fn days_for(days: Int, not_before: Str? = none, end_by: Str? = none) -> List<Int> {

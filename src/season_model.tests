@@ -1,11 +1,11 @@
 // Compares the planner with an exhaustive search on small seasons. The search is written from the
-// ticket, counts days as plain numbers, and calls nothing of the planner's.
+// rules, counts days as plain numbers, and calls nothing of the planner's.
 import random
 import time
+import ./builders { among, date, days_after, proposal, reader_id, readers_in, request_for }
 import ./plan { Decision, Plan, Postponed }
 import ./planner { make_plan }
 import ./request { PastTest, Proposal, Request }
-import ./samples { among, date, days_after, proposal, reader_id, readers_in, request_for }
 
 const reader_count = 6
 const parts: List<Text> = ["", "subject", "subject", "layout", "subject layout", "layout offer"]

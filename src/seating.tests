@@ -1,4 +1,4 @@
-import ./samples { set_of }
+import ./builders { set_of }
 
 // Each test is given as its size, its eligible readers, and a letter for each part that it changes.
 fn seating_for(tests: [(Int, List<Size>, Str)]) -> Seating {

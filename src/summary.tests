@@ -1,6 +1,5 @@
+import ./builders { booked, proposal, request_for, summary_of }
 import ./planner { make_plan }
-import ./request { PastTest }
-import ./samples { date, proposal, request_for }
 
 test "each test gets a line that says what happened to it" {
   var request = request_for(8, [
@@ -10,8 +9,8 @@ test "each test gets a line that says what happened to it" {
     proposal("all", "layout", 8),
     proposal("late", "offer subject", 6),
   ])
-  request.history = [PastTest { id: "old", ended: date("2027-03-14"), readers: ["r0"] }]
-  expect summarize(make_plan(request)).lines() == [
+  request.history = [booked("old", none, "2027-03-14", [0])]
+  expect summary_of(request) == [
     "a starts with 5 readers (A: 3, B: 2).",
     "b starts with 2 readers (A: 1, B: 1).",
     "huge is postponed. It needs 9 readers, but its audience has only 8.",

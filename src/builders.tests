@@ -1,12 +1,17 @@
-// Builds the requests that other tests use.
+// Builds the requests that other tests use, and reads their plans.
 import json
 import time
 import ./audience { Condition, Subscriber, Value }
 import ./plan { Decision }
+import ./planner { make_plan }
 import ./reader_set { ReaderSet }
 import ./request { PastTest, Proposal, Request }
+import ./summary { summarize }
 
 pub fn date(text: Str) -> time.Date { time.Date.read(text) else panic("that isn't a date") }
+
+// `days` has spaces between them.
+pub fn dates(days: Str) -> List<time.Date> { days.words().map(day => date(day)) }
 
 pub fn reader_id(n: Int) -> Text { "r{n}" }
 
@@ -62,6 +67,7 @@ pub fn living_in(countries: Str, take proposal: Proposal) -> Proposal {
 }
 
 // Makes a request into a season that starts on 2027-03-01, and has this many weekly starts in all.
+// Five are the Mondays of March. For any other days, set its `later_starts` afterward.
 pub fn weekly(weeks: Int, take request: Request) -> Request {
   start = date("2027-03-01")
   later_starts = List.filled_by(weeks - 1, week => days_after(start, 7 * (week + 1)))
@@ -88,12 +94,16 @@ pub fn lasting(
 
 // A history entry for the readers with these numbers.
 pub fn booked(id: Str, started: Str?, ended: Str, readers: [Int]) -> PastTest {
-  PastTest {
-    id,
-    started: started.map(text => date(text)),
-    ended: date(ended),
-    readers: readers.map(reader_id),
-  }
+  booked_by_id(id, started, ended, readers.map(reader_id))
+}
+
+pub fn booked_by_id(id: Str, started: Str?, ended: Str, take readers: List<Text>) -> PastTest {
+  PastTest { id, started: started.map(text => date(text)), ended: date(ended), readers }
+}
+
+// Plans the request, and returns the summary's line for each test.
+pub fn summary_of(request: Request) -> List<Text> {
+  summarize(make_plan(request)).lines().map(line => "{line}")
 }
 
 // Returns a test's readers in order of their ids, or none at all if it was postponed.
