@@ -5,12 +5,10 @@ The tests' sizes are counted from a hidden seating that fills nearly every reade
 is a way to start them all. Optional arguments give the numbers of readers and proposals.
 """
 import itertools
-import json
-import os
 import random
-import subprocess
 import sys
-import time
+
+from program import readers_in, run
 
 PARTS = ["subject", "layout", "offer", "sender"]
 COUNTRIES = [f"c{n}" for n in range(12)]
@@ -63,7 +61,7 @@ for reader, profile in profiles.items():
 def count_postponed(load):
     for proposal in proposals:
         proposal["size"] = max(3, int(hidden_sizes[proposal["id"]] * load))
-    request = json.dumps({
+    done = run({
         "start": "2027-03-15",
         "seed": 7,
         "rest_days": 7,
@@ -75,18 +73,16 @@ def count_postponed(load):
         "history": [{"id": "old", "ended": "2027-03-08", "readers": sorted(resting)}],
         "proposals": proposals,
     })
-    began = time.monotonic()
-    output = subprocess.check_output([os.environ["PROGRAM"]], input=request.encode())
-    print(f"at {load:.0%} of the hidden sizes: {time.monotonic() - began:.1f} s")
+    print(f"at {load:.0%} of the hidden sizes: {done.seconds:.1f} s")
 
     started, postponed = [], 0
-    for proposal, decision in zip(proposals, json.loads(output)["tests"], strict=True):
+    for proposal, decision in zip(proposals, done.tests(), strict=True):
         if decision["status"] == "postponed":
             assert (decision["reason"] == "competition") == bool(decision["blocked_by"])
             postponed += 1
             continue
         sizes = [len(group["readers"]) for group in decision["groups"]]
-        readers = {reader for group in decision["groups"] for reader in group["readers"]}
+        readers = set(readers_in(decision))
         assert len(readers) == sum(sizes) == proposal["size"] and max(sizes) - min(sizes) <= 1
         assert readers.isdisjoint(resting)
         assert all(matches(profiles[reader], proposal) for reader in readers)

@@ -4,13 +4,11 @@
 Optional arguments give the numbers of readers, proposals and weekly starts.
 """
 import itertools
-import json
-import os
 import random
-import subprocess
 import sys
-import time
 from datetime import date, timedelta
+
+from program import readers_in, run
 
 PARTS = ["subject", "layout", "offer", "sender"]
 COUNTRIES = [f"c{n}" for n in range(12)]
@@ -55,15 +53,11 @@ def ruled_out(start, days):
     ))
 
 
-def readers_in(test):
-    return [reader for group in test["groups"] for reader in group["readers"]]
-
-
 def book(share):
     """Each test asks for up to this share of its audience. Returns the started tests."""
     for proposal in proposals:
         proposal["size"] = max(2, int(len(audiences[proposal["id"]]) * share * rng.uniform(0.3, 1)))
-    request = json.dumps({
+    done = run({
         "start": str(starts[0]),
         "later_starts": [str(day) for day in starts[1:]],
         "seed": 7,
@@ -76,12 +70,10 @@ def book(share):
         "history": history,
         "proposals": proposals,
     })
-    began = time.monotonic()
-    output = subprocess.check_output([os.environ["PROGRAM"]], input=request.encode())
-    print(f"with up to {share:.0%} of each audience: {time.monotonic() - began:.1f} s")
+    print(f"with up to {share:.0%} of each audience: {done.seconds:.1f} s")
 
     started = []
-    for proposal, test in zip(proposals, json.loads(output)["tests"], strict=True):
+    for proposal, test in zip(proposals, done.tests(), strict=True):
         suitable = [str(day) for day in starts if str(day) >= proposal["not_before"]]
         told = test.get("waited", test)
         if "on" in told:

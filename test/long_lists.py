@@ -1,17 +1,14 @@
 #!/usr/bin/env python3
 """Runs the built program, $PROGRAM, on requests whose lists are as long as the mailing list."""
-import json
-import os
-import re
-import subprocess
+from program import readers_in, run
 
 READERS = 200_000
 IDS = [str(n) for n in range(READERS)]
 
 
-def run(customers=IDS, history=(), **proposal):
+def plan_offer(customers=IDS, history=(), **proposal):
     """Plans one test that needs half of the readers."""
-    request = json.dumps({
+    request = {
         "start": "2027-03-15",
         "seed": 7,
         "rest_days": 7,
@@ -22,21 +19,16 @@ def run(customers=IDS, history=(), **proposal):
         ],
         "history": history,
         "proposals": [{"id": "offer", "changes": [], "size": READERS // 2, **proposal}],
-    })
-    request = re.sub('"#([^"]*)"', r"\1", request)  # "#1e400" stands for that JSON number
+    }
 
     # This takes under a second, but far longer if each reader is compared with a whole list.
-    return subprocess.run(
-        [os.environ["PROGRAM"]], input=request, capture_output=True, text=True, timeout=20
-    )
+    return run(request, timeout=20)
 
 
 def readers_drawn(*arguments, **named):
     """Returns the ids of that test's readers, in order."""
-    done = run(*arguments, **named)
-    assert done.returncode == 0, done.stderr
-    groups = json.loads(done.stdout)["tests"][0]["groups"]
-    return sorted((reader for group in groups for reader in group["readers"]), key=int)
+    [offer] = plan_offer(*arguments, **named).tests()
+    return sorted(readers_in(offer), key=int)
 
 
 SPELLINGS = [
@@ -77,9 +69,10 @@ audience = [{**numbers, "none_of": list(range(1, READERS, 2)), "at_least": 0}]
 assert readers_drawn(mixed, audience=audience) == IDS[::2]
 
 # Only the last subscriber would get past the list.
-done = run(mixed, audience=[numbers, {"attribute": "customer", "one_of": mixed[::2] + IDS[-1:]}])
+audience = [numbers, {"attribute": "customer", "one_of": mixed[::2] + IDS[-1:]}]
+done = plan_offer(mixed, audience=audience)
 message = f'''"offer" has a none_of that can't match "{IDS[-1]}", whose "customer" is text'''
-assert (done.returncode, done.stdout, done.stderr) == (1, "", f"readers: {message}\n")
+assert (done.exit_code, done.output, done.error) == (1, "", f"readers: {message}\n")
 
 one_long_test = [{"id": "old", "ended": "2027-03-14", "readers": IDS[::2]}]
 many_tests = [{"id": reader, "ended": "2027-03-14", "readers": [reader]} for reader in IDS[::2]]

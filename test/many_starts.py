@@ -3,12 +3,10 @@
 
 An optional argument gives the number of readers.
 """
-import json
-import os
-import subprocess
 import sys
-import time
 from datetime import date, timedelta
+
+from program import readers_in, run
 
 IDS = [f"r{n}" for n in range(int(sys.argv[1]) if sys.argv[1:] else 1_000_000)]
 DAILY = range(1, 365)
@@ -27,7 +25,7 @@ WEEKLY_TESTS = [
 
 def book(later_starts, proposals, timeout=None):
     """Returns the plan's tests, and the seconds that they took."""
-    request = json.dumps({
+    done = run({
         "start": day(0),
         "later_starts": [day(n) for n in later_starts],
         "seed": 1,
@@ -39,12 +37,9 @@ def book(later_starts, proposals, timeout=None):
             {"id": f"t{n}", "changes": ["subject"], "size": 1000, "days": 7, **proposal}
             for n, proposal in enumerate(proposals)
         ],
-    }).encode()
-    began = time.monotonic()
-    output = subprocess.check_output([os.environ["PROGRAM"]], input=request, timeout=timeout)
-    seconds = time.monotonic() - began
-    print(f"{len(proposals)} tests and {len(later_starts)} later starts: {seconds:.1f} s")
-    return json.loads(output)["tests"], seconds
+    }, timeout=timeout)
+    print(f"{len(proposals)} tests and {len(later_starts)} later starts: {done.seconds:.1f} s")
+    return done.tests(), done.seconds
 
 
 # The limit goes by this machine's speed. Going through the history for each start takes 60 times as
@@ -63,5 +58,5 @@ assert everyone["resting"] == len(WEEKLY_TESTS[-1]["readers"])
 spread, _ = book(DAILY, [{"not_before": day(7 * w)} for w in range(52)], limit)
 for w, test in enumerate(spread):
     assert test["start"] == day(7 * w)
-    tenths = {int(reader[1:]) % 10 for group in test["groups"] for reader in group["readers"]}
+    tenths = {int(reader[1:]) % 10 for reader in readers_in(test)}
     assert tenths == set(range(10)) - {near % 10 for near in (w - 1, w, w + 1) if 0 <= near < 52}
