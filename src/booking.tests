@@ -163,3 +163,26 @@ test "tests of the same day and of another can be blamed together" {
     "emoji starts with 5 readers (A: 3, B: 2), from 2027-03-04 to 2027-03-04. On 2027-03-03 it needs 5 readers, but could get 2, because wide runs from 2027-03-01 to 2027-03-03 and holds 3 of its audience.",
   ]
 }
+
+// Reader n is of country n % 4, and has n / 4 % 5 points.
+fn aimed_at(countries: [Int], least_points: Int, take proposed: Proposal) -> Proposal {
+  readers = List.filled_by(2000, n => n)
+  among(readers.filter(n => countries.has(n % 4) and n / 4 % 5 >= least_points), proposed)
+}
+
+// This is README.md's example of a limit. If the search learns to find this room, change both.
+test "the search can miss by a test's whole size, where another order starts every test" {
+  var request = weekly(2, request_for(2000, [
+    aimed_at([0, 1, 3], 0, week_of("a", "layout offer", 750)),
+    aimed_at([0, 1, 2, 3], 1, week_of("b", "subject layout", 240)),
+    aimed_at([0, 1], 3, week_of("c", "offer", 160)),
+    lasting(7, proposal("d", "offer subject", 900), not_before: "2027-03-08"),
+    aimed_at([0, 1, 2, 3], 2, lasting(21, proposal("e", "subject", 600))),
+    aimed_at([1, 2, 3], 3, lasting(7, proposal("f", "offer", 90), not_before: "2027-03-08")),
+  ]))
+  expect first_days(request) == [1, 1, 1, 8, 1, 0]
+  expect summary_of(request)[5].contains("it needs 90 readers, but could get 0")
+
+  request.proposals.swap(4, 5)
+  expect first_days(request) == [1, 1, 1, 8, 8, 1]
+}
