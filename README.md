@@ -1,16 +1,24 @@
 # Readers for Newsletter Tests
 
-Shares a newsletter's readers among competing tests. Tests that change the same part of the email
-get different readers, and harmless ones overlap. A broad test gives up its rare readers to a narrow
-one, if it can have others. A test that can't get its full size is postponed, and told why. Given
-further days on which tests may start, it books [a whole season](#a-season) at once.
+Several editors may want to test subject lines, layouts and offers on the same mailing list, and there
+may not be enough readers for them all. This library, and the small command that drives it, decides
+which tests can start and which readers each of them gets.
 
-## The command
+You give it your subscribers, your recent tests and the editors' proposals. Tests that change the same
+part of the email get different readers, while harmless ones, which have no part in common, may share
+them. Readers get a rest between tests. A broad test gives up its rare readers to a narrow one if it can
+have others. A test that can't get its full size is postponed, and is told why.
+
+## Planning your tests
+
+Write the request as JSON. [examples/spring.json](examples/spring.json) is a complete one, with ten
+subscribers, one recent test and five proposals. Run these two commands in this folder to build the
+program and plan that request:
 
     stet build
     tmp/main --summary examples/spring.json
 
-prints
+The second command prints a line about each proposal:
 
     short-subject starts with 5 readers (A: 3, B: 2).
     german-subject starts with 2 readers (A: 1, B: 1).
@@ -18,11 +26,127 @@ prints
     loyalty-coupon is postponed. It needs 2 readers, but could get 1, because short-subject also changes subject and holds 3 of its audience.
     win-back is postponed. It needs 2 readers, but its audience has 2, with 1 resting.
 
-Without `--summary` it prints the whole plan as JSON, and without a file it reads standard input. It
-exits with 0 if it made a plan, even one with postponements, 1 for a mistake in the request, 2 for a
-wrong option or a file that can't be read, and 3 if the output was lost.
+Leave out `--summary` to get the whole plan as JSON, with the readers in each group. A request like this
+one, whose tests all start on one day, is a *round*. If you give it further days on which tests may
+start, the planner books [a whole season](#a-season) at once.
 
-## The library
+The rest of this page says [what is proved](#what-is-proved) and [what is only tested](#what-is-only-tested),
+and gives [the limits](#limits) to know before you rely on a plan. The [reference](#reference) and the
+[measurements](#measurements) come last.
+
+## What is proved
+
+A test's *rivals* on a day are the tests that it then couldn't share readers with. One test *outranks*
+another if its priority is higher, or is the same and it's listed first. A reader is *rested* if the
+history doesn't rule them out for that test on that day. A day *suits* a test if it may start then, and
+in a round that's the one day. The following is proved of the library's `make_plan`, for every request.
+
+**Readers are kept apart and rested.**
+- No reader is in two tests that start on the same day and change the same part.
+- Nobody is booked into a test while they're in, or resting from, one that started earlier, in the
+  history or in this plan.
+- Whoever is in both a new test and one in the history has at least `rest_days` whole days between
+  them, whichever comes first. The history rules out just the readers who wouldn't get those days. A new
+  test can come before an entry only if the request is a season and the entry has `started`.
+
+**A test that starts gets what it asked for.**
+- It has exactly its required size, with no reader twice, and each of them meets every limit of every
+  condition in its audience.
+- Its groups are the ones that it named, and differ in size by at most one reader.
+- In a season, it starts on a day that suits it and runs for just its `days`. A round's plan has no dates.
+- A number meets a `one_of` only if Stet's `Number.compare` finds it equal to a listed one. It gets past
+  a `none_of` only if `Number.compare` finds it different from every listed number that rounds to the
+  same float. Both hold for lists of any length.
+- Nobody gets in past a `none_of` that lists only values of other types than theirs.
+
+**A test that misses a day is told why.**
+- A test never misses a suitable day if its audience has enough rested readers for its own size plus the
+  full sizes of all the started rivals that outrank it. A less important test can't take that room.
+- A test that missed a suitable day is given an explanation, for the latest such day. No other test is.
+- In that explanation, `reason`, `needed`, `in_audience` and `resting` are right. `available` is less
+  than `needed`, no more than the rested audience, and at least that audience less those rivals' sizes.
+- `blocked_by` has entries if the reason is competition, and otherwise none. Each is a different started
+  rival that outranks the test, with its true dates and just the parts that both change. The largest
+  `held` is first.
+
+**A request gets a plan unless it has one of these mistakes.**
+- It repeats a subscriber's or a proposal's id, or a test's group name.
+- It has a test that changes a part that isn't in `parts`, or has fewer readers than groups.
+- It breaks a season's rules for starts, days and dates.
+- It has a history entry that starts after it ends.
+- It has [a `none_of` of the wrong type](#types-in-a-condition) for someone in that audience.
+
+Two more things are proved of the search, in src/seating/blame.stet, but it's only tested that
+`make_plan` reports them.
+- `available` and `held` are true counts for one way of sharing out the readers, in which the started
+  tests that outrank the one that missed all have their full sizes. There, no blocker could swap a reader
+  of that test's audience for a free one outside it. It needn't be the way that the plan ends up with.
+- The planner picks whom to blame by trials, in which it withdraws some rivals and seats the other tests
+  again. If a trial finds room, that room is really there. Where several rivals are blamed, a trial with
+  any one of them staying reported no room for a test that otherwise had it.
+
+The compiler also checks that planning can't read a clock, a file or a random number, so a plan depends
+on the request and its seed alone. And every finished plan is audited for conflicts, rest, dates, sizes,
+audiences and groups. One that failed would be a panic, but it's proved that none does.
+
+The proofs begin at a `Request` and end at a `Plan`. They suppose that memory and the stack don't run
+out, and the search goes a level deeper for each test in a chain of moves. They trust Stet's libraries,
+including how two JSON numbers compare and how days are counted.
+
+## What is only tested
+
+- **Finding room is only tested,** beyond the simple count above. In a round of three proposals, a test
+  always starts if there's room beside the started tests that outrank it, on a list of any size, and
+  `available` is the most that it could have. That's tested with resting readers and mixed priorities
+  too, and on small seasons. No test in a round is postponed needlessly if each changes one part.
+- **It's only tested that the right rivals are blamed,** since a trial could wrongly report no room. The
+  tests check that withdrawing the blamed tests makes room, and that none of them could have stayed. A
+  round is planned again without them, and a season is compared with an exhaustive search.
+- **Samples are only tested.** The tests check that they're [fair](#the-plan) where that leaves room,
+  that each day's are fresh, and that harmless tests overlap.
+- **It's only tested that equal numbers round to the same float.** The planner uses that float to pass
+  over most of a list, so a slip there could miss a listed number. It then matches numbers by their exact
+  digits. That step is proved to agree with `Number.compare`, and is tested against it as well.
+- **It's only tested that some things make no difference.** The order of the subscribers never changes a
+  plan, and a history entry's `started` never changes a round's. Less important tests never change whether
+  or when a test starts, or why it waits.
+- **The command is only tested.** That covers reading and writing the JSON, which nulls are refused, the
+  summary, the exit codes, and which mistake a refusal names.
+
+## Limits
+
+**A test can wait though there's room for it.** In general the problem is NP-hard, so the planner can
+miss room, and `available` can be too low. The plan then blames a rival, and doesn't say that it may have
+missed. That's [rare with up to ten proposals](#needless-waits), but it's common in large, crowded seasons.
+
+**The seed can change a test's day,** or whether it starts at all, since the search begins from the
+readers that the seed puts first. With 4,000 readers, 40 proposals and 13 weekly starts, some test's day
+changed between seeds 1 to 3 in 45 of 60 drawn seasons.
+
+**A miss needn't be a near one.** In one season of six proposals for 2,000 readers, the last is postponed
+and told that it "needs 90 readers, but could get 0". Yet if it's swapped with the one before it, all six
+start, and the other five keep their days. That season is the last test in
+[src/booking.tests](src/booking.tests).
+
+**History ids that match no subscriber are ignored,** with no warning. Ids are compared exactly, so an
+export that changes their form, such as from `ada` to `ADA`, ends every rest.
+
+**A `none_of` that mixes types can miss someone,** as [Types in a condition](#types-in-a-condition) shows.
+
+**A large, crowded request can take many minutes.** A million readers and 100 proposals took 20 to
+60 seconds in our trials, but one such round was reported to run for over 500 seconds. There are more
+times under [Speed](#speed).
+
+## Reference
+
+### The command
+
+`tmp/main` reads the request from the file that you name, or else from standard input. It prints the plan
+as JSON, or with `--summary` a line about each test. It exits with 0 if it made a plan, even one with
+postponements, 1 for a mistake in the request, 2 for a wrong option or a file that can't be read, and 3
+if the output was lost.
+
+### The library
 
 In your own project, run `stet add THIS_FOLDER news/readers`, and write `import news/readers`.
 [readers.stet](readers.stet) lists what that gives you.
@@ -31,20 +155,20 @@ In your own project, run `stet add THIS_FOLDER news/readers`, and write `import 
 nothing. [examples/demo.stet](examples/demo.stet) is a whole program that calls it. To read a request
 from JSON, use `json.decode_strict`, since `json.decode` would skip a misspelled `history`.
 
-## The request
+### The request
 
-[examples/spring.json](examples/spring.json) is a complete one.
+A request has these fields. It's refused if it has any other, or if a proposal's `groups` is empty.
 
 | Field | Meaning |
 |-|-|
 | `start` | The day that the tests would start. |
 | `later_starts` | Optional. Further days on which they may start, which makes it [a season](#a-season). |
-| `seed` | A whole number that decides who is drawn, and their groups. Use a new one for each round, or the same readers will be drawn first. |
-| `rest_days` | How many whole days off a reader gets between two tests. |
+| `seed` | A whole number that decides who is drawn, and their groups. In a crowded request it [can also change a test's day](#limits). Use a new one for each round, or the same readers will be drawn first. |
+| `rest_days` | How many whole days off every reader gets between the end of one of their tests and the start of the next. |
 | `parts` | The parts of the email that a test may change. |
 | `subscribers` | Each has an `id`, and may have `attributes`, whose values are text, numbers or booleans. |
 | `history` | Optional. Each earlier test has an `id`, its last day as `ended`, and its `readers`. It may have its first day as `started`, which [may be in the future](#carrying-a-season-into-the-next-request), but not after `ended`. |
-| `proposals` | Each has an `id`, the parts that it `changes`, and its `size`, which counts all its groups. It may have a `priority` (0, and the highest goes first), `groups` (`["A", "B"]`) and an `audience` (everyone). |
+| `proposals` | Each has an `id`, the parts that it `changes`, which may be none, and its `size`, which counts all its groups. It may have a `priority`, `groups` and an `audience`, which are otherwise 0, `["A", "B"]` and everyone. The highest priority goes first, and a tie goes to the one that's listed first. |
 
 An audience is a list of conditions, which all have to hold. Each names an `attribute`, and any of
 `one_of`, `none_of`, `at_least` and `at_most`. A limit that's left out keeps nobody out, and an empty
@@ -53,7 +177,7 @@ An audience is a list of conditions, which all have to hold. Each names an `attr
 A null counts as left out in `at_least`, `at_most`, `later_starts`, `days`, `not_before`, `end_by` and
 `started`. Anywhere else it's refused, with its place, so write an empty `one_of` or `none_of` as `[]`.
 
-### Types in a condition
+#### Types in a condition
 
 A value is text, a number or a boolean, and is never converted, so `"1000"` isn't `1000`. A `none_of`
 of the wrong type would keep nobody out. So a request is refused if a proposal's audience has a
@@ -77,7 +201,7 @@ all, keep them out with another limit, as `at_least` does for everything but num
 A wrong type in `one_of`, a range on values that aren't numbers, and an attribute that nobody has are
 not refused. They only keep readers out, and a postponement gives the audience's size.
 
-## The plan
+### The plan
 
 `tests` has an entry for each proposal, in order, with its `id` and `status`.
 - A `started` test has `groups`, each with a `name` and its `readers`.
@@ -106,7 +230,7 @@ much of its sample as the planner finds room for, and makes up its size from oth
 doesn't say when that has happened. And a fair sample is only like the whole audience if the more
 important rivals haven't taken much of one part of it.
 
-## A season
+### A season
 
 A request with `later_starts` books each test on one of those days or on `start`. They have to be
 strictly rising and after `start`, and the list may be empty. Its proposals have more fields, which are
@@ -123,7 +247,7 @@ A start *suits* a proposal if it meets both, and a proposal that no day suits is
 
     tmp/main --summary examples/season.json
 
-prints
+That command prints:
 
     short starts with 4 readers (A: 2, B: 2), from 2027-03-01 to 2027-03-07.
     emoji starts with 4 readers (A: 2, B: 2), from 2027-03-15 to 2027-03-21. On 2027-03-08 it needs 4 readers, but could get 2, because short runs from 2027-03-01 to 2027-03-07 and holds 4 of its audience.
@@ -142,7 +266,7 @@ postponed.
   lesser test may run before an important one.
 - With room to spare, each day gets a fresh draw from the seed.
 
-### A season's plan
+#### A season's plan
 
 A started test has `start` and `end`, its first and last days. A test that missed any suitable day is
 explained for the latest one that it missed, which is given as `on`. A postponed test has that beside
@@ -157,7 +281,7 @@ even a harmless or a later one. So a blocker has its `start` and `end`, and its 
 Blame supposes that the other tests keep their days. If you withdraw the blamed tests and book the
 season again, a more important test may move up and take that room first.
 
-### Carrying a season into the next request
+#### Carrying a season into the next request
 
 Add each started test to `history`, with its `start` as `started`, its `end` as `ended`, and the readers
 of all its groups. Keep the older history, since its readers may still be resting. In Python:
@@ -181,83 +305,11 @@ who are booked from March 15 can join a test that ends by March 7.
 An entry without `started` keeps its readers out of every new test until it has ended and they've
 rested. So does any entry in a request without `later_starts`, where a new test has no last day.
 
-## How sure it is
+## Measurements
 
-**Proved of `make_plan`,** for every request. Without `later_starts`, `start` is the one suitable day.
-A test's *rivals* on a day are those that it then couldn't share readers with. One test *outranks*
-another if its priority is higher, or is the same and it's listed first. A reader is *rested* if the
-history doesn't rule them out for that test on that day.
-- It refuses a request for just these mistakes, and otherwise returns a plan. The request:
-  - repeats a subscriber's or a proposal's id, or a test's group name
-  - changes a part that isn't in `parts`
-  - has a test with fewer readers than groups
-  - breaks a season's rules for starts, days and dates
-  - has a history entry that starts after it ends
-  - has [a `none_of` of the wrong type](#types-in-a-condition) for someone in that audience.
-- Nobody gets into a test past a `none_of` that lists only values of other types than theirs. A mixed
-  list can still miss someone.
-- No reader is in two tests that start on the same day and change the same part.
-- Nobody is booked into a test while they're in, or resting from, one that started earlier, in the
-  history or in this plan.
-- Whoever is in both a new test and one in the history has at least `rest_days` whole days between
-  them, whichever comes first. The history rules out just the readers who wouldn't get those days. A new
-  test can come before an entry only if the request is a season and the entry has `started`.
-- A started test has exactly its required size, with no reader twice, and each of them meets every
-  limit of every condition in its audience.
-- Its groups are the ones that it named, and differ in size by at most one reader.
-- In a season, it starts on a day that suits it and runs for just its `days`. Otherwise the plan has no
-  dates.
-- A test never misses a suitable day if its audience has enough rested readers for its own size plus the
-  full sizes of all the started rivals that outrank it. A less important test can't take that room.
-- A test that missed a suitable day is given an explanation, for the latest such day. No other test is.
-- In it, `reason`, `needed`, `in_audience` and `resting` are right. `available` is less than `needed`, no
-  more than the rested audience, and at least that audience less those rivals' sizes.
-- `blocked_by` has entries if the reason is competition, and otherwise none. Each is a different started
-  rival that outranks the test, with its true dates and just the parts that both change. The largest
-  `held` is first.
+### Needless waits
 
-**Proved of the search,** in src/seating.stet. That `make_plan` reports these results is only tested.
-- `available` and `held` are true counts for one way of sharing out the readers, in which the started
-  tests that outrank the one that missed all have their full sizes. There, no blocker could swap a reader
-  of that test's audience for a free one outside it. It needn't be the way that the plan ends up with.
-- The planner picks whom to blame by trials, in which it withdraws some rivals and seats the other tests
-  again. If a trial finds room, that room is really there. Where several rivals are blamed, a trial with
-  any one of them staying reported no room for a test that otherwise had it.
-
-**It isn't proved that the right rivals are blamed.** A trial could wrongly report no room. So it's only
-tested that withdrawing the blamed tests makes room, and that none of them could have stayed.
-
-**Where the proofs stop.** They begin at a `Request` and end at a `Plan`. They suppose that memory and
-the stack don't run out, and the search goes a level deeper for each test in a chain of moves. They
-trust Stet's libraries, including how two JSON numbers compare and how days are counted. They also
-trust the planner's own way of finding a number in a list, by its nearest float and its exact digits.
-That this agrees with comparing the numbers is only tested. They don't say that the search finds all the
-room that there is.
-
-**Checked by the compiler.** Planning can't read a clock, a file or a random number, so a plan depends
-on the request and its seed alone.
-
-**Checked on every call.** A finished plan is still audited for conflicts, rest, dates, sizes, audiences
-and groups, and one that failed would be a panic. It's proved that none does.
-
-**Only tested.**
-- Reading and writing the JSON, including which nulls are refused, the summary, the exit codes, and
-  which mistake a refusal names, including the proposal, subscriber, attribute and type for a `none_of`.
-- That samples are fair where that leaves room, and fresh for each day, that harmless tests overlap,
-  and that the order of the subscribers makes no difference.
-- That `started` makes no difference at all to a plan without `later_starts`.
-- That less important tests make no difference at all to whether or when a test starts, or to why it
-  waits.
-- Who is blamed. A round is planned again with those tests withdrawn, and a season is compared with an
-  exhaustive search.
-
-It's also only tested that a test starts when there's room for it beside the started tests that
-outrank it. In a round of three proposals it always does, on a list of any size, and `available` is
-the most that it could have. That's tested with resting readers and mixed priorities too, and on
-small seasons. Outside a season, no test is postponed needlessly if each test changes one part.
-
-Otherwise the problem is NP-hard. The planner can miss room that's there, and `available` can be too
-low. These are the drawn, crowded rounds in which it did, from longer runs of the tests:
+These are the drawn, crowded requests in which the planner missed room, from longer runs of the tests.
 
 | List | Proposals | Rounds with a needless wait | Judged by |
 |-|-|-|-|
@@ -265,6 +317,16 @@ low. These are the drawn, crowded rounds in which it did, from longer runs of th
 | 6 readers, in seasons of up to 5 starts | 4 to 7 | 38 of 60,000 | an exhaustive search |
 | The same, with history entries that have `started` | 4 to 7 | 15 of 60,000 | an exhaustive search |
 | 1,200 to 6,000 readers, with audiences by country | 4 to 10 | at most 37 of 20,000 | a count of seats, which can overstate the room |
+
+Those rates don't hold for more proposals. Larger requests have no exact judge, but if a test's day
+changes with the seed, the planner missed room with one of the seeds. These requests had 4,000 readers,
+and each was planned with seeds 1 to 3. In the first two rows, each test wanted 5% to 50% of its audience.
+
+| Proposals | Rounds in which the seed changed a start | The same, in seasons of 13 weekly starts |
+|-|-|-|
+| 25 | 19 of 600 | 23 of 300 |
+| 40 | 17 of 400 | 70 of 150 |
+| 40, in a separate trial | not measured | 45 of 60 |
 
 ### Fair samples
 
@@ -287,8 +349,9 @@ fill the list. The lesser tests' samples weren't measured there, and nor were la
 
 ### Speed
 
-With more demand than the list can meet, 100,000 readers and 40 proposals take 1 to 4
-seconds, and a million readers and 100 proposals take 20 to 60 seconds. The time grows fastest with
+With more demand than the list can meet, 100,000 readers and 40 proposals took 1 to 4
+seconds. A million readers and 100 proposals took 20 to 60 seconds in the rounds that were timed here,
+but that's no upper limit: one such round was reported to run for over 500. The time grows fastest with
 the number of postponements, since finding whom to blame plans the round again for each suspect. On
 20,000 readers, 500 proposals take about 30 seconds, and a thousand take minutes. That varies widely
 with the round: one of 200 proposals, with mixed sizes, took 50 to 80 seconds.
