@@ -37,7 +37,6 @@ proof fn same_form_is_equal(a: Number, b: Number) {
   prove a.compare(b) is not none
 
   if decimal.split(a.source) is some(ours) and decimal.split(b.source) is some(theirs) {
-    prove ours.significant().0 == theirs.significant().0
     prove ours.significant() == theirs.significant()
     prove ours.significant().0.is_empty() or ours.is_negative == theirs.is_negative
   }

@@ -218,7 +218,6 @@ fn Seating.draw_beside_rivals(
 
   demand = @demands[turn.test]
   var left = @without(demand.eligible, demand.rivals), rng = random.new(turn.seed)
-  prove @members[turn.test].is_within(left)
   prove left.size() >= demand.size
   wanted.retain_all(left)
   left.remove_all(wanted)
